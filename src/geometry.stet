@@ -1,0 +1,84 @@
+// Exact plane geometry, in millimeters from a sheet's top left corner. y grows downward.
+
+pub type Mm = Decimal(3)
+
+// A kilometer is far beyond any sheet, and lets `turn` multiply two distances exactly in an Int.
+pub type Coordinate = Mm where -1_000_000 <= it <= 1_000_000
+pub type Distance = Mm where 0 <= it <= 1_000_000
+pub type Length = Mm where 0 < it <= 1_000_000
+
+pub data Point { x: Coordinate, y: Coordinate }
+
+// A line of one or more straight pieces.
+pub type Line = List<Point> where it.size >= 2, "needs at least two points"
+
+pub data Rect { left: Coordinate, top: Coordinate, right: Coordinate, bottom: Coordinate }
+  where left <= right and top <= bottom, "needs left <= right and top <= bottom"
+
+pub fn Rect.width(self) -> Mm { @right - @left }
+pub fn Rect.height(self) -> Mm { @bottom - @top }
+pub fn Rect.top_left(self) -> Point { Point { x: @left, y: @top } }
+
+// The edge counts as inside.
+pub fn Rect.contains(self, inner: Rect) -> Bool {
+  @left <= inner.left and inner.right <= @right and @top <= inner.top and inner.bottom <= @bottom
+}
+
+// Whether the two share any point, even on an edge.
+pub fn Rect.touches(self, other: Rect) -> Bool {
+  @left <= other.right and other.left <= @right and @top <= other.bottom and other.top <= @bottom
+}
+
+fn Rect.union(self, other: Rect) -> Rect {
+  Rect {
+    left: min(@left, other.left),
+    top: min(@top, other.top),
+    right: max(@right, other.right),
+    bottom: max(@bottom, other.bottom),
+  }
+}
+
+pub fn Point.box(self) -> Rect { Rect { left: @x, top: @y, right: @x, bottom: @y } }
+
+// The smallest box that contains them all.
+pub fn bounds(boxes: [Rect]) -> Rect {
+  require not boxes.is_empty()
+  claim every box in boxes { result.contains(box) }
+  claim any box in boxes { box.left == result.left }
+  claim any box in boxes { box.top == result.top }
+  claim any box in boxes { box.right == result.right }
+  claim any box in boxes { box.bottom == result.bottom }
+
+  var all = boxes[0]
+  for box in boxes { all = all.union(box) }
+  all
+}
+
+pub fn line_bounds(line: Line) -> Rect {
+  claim every point in line { result.contains(point.box()) }
+
+  bounds(line.map(point => point.box()))
+}
+
+pub data Segment { from: Point, to: Point }
+
+pub fn segments(line: Line) -> List<Segment> {
+  List.filled_by(line.size - 1, at => Segment { from: line[at], to: line[at + 1] })
+}
+
+fn Segment.box(self) -> Rect { @from.box().union(@to.box()) }
+
+// Which side of the segment's line a point is on: -1 or 1, or 0 if it's on that line.
+fn Segment.turn(self, point: Point) -> Int {
+  forward = (@to.x - @from.x).units * (point.y - @from.y).units
+  backward = (@to.y - @from.y).units * (point.x - @from.x).units
+  (forward - backward).sign()
+}
+
+// Whether the two share any point, even an end.
+pub fn Segment.meets(self, other: Segment) -> Bool {
+  // The boxes settle the case where all four ends are in one line.
+  @box().touches(other.box())
+    and @turn(other.from) * @turn(other.to) <= 0
+    and other.turn(@from) * other.turn(@to) <= 0
+}
