@@ -1,0 +1,92 @@
+// What the illustrator supplies: the sheets, and the parts that the description names.
+import json { Json }
+import unicode
+import ./geometry { Length, Line, Rect, line_bounds }
+
+pub type Name = Text where not unicode.trim(it).is_empty(), "can't be blank"
+
+// The number of a part or a figure, such as 12, 12a or 3B. Numbers are compared exactly, so a stray
+// space would make two that look alike differ.
+pub type Number = Name where unicode.trim(it).size == it.size, "can't begin or end with a space"
+
+pub type Area = Rect where it.left < it.right and it.top < it.bottom, "needs a width and a height"
+
+pub data Paper { width: Length, height: Length }
+
+// The letters may stand upright or sideways in their box. A height that fits neither way is most
+// likely in points, and would let small lettering pass.
+pub data Lettering { text: Name, box: Area, letter_height: Length }
+  where letter_height <= max(box.width(), box.height()), "has letters larger than its box"
+
+pub data Label {
+  number: Number,
+  part: Name? = none,  // What the illustrator means by the number, if they say.
+  box: Area,
+  letter_height: Length,
+  pointers: List<Line> = [],
+} where letter_height <= max(box.width(), box.height()), "has letters larger than its box"
+
+pub data Figure {
+  number: Number,
+  box: Area,  // Around the artwork. The labels and the caption may be outside it.
+  caption: Lettering? = none,
+  labels: List<Label> = [],
+}
+
+pub data Sheet {
+  paper: Paper,
+  figures: List<Figure>,
+  texts: List<Lettering> = [],  // Any other lettering, such as the sheet's number or a legend.
+}
+
+pub data Part { number: Number, name: Name }
+
+pub data DrawingSet { parts: List<Part>, sheets: List<Sheet> }
+  where not sheets.is_empty(), "needs at least one sheet"
+
+pub DrawingSet is Json
+
+// Unknown fields are refused, since what's under a misspelled one would go unchecked.
+pub fn DrawingSet.from_json(source: [u8]) -> DrawingSet { json.decode_strict<DrawingSet>(source) }
+
+// Says which thing on a sheet a finding is about.
+pub type Subject =
+  | artwork(figure: Number)
+  | caption(figure: Number)
+  | label(figure: Number, number: Number)
+  | pointer(figure: Number, number: Number)
+  | text(Name)
+
+pub Subject is Shown {
+  fn text(self) -> Text {
+    match self {
+      :artwork(figure) => "figure {figure}"
+      :caption(figure) => "the caption of figure {figure}"
+      :label(figure, number) => "label {number} in figure {figure}"
+      :pointer(figure, number) => "the pointer line of {number} in figure {figure}"
+      :text(words) => "the text \"{words}\""
+    }
+  }
+}
+
+// Anything that's inked on a sheet. Only lettering has a letter height.
+pub data Mark { subject: Subject, box: Rect, letter_height: Length? = none }
+
+fn Lettering.mark(self, take subject: Subject) -> Mark {
+  Mark { subject, box: @box, letter_height: @letter_height }
+}
+
+fn Label.marks(self, figure: Number) -> List<Mark> {
+  own = Mark { subject: :label(figure, @number), box: @box, letter_height: @letter_height }
+  [own] + @pointers.map(line => Mark { subject: :pointer(figure, @number), box: line_bounds(line) })
+}
+
+fn Figure.marks(self) -> List<Mark> {
+  var marks: List<Mark> = [Mark { subject: :artwork(@number), box: @box }]
+  if @caption is some(caption) { marks.push(caption.mark(:caption(@number))) }
+  marks + @labels.flat_map(label => label.marks(@number))
+}
+
+pub fn Sheet.marks(self) -> List<Mark> {
+  @figures.flat_map(figure => figure.marks()) + @texts.map(text => text.mark(:text(text.text)))
+}

@@ -1,0 +1,40 @@
+import ./samples { area, sample_set }
+
+fn refusal(from: Str, to: Str) -> Text {
+  _ = DrawingSet.from_json(json.encode(sample_set()).replace(from, to)) catch e {
+    return "{e.reason}"
+  }
+
+  "accepted"
+}
+
+expect DrawingSet.from_json(json.encode(sample_set())) == sample_set()
+expect DrawingSet.from_json(`{"parts": [], "sheets": []}`) fails json.Error { .. }
+
+expect refusal(`"housing"`, `" "`) == "can't be blank"
+expect refusal(`"12"`, `"12 "`) == "can't begin or end with a space"
+expect refusal(`"12"`, `12`) == "must be a string"
+expect refusal(`"labels"`, `"lables"`) == "line 1: lables isn't allowed here. Did you mean labels?"
+expect refusal(`"right":140.000`, `"right":60`) == "needs a width and a height"
+expect refusal(`"right":140.000`, `"right":59`) == "needs left <= right and top <= bottom"
+expect refusal(`"right":140.000`, `"right":1000001`) == "must be -1000000 to 1000000"
+
+expect refusal(`"right":140.000`, `"right":140.0001`)
+  == "must have at most 3 digits after the point"
+
+expect refusal(`"letter_height":4.000`, `"letter_height":9`) == "has letters larger than its box"
+expect refusal(`{"x":48.000,"y":62.000},`, "") == "needs at least two points"
+
+test "everything on a sheet is a mark" {
+  var sheet = copy sample_set().sheets[0]
+  sheet.texts.push(Lettering { text: "1/1", box: area(100, 26, 110, 31), letter_height: 5 })
+  expect sheet.marks().map(mark => "{mark.subject}") == [
+    "figure 1",
+    "the caption of figure 1",
+    "label 10 in figure 1",
+    "the pointer line of 10 in figure 1",
+    "label 12 in figure 1",
+    "the pointer line of 12 in figure 1",
+    `the text "1/1"`,
+  ]
+}

@@ -1,0 +1,23 @@
+// A patent office's rules for drawings, which the user supplies.
+import json { Json }
+import ./drawings { Name, Paper }
+import ./geometry { Distance, Length, Rect }
+
+pub data Margins { top: Distance, left: Distance, right: Distance, bottom: Distance }
+
+pub data Office { name: Name, papers: List<Paper>, margins: Margins, min_letter_height: Length }
+  where not papers.is_empty(), "needs at least one paper",
+    papers.all(paper => margins.usable_area(paper) is not none),
+    "has a paper that its margins cover"
+
+pub Office is Json
+
+// Unknown fields are refused, since a misspelled rule would go unchecked.
+pub fn Office.from_json(source: [u8]) -> Office { json.decode_strict<Office>(source) }
+
+// The part of the paper that's inside the margins, or none if they cover it.
+pub fn Margins.usable_area(self, paper: Paper) -> Rect? {
+  (right, bottom) = (paper.width - @right, paper.height - @bottom)
+  if right <= @left or bottom <= @top { return none }
+  Rect { left: @left, top: @top, right, bottom }
+}

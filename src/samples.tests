@@ -1,0 +1,43 @@
+// Small, correct drawings for tests to spoil.
+import ./drawings { Area, DrawingSet, Figure, Label, Lettering, Number, Paper, Part, Sheet }
+import ./geometry { Coordinate, Line, Point, Rect }
+import ./office { Office }
+
+pub const office_json: Str = embed "../examples/office.json"
+pub const a4 = Paper { width: 210, height: 297 }
+
+// On A4, it leaves x from 25 to 195 and y from 25 to 287. Letters have to be 3.2 mm high.
+pub fn sample_office() -> Office {
+  Office.from_json(office_json) catch e { panic("{e}") }
+}
+
+pub fn area(left: Coordinate, top: Coordinate, right: Coordinate, bottom: Coordinate) -> Area {
+  Rect { left, top, right, bottom }
+}
+
+pub fn line(points: [(Coordinate, Coordinate)]) -> Line { points.map(((x, y)) => Point { x, y }) }
+
+// A label at the height y, whose pointer line runs to the right.
+pub fn label(number: Number, y: Coordinate) -> Label {
+  Label {
+    number,
+    box: area(40, y, 48, y + 4),
+    letter_height: 4,
+    pointers: [line([(48, y + 2), (80, y + 2)])],
+  }
+}
+
+pub fn figure(number: Number, take labels: List<Label> = []) -> Figure {
+  caption = Lettering { text: "FIG. {number}", box: area(90, 145, 110, 150), letter_height: 5 }
+  Figure { number, box: area(60, 50, 140, 140), caption, labels }
+}
+
+pub fn sheet(take figures: List<Figure>) -> Sheet { Sheet { paper: a4, figures } }
+
+// One sheet that's ready, whose marks cover x from 40 to 140 and y from 50 to 150.
+pub fn sample_set() -> DrawingSet {
+  DrawingSet {
+    parts: [Part { number: "10", name: "housing" }, Part { number: "12", name: "lever" }],
+    sheets: [sheet([figure("1", [label("10", 60), label("12", 80)])])],
+  }
+}
