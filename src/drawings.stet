@@ -77,16 +77,78 @@ fn Lettering.mark(self, take subject: Subject) -> Mark {
 }
 
 fn Label.marks(self, figure: Number) -> List<Mark> {
+  claim every area: Rect {
+    if all_within(result, area) { @is_within(area) }
+  }
+
+  claim every height: Length {
+    if all_as_high(result, height) { @has_letters_of(height) }
+  }
+
   own = Mark { subject: :label(figure, @number), box: @box, letter_height: @letter_height }
   [own] + @pointers.map(line => Mark { subject: :pointer(figure, @number), box: line_bounds(line) })
 }
 
 fn Figure.marks(self) -> List<Mark> {
+  claim every area: Rect {
+    if all_within(result, area) { @is_within(area) }
+  }
+
+  claim every height: Length {
+    if all_as_high(result, height) { @has_letters_of(height) }
+  }
+
   var marks: List<Mark> = [Mark { subject: :artwork(@number), box: @box }]
   if @caption is some(caption) { marks.push(caption.mark(:caption(@number))) }
   marks + @labels.flat_map(label => label.marks(@number))
 }
 
 pub fn Sheet.marks(self) -> List<Mark> {
+  // No ink and no lettering is left out.
+  claim every area: Rect {
+    if all_within(result, area) { @is_within(area) }
+  }
+
+  claim every height: Length {
+    if all_as_high(result, height) { @has_letters_of(height) }
+  }
+
   @figures.flat_map(figure => figure.marks()) + @texts.map(text => text.mark(:text(text.text)))
 }
+
+pub spec fn all_within(marks: [Mark], area: Rect) -> Bool {
+  every mark in marks { area.contains(mark.box) }
+}
+
+pub spec fn all_as_high(marks: [Mark], minimum: Length) -> Bool {
+  every mark in marks {
+    if mark.letter_height is some(height) { height >= minimum }
+  }
+}
+
+// The same two rules, in terms of what the illustrator supplied.
+pub spec fn Sheet.is_within(self, area: Rect) -> Bool {
+  @figures.all(figure => figure.is_within(area)) and @texts.all(text => area.contains(text.box))
+}
+
+spec fn Figure.is_within(self, area: Rect) -> Bool {
+  area.contains(@box)
+    and (if @caption is some(caption) { area.contains(caption.box) } else { true })
+    and @labels.all(label => label.is_within(area))
+}
+
+spec fn Label.is_within(self, area: Rect) -> Bool {
+  area.contains(@box) and @pointers.all(line => line.all(point => area.contains(point.box())))
+}
+
+pub spec fn Sheet.has_letters_of(self, minimum: Length) -> Bool {
+  @figures.all(figure => figure.has_letters_of(minimum))
+    and @texts.all(text => text.letter_height >= minimum)
+}
+
+spec fn Figure.has_letters_of(self, minimum: Length) -> Bool {
+  (if @caption is some(caption) { caption.letter_height >= minimum } else { true })
+    and @labels.all(label => label.has_letters_of(minimum))
+}
+
+spec fn Label.has_letters_of(self, minimum: Length) -> Bool { @letter_height >= minimum }

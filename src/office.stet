@@ -17,6 +17,13 @@ pub fn Office.from_json(source: [u8]) -> Office { json.decode_strict<Office>(sou
 
 // The part of the paper that's inside the margins, or none if they cover it.
 pub fn Margins.usable_area(self, paper: Paper) -> Rect? {
+  claim if result is some(usable) {
+    usable.top == @top
+      and usable.left == @left
+      and usable.right + @right == paper.width
+      and usable.bottom + @bottom == paper.height
+  }
+
   (right, bottom) = (paper.width - @right, paper.height - @bottom)
   if right <= @left or bottom <= @top { return none }
   Rect { left: @left, top: @top, right, bottom }

@@ -1,0 +1,49 @@
+// Checks a sheet's paper, margins and lettering.
+import ./drawings { Mark, Sheet }
+import ./findings { Finding, Side }
+import ./geometry { Length, Mm, Rect }
+import ./office { Office }
+
+pub fn check_layout(office: Office, sheet: Sheet) -> List<Finding> {
+  claim if result.is_empty() {
+    office.papers.has(sheet.paper)
+      and office.margins.usable_area(sheet.paper) is some(usable)
+      and sheet.is_within(usable)
+      and sheet.has_letters_of(office.min_letter_height)
+  }
+
+  var findings = List<Finding>()
+  if not office.papers.has(sheet.paper) { findings.push(:wrong_paper(sheet.paper)) }
+  if sheet.figures.is_empty() { findings.push(:no_figure) }
+  marks = sheet.marks()
+
+  // Only a wrong paper can have no usable area.
+  if office.margins.usable_area(sheet.paper) is some(usable) {
+    findings += marks.flat_map(mark => check_margins(mark, usable))
+  }
+
+  findings + marks.filter_map(mark => check_lettering(mark, office.min_letter_height))
+}
+
+fn check_margins(mark: Mark, usable: Rect) -> List<Finding> {
+  claim result.is_empty() == usable.contains(mark.box)
+
+  Side.all.filter_map(side => {
+    depth = overshoot(mark.box, usable, side)
+    if depth > 0 { Finding.in_margin(mark.subject, side, depth) } else { none }
+  })
+}
+
+fn overshoot(box: Rect, usable: Rect, side: Side) -> Mm {
+  match side {
+    :top => usable.top - box.top
+    :left => usable.left - box.left
+    :right => box.right - usable.right
+    :bottom => box.bottom - usable.bottom
+  }
+}
+
+fn check_lettering(mark: Mark, minimum: Length) -> Finding? {
+  height = try mark.letter_height
+  if height < minimum { :small_lettering(mark.subject, height, minimum) } else { none }
+}
