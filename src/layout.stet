@@ -4,13 +4,15 @@ import ./findings { Finding, Side }
 import ./geometry { Length, Mm, Rect }
 import ./office { Office }
 
+pub spec fn is_laid_out(office: Office, sheet: Sheet) -> Bool {
+  office.papers.has(sheet.paper)
+    and office.margins.usable_area(sheet.paper) is some(usable)
+    and sheet.is_within(usable)
+    and sheet.has_letters_of(office.min_letter_height)
+}
+
 pub fn check_layout(office: Office, sheet: Sheet) -> List<Finding> {
-  claim if result.is_empty() {
-    office.papers.has(sheet.paper)
-      and office.margins.usable_area(sheet.paper) is some(usable)
-      and sheet.is_within(usable)
-      and sheet.has_letters_of(office.min_letter_height)
-  }
+  claim if result.is_empty() { is_laid_out(office, sheet) }
 
   var findings = List<Finding>()
   if not office.papers.has(sheet.paper) { findings.push(:wrong_paper(sheet.paper)) }
