@@ -1,5 +1,5 @@
 // What can be wrong with a set of drawings, and how each fault is put to the illustrator.
-import ./drawings { Paper, Subject }
+import ./drawings { Name, Number, Paper, Subject }
 import ./geometry { Length, Mm }
 
 pub type Side = top | left | right | bottom
@@ -9,6 +9,10 @@ pub type Finding =
   | no_figure
   | in_margin(subject: Subject, side: Side, depth: Mm)
   | small_lettering(subject: Subject, height: Length, minimum: Length)
+  | undescribed_number(figure: Number, number: Number)
+  | undrawn_number(number: Number, part: Name)
+  | ambiguous_label(figure: Number, number: Number, part: Name, rival: Name)
+  | ambiguous_number(number: Number, part: Name, rival: Name)
 
 pub Finding is Shown {
   fn text(self) -> Text {
@@ -20,6 +24,13 @@ pub Finding is Shown {
         "{subject} reaches {in_mm(depth)} into the {side.name} margin"
       :small_lettering(subject, height, minimum) =>
         "{subject} has letters {in_mm(height)} high, and the minimum is {in_mm(minimum)}"
+      :undescribed_number(figure, number) =>
+        "number {number} in figure {figure} isn't in the description"
+      :undrawn_number(number, part) => "number {number} ({part}) isn't in any drawing"
+      :ambiguous_label(figure, number, part, rival) =>
+        "number {number} in figure {figure} names both \"{part}\" and \"{rival}\""
+      :ambiguous_number(number, part, rival) =>
+        "number {number} names both \"{part}\" and \"{rival}\""
     }
   }
 }

@@ -2,23 +2,42 @@
 import ./drawings { DrawingSet, Name }
 import ./findings { Finding }
 import ./layout { check_layout }
+import ./numbers { NumberIndex, check_description }
 import ./office { Office }
 
 pub data SheetReport { findings: List<Finding> }
 
-// `sheets` is in the order that they were supplied.
-pub data Report { office: Name, sheets: List<SheetReport> }
+// `sheets` is in the order that they were supplied. `description` has the faults of no one sheet.
+pub data Report { office: Name, sheets: List<SheetReport>, description: List<Finding> }
 
 pub fn SheetReport.is_ready(self) -> Bool { @findings.is_empty() }
 
-pub fn Report.is_ready(self) -> Bool { @sheets.all(sheet => sheet.is_ready()) }
+pub fn Report.is_ready(self) -> Bool {
+  @description.is_empty() and @sheets.all(sheet => sheet.is_ready())
+}
 
 pub fn check(office: Office, set: DrawingSet) -> Report {
   claim result.sheets.size == set.sheets.size
   claim every at, sheet in set.sheets {
-    if result.sheets[at].is_ready() { layout.is_laid_out(office, sheet) }
+    if result.sheets[at].is_ready() {
+      layout.is_laid_out(office, sheet)
+        and sheet.figures.all(
+          figure => figure.labels.all(label => numbers.matches_description(set, label))
+        )
+    }
   }
 
-  sheets = set.sheets.map(sheet => SheetReport { findings: check_layout(office, sheet) })
-  Report { office: office.name, sheets }
+  claim if result.is_ready() {
+    every part in set.parts {
+      numbers.is_drawn(set, part.number) and numbers.only_names(set, part.number, part.name)
+    }
+  }
+
+  number_index = NumberIndex(set)
+  sheets = set.sheets.map(sheet => {
+    findings = check_layout(office, sheet) + number_index.check_sheet(sheet)
+    SheetReport { findings }
+  })
+
+  Report { office: office.name, sheets, description: check_description(set) }
 }

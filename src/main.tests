@@ -32,6 +32,22 @@ test "a set that needs correction exits with 1" with scenarios {
   })
 }
 
+test "a number that's drawn nowhere holds up the set, but no sheet" with scenarios {
+  var set = sample_set()
+  set.parts.push(drawings.Part { number: "14", name: "spring" })
+  with_tool(() => {
+    write_file("set", json.encode(set))
+    expected = """
+      Sheet 1: ready
+      Description: needs correction
+        - number 14 (spring) isn't in any drawing
+      The set, for Sample office: needs correction
+
+      """
+    expect run_command("office set") == CommandResult { exit_code: 1, stdout: expected }
+  })
+}
+
 fn refused(message: Str) -> CommandResult {
   CommandResult { exit_code: 2, stderr: "formalities: {message}\n" }
 }

@@ -10,6 +10,11 @@ pub fn as_text(report: Report) -> Text {
     lines += bullets(sheet.findings)
   }
 
+  if not report.description.is_empty() {
+    lines.push("Description: needs correction")
+    lines += bullets(report.description)
+  }
+
   lines.push("The set, for {report.office}: {status(report.is_ready())}")
 
   // A line break in a name could otherwise pass for a verdict.

@@ -1,0 +1,141 @@
+// Cross-checks the reference numbers in the drawings with those in the description.
+import unicode
+import ./drawings { DrawingSet, Label, Name, Number, Part, Sheet }
+import ./findings { Finding }
+
+// Two names are of the same part if they have the same key, which ignores case and spacing.
+pub fn part_key(name: Str) -> Text { unicode.name_key(unicode.words(name).join(" ")) }
+
+pub spec fn is_described(set: DrawingSet, number: Number) -> Bool {
+  any part in set.parts { part.number == number }
+}
+
+pub spec fn is_drawn(set: DrawingSet, number: Number) -> Bool {
+  any sheet in set.sheets {
+    any figure in sheet.figures {
+      any label in figure.labels { label.number == number }
+    }
+  }
+}
+
+// Whether the description never gives this number to another part.
+pub spec fn only_names(set: DrawingSet, number: Number, name: Name) -> Bool {
+  every part in set.parts {
+    if part.number == number { part_key(part.name) == part_key(name) }
+  }
+}
+
+pub spec fn matches_description(set: DrawingSet, label: Label) -> Bool {
+  is_described(set, label.number)
+    and (if label.part is some(name) { only_names(set, label.number, name) } else { true })
+}
+
+// The first name that a number was given, and the latest that's of another part.
+type Meaning { name: Name, rival: Name? = none }
+
+fn Meaning.also_named(self, other: Name) -> Meaning {
+  if part_key(other) == part_key(@name) { self } else { Meaning { name: @name, rival: other } }
+}
+
+fn meanings(parts: [Part]) -> Map<Number, Meaning> {
+  claim every number, _ in result {
+    any part in parts { part.number == number }
+  }
+
+  claim every part in parts { is_recorded(result, part) }
+
+  var found = Map<Number, Meaning>()
+  for part in parts {
+    meaning = found.get(part.number)?.also_named(part.name) else Meaning { name: part.name }
+    found[part.number] = meaning
+  }
+
+  found
+}
+
+spec fn is_recorded(found: Map<Number, Meaning>, part: Part) -> Bool {
+  found.get(part.number) is some(meaning)
+    and (meaning.rival is not none or part_key(meaning.name) == part_key(part.name))
+}
+
+// What each number means in the description, and on the labels that name their part.
+pub type NumberIndex { described: Map<Number, Meaning>, labeled: Map<Number, Meaning> }
+
+pub spec fn NumberIndex.is_of(self, set: DrawingSet) -> Bool {
+  (every number, _ in @described { is_described(set, number) })
+    and (every part in set.parts { is_recorded(@described, part) })
+}
+
+pub fn NumberIndex.new(set: DrawingSet) -> NumberIndex {
+  claim result.is_of(set)
+
+  named = all_labels(set).filter_map(label => Part { number: label.number, name: try label.part })
+  NumberIndex { described: meanings(set.parts), labeled: meanings(named) }
+}
+
+fn all_labels(set: DrawingSet) -> List<Label> {
+  set.sheets.flat_map(sheet => sheet.figures.flat_map(figure => figure.labels))
+}
+
+pub fn NumberIndex.check_sheet(self, sheet: Sheet) -> List<Finding> {
+  claim every set: DrawingSet {
+    if @is_of(set) and result.is_empty() {
+      every figure in sheet.figures {
+        every label in figure.labels { matches_description(set, label) }
+      }
+    }
+  }
+
+  sheet.figures.flat_map(
+    figure => figure.labels.flat_map(label => @check_label(figure.number, label))
+  )
+}
+
+// The description decides what a number means, so a wrong label on one sheet doesn't hold up the
+// others. Labels are only compared with each other where it's silent.
+fn NumberIndex.check_label(self, figure: Number, label: Label) -> List<Finding> {
+  claim every set: DrawingSet {
+    if @is_of(set) and result.is_empty() { matches_description(set, label) }
+  }
+
+  var findings = List<Finding>()
+  if not @described.has(label.number) { findings.push(:undescribed_number(figure, label.number)) }
+  known = @described.get(label.number) else @labeled.get(label.number) else return findings
+  meaning = if label.part is some(name) { known.also_named(name) } else { known }
+  if meaning.rival is some(rival) {
+    findings.push(:ambiguous_label(figure, label.number, meaning.name, rival))
+  }
+
+  findings
+}
+
+fn drawn_numbers(set: DrawingSet) -> Set<Number> {
+  claim every number in result { is_drawn(set, number) }
+
+  Set.of(all_labels(set).map(label => label.number))
+}
+
+// Finds the faults that belong to no sheet.
+pub fn check_description(set: DrawingSet) -> List<Finding> {
+  claim if result.is_empty() {
+    every part in set.parts {
+      is_drawn(set, part.number) and only_names(set, part.number, part.name)
+    }
+  }
+
+  drawn = drawn_numbers(set)
+  described = meanings(set.parts)
+  var findings = List<Finding>()
+  for number, meaning in described {
+    invariant if findings.is_empty() {
+      every done, its in described { _rest.has(done) or (drawn.has(done) and its.rival is none) }
+    }
+
+    if not drawn.has(number) { findings.push(:undrawn_number(number, meaning.name)) }
+    if meaning.rival is some(rival) {
+      findings.push(:ambiguous_number(number, meaning.name, rival))
+    }
+  }
+
+  findings
+}

@@ -1,0 +1,77 @@
+import ./samples { figure, label, sheet }
+
+fn named(number: Number, part: Name) -> Label { Label { ..label(number, 60), part } }
+
+// Puts each label on a sheet of its own, in figures 1, 2 and so on.
+fn set_of(parts: [(Number, Name)], labels: [Label]) -> DrawingSet {
+  DrawingSet {
+    parts: parts.map(((number, name)) => Part { number, name }),
+    sheets: List.filled_by(labels.size, at => sheet([figure("{at + 1}", [labels[at]])])),
+  }
+}
+
+fn messages(parts: [(Number, Name)], labels: [Label]) -> List<Text> {
+  set = set_of(parts, labels)
+  index = NumberIndex(set)
+  findings = set.sheets.flat_map(checked => index.check_sheet(checked)) + check_description(set)
+  findings.map(finding => "{finding}")
+}
+
+test "a number may be described and drawn many times" {
+  expect messages([("10", "arm"), ("10", "arm")], [label("10", 60), named("10", "arm")]) == []
+}
+
+test "numbers have to match exactly, in both directions" {
+  expect messages([("12a", "pin")], [label("12A", 60)])
+    == ["number 12A in figure 1 isn't in the description", "number 12a (pin) isn't in any drawing"]
+}
+
+test "case and spacing don't make another part" {
+  expect messages([("10", "écrou cap")], [named("10", " ÉCROU  Cap")]) == []
+}
+
+test "two parts may have the same name" {
+  expect messages([("10", "screw"), ("12", "screw")], [label("10", 60), label("12", 60)]) == []
+}
+
+test "only the label that contradicts the description is at fault" {
+  expect messages([("10", "arm")], [named("10", "arm"), named("10", "spring"), label("10", 60)])
+    == [`number 10 in figure 2 names both "arm" and "spring"`]
+}
+
+test "a number that's described as two parts is at fault wherever it's drawn" {
+  expect messages([("10", "arm"), ("10", "spring"), ("10", "arm")], [label("10", 60)]) == [
+    `number 10 in figure 1 names both "arm" and "spring"`,
+    `number 10 names both "arm" and "spring"`,
+  ]
+}
+
+test "labels are compared with each other if the description is silent" {
+  expect messages([], [named("10", "arm"), named("10", "spring")]) == [
+    "number 10 in figure 1 isn't in the description",
+    `number 10 in figure 1 names both "arm" and "spring"`,
+    "number 10 in figure 2 isn't in the description",
+    `number 10 in figure 2 names both "arm" and "spring"`,
+  ]
+}
+
+type Few = Int where 0 <= it <= 2
+
+test "the numbers pass just when the spec's three rules hold" (
+  described: List<(Few, Few)>,
+  first: (Few, Few?),
+  rest: List<(Few, Few?)>,
+) {
+  drawn = [first] + rest
+  namings = described + drawn.filter_map(((number, name)) => (number, try name))
+  is_right = described.all(part => drawn.any(use => use.0 == part.0))
+    and drawn.all(use => described.any(part => use.0 == part.0))
+    and namings.all(a => namings.all(b => a.0 != b.0 or a.1 == b.1))
+
+  parts = described.map(((number, name)) => (Number("{number}"), Name("part {name}")))
+  labels = drawn.map(((number, part)) => {
+    if part is some(name) { named("{number}", "part {name}") } else { label("{number}", 60) }
+  })
+
+  expect messages(parts, labels).is_empty() == is_right
+}
