@@ -23,7 +23,8 @@ pub data Label {
   part: Name? = none,  // What the illustrator means by the number, if they say.
   box: Area,
   letter_height: Length,
-  pointers: List<Line> = [],
+  pointers: List<Line> = [],    // Each runs from the label to the part.
+  is_underlined: Bool = false,  // It names the surface that it's on, so it needs no pointer line.
 } where letter_height <= max(box.width(), box.height()), "has letters larger than its box"
 
 pub data Figure {

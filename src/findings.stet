@@ -13,6 +13,8 @@ pub type Finding =
   | undrawn_number(number: Number, part: Name)
   | ambiguous_label(figure: Number, number: Number, part: Name, rival: Name)
   | ambiguous_number(number: Number, part: Name, rival: Name)
+  | no_pointer(figure: Number, number: Number)
+  | crossing_pointers(Subject, Subject)
 
 pub Finding is Shown {
   fn text(self) -> Text {
@@ -31,6 +33,9 @@ pub Finding is Shown {
         "number {number} in figure {figure} names both \"{part}\" and \"{rival}\""
       :ambiguous_number(number, part, rival) =>
         "number {number} names both \"{part}\" and \"{rival}\""
+      :no_pointer(figure, number) =>
+        "label {number} in figure {figure} has no pointer line, and isn't underlined"
+      :crossing_pointers(first, second) => "{first} crosses {second}"
     }
   }
 }

@@ -4,6 +4,7 @@ import ./findings { Finding }
 import ./layout { check_layout }
 import ./numbers { NumberIndex, check_description }
 import ./office { Office }
+import ./pointers { check_pointers }
 
 pub data SheetReport { findings: List<Finding> }
 
@@ -35,7 +36,8 @@ pub fn check(office: Office, set: DrawingSet) -> Report {
 
   number_index = NumberIndex(set)
   sheets = set.sheets.map(sheet => {
-    findings = check_layout(office, sheet) + number_index.check_sheet(sheet)
+    findings =
+      check_layout(office, sheet) + check_pointers(office, sheet) + number_index.check_sheet(sheet)
     SheetReport { findings }
   })
 

@@ -5,7 +5,13 @@ import ./geometry { Distance, Length, Rect }
 
 pub data Margins { top: Distance, left: Distance, right: Distance, bottom: Distance }
 
-pub data Office { name: Name, papers: List<Paper>, margins: Margins, min_letter_height: Length }
+pub data Office {
+  name: Name,
+  papers: List<Paper>,
+  margins: Margins,
+  min_letter_height: Length,
+  allows_crossing_pointers: Bool = false,
+}
   where not papers.is_empty(), "needs at least one paper",
     papers.all(paper => margins.usable_area(paper) is not none),
     "has a paper that its margins cover"
