@@ -15,6 +15,8 @@ pub type Finding =
   | ambiguous_number(number: Number, part: Name, rival: Name)
   | no_pointer(figure: Number, number: Number)
   | crossing_pointers(Subject, Subject)
+  | overlapping_lettering(Subject, Subject)
+  | pointer_through_lettering(pointer: Subject, lettering: Subject)
 
 pub Finding is Shown {
   fn text(self) -> Text {
@@ -36,6 +38,8 @@ pub Finding is Shown {
       :no_pointer(figure, number) =>
         "label {number} in figure {figure} has no pointer line, and isn't underlined"
       :crossing_pointers(first, second) => "{first} crosses {second}"
+      :overlapping_lettering(first, second) => "{first} overlaps {second}"
+      :pointer_through_lettering(pointer, lettering) => "{pointer} runs through {lettering}"
     }
   }
 }

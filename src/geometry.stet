@@ -29,6 +29,20 @@ pub fn Rect.touches(self, other: Rect) -> Bool {
   @left <= other.right and other.left <= @right and @top <= other.bottom and other.top <= @bottom
 }
 
+// Whether the two share more than an edge.
+pub fn Rect.overlaps(self, other: Rect) -> Bool {
+  @left < other.right and other.left < @right and @top < other.bottom and other.top < @bottom
+}
+
+fn Rect.corners(self) -> [Point; 4] {
+  [
+    @top_left(),
+    Point { x: @right, y: @top },
+    Point { x: @right, y: @bottom },
+    Point { x: @left, y: @bottom },
+  ]
+}
+
 fn Rect.union(self, other: Rect) -> Rect {
   Rect {
     left: min(@left, other.left),
@@ -81,4 +95,12 @@ pub fn Segment.meets(self, other: Segment) -> Bool {
   @box().touches(other.box())
     and @turn(other.from) * @turn(other.to) <= 0
     and other.turn(@from) * other.turn(@to) <= 0
+}
+
+// Whether the segment gets past the box's edge.
+pub fn Segment.enters(self, box: Rect) -> Bool {
+  if not @box().overlaps(box) { return false }
+  if @from == @to { return true }
+  corners = box.corners()
+  corners.any(corner => @turn(corner) < 0) and corners.any(corner => @turn(corner) > 0)
 }

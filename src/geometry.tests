@@ -34,6 +34,23 @@ test "segments meet just when walking along one reaches the other" {
   }
 }
 
+test "a segment enters a box just when walking along it gets inside" {
+  box = Rect { left: Mm(each(0, 1)), top: 1, right: 2, bottom: Mm(each(2, 3)) }
+  for path in grid_segments() {
+    walk = List.filled_by(
+      101,
+      step => (
+        path.from.x * (100 - step) + path.to.x * step,
+        path.from.y * (100 - step) + path.to.y * step,
+      ),
+    )
+
+    expect path.enters(box) == walk.any(((x, y)) => {
+      box.left * 100 < x < box.right * 100 and box.top * 100 < y < box.bottom * 100
+    })
+  }
+}
+
 test "a miss by a thousandth of a millimeter is seen at the largest size" {
   diagonal = segment(-1_000_000, -1_000_000, 1_000_000, 1_000_000)
   expect diagonal.meets(segment(-1_000_000, 1_000_000, 1_000_000, -1_000_000))

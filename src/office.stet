@@ -11,6 +11,7 @@ pub data Office {
   margins: Margins,
   min_letter_height: Length,
   allows_crossing_pointers: Bool = false,
+  allows_obscured_lettering: Bool = false,
 }
   where not papers.is_empty(), "needs at least one paper",
     papers.all(paper => margins.usable_area(paper) is not none),

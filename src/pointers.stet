@@ -1,4 +1,5 @@
-// Checks that each label on a sheet has a pointer line, and that no two of those cross.
+// Checks that each label on a sheet has a pointer line, that no two of those cross, and that
+// nothing obscures the lettering.
 import ./drawings { Sheet, Subject }
 import ./findings { Finding }
 import ./geometry { Rect, Segment, line_bounds, segments }
@@ -8,6 +9,7 @@ pub fn check_pointers(office: Office, sheet: Sheet) -> List<Finding> {
   var findings = missing_pointers(sheet)
   pointers = all_pointers(sheet)
   if not office.allows_crossing_pointers { findings += crossings(pointers) }
+  if not office.allows_obscured_lettering { findings += obscured_lettering(sheet, pointers) }
   findings
 }
 
@@ -19,7 +21,13 @@ fn missing_pointers(sheet: Sheet) -> List<Finding> {
 }
 
 // `label` is the position of its figure and its label, since a number may be drawn twice.
-type Pointer { subject: Subject, label: (Int, Int), segments: List<Segment>, box: Rect }
+type Pointer {
+  subject: Subject,
+  label: (Int, Int),
+  label_box: Rect,
+  segments: List<Segment>,
+  box: Rect,
+}
 
 fn all_pointers(sheet: Sheet) -> List<Pointer> {
   var pointers = List<Pointer>()
@@ -29,6 +37,7 @@ fn all_pointers(sheet: Sheet) -> List<Pointer> {
         pointers.push(Pointer {
           subject: :pointer(figure.number, label.number),
           label: (figure_at, label_at),
+          label_box: label.box,
           segments: segments(line),
           box: line_bounds(line),
         })
@@ -71,4 +80,29 @@ fn Pointer.joined_segments(self, other: Pointer) -> Int {
   var count = 0
   while count < most and @segments[count].from == other.segments[count].from { count += 1 }
   count
+}
+
+fn obscured_lettering(sheet: Sheet, pointers: [Pointer]) -> List<Finding> {
+  lettering = sheet.marks().filter(mark => mark.letter_height is not none)
+  var findings = List<Finding>()
+  for at, mark in lettering {
+    for other in lettering[at + 1..] {
+      if mark.box.overlaps(other.box) {
+        findings.push(:overlapping_lettering(mark.subject, other.subject))
+      }
+    }
+
+    for pointer in pointers {
+      if pointer.runs_through(mark.box) {
+        findings.push(:pointer_through_lettering(pointer.subject, mark.subject))
+      }
+    }
+  }
+
+  findings
+}
+
+// A line may begin inside its own label's box, which often has some padding.
+fn Pointer.runs_through(self, box: Rect) -> Bool {
+  @box.overlaps(box) and box != @label_box and @segments.any(segment => segment.enters(box))
 }

@@ -57,3 +57,18 @@ test "a label needs a pointer line unless it's underlined" {
   expect messages([upper([])]) == ["label 10 in figure 1 has no pointer line, and isn't underlined"]
   expect messages([Label { ..upper([]), is_underlined: true }]) == []
 }
+
+test "labels may abut, but only overlap if the office allows it" {
+  expect messages([label("10", 60), label("12", 64)]) == []
+  crowded = [label("10", 60), label("12", 63.999)]
+  expect messages(crowded) == ["label 10 in figure 1 overlaps label 12 in figure 1"]
+  expect messages(crowded, Office { ..sample_office(), allows_obscured_lettering: true }) == []
+}
+
+test "a pointer line may begin inside its own label, but enter no other lettering" {
+  expect messages([upper([line([(44, 62), (80, 62)])])]) == []
+  expect messages([upper([line([(44, 64), (44, 100), (100, 147)])]), label("12", 80)]) == [
+    "the pointer line of 10 in figure 1 runs through the caption of figure 1",
+    "the pointer line of 10 in figure 1 runs through label 12 in figure 1",
+  ]
+}
