@@ -17,6 +17,10 @@ pub type Finding =
   | crossing_pointers(Subject, Subject)
   | overlapping_lettering(Subject, Subject)
   | pointer_through_lettering(pointer: Subject, lettering: Subject)
+  | repeated_figure(Number)
+  | no_caption(figure: Number)
+  | unwanted_caption(figure: Number)
+  | wrong_caption(figure: Number, caption: Name, expected: Text)
 
 pub Finding is Shown {
   fn text(self) -> Text {
@@ -40,6 +44,11 @@ pub Finding is Shown {
       :crossing_pointers(first, second) => "{first} crosses {second}"
       :overlapping_lettering(first, second) => "{first} overlaps {second}"
       :pointer_through_lettering(pointer, lettering) => "{pointer} runs through {lettering}"
+      :repeated_figure(number) => "more than one figure is numbered {number}"
+      :no_caption(figure) => "figure {figure} has no caption"
+      :unwanted_caption(figure) => "figure {figure} is the only figure, so it can't have a caption"
+      :wrong_caption(figure, caption, expected) =>
+        "figure {figure} is captioned \"{caption}\", and should be \"{expected}\""
     }
   }
 }

@@ -1,4 +1,5 @@
 // The library's entry point: checks a set of patent drawings against one office's rules.
+import ./captions { FigureIndex }
 import ./drawings { DrawingSet, Name }
 import ./findings { Finding }
 import ./layout { check_layout }
@@ -35,9 +36,12 @@ pub fn check(office: Office, set: DrawingSet) -> Report {
   }
 
   number_index = NumberIndex(set)
+  figure_index = FigureIndex(set)
   sheets = set.sheets.map(sheet => {
-    findings =
-      check_layout(office, sheet) + check_pointers(office, sheet) + number_index.check_sheet(sheet)
+    findings = check_layout(office, sheet)
+      + check_pointers(office, sheet)
+      + number_index.check_sheet(sheet)
+      + figure_index.check_sheet(office, sheet)
     SheetReport { findings }
   })
 

@@ -5,6 +5,8 @@ import ./geometry { Distance, Length, Rect }
 
 pub data Margins { top: Distance, left: Distance, right: Distance, bottom: Distance }
 
+pub type Prefixes = List<Name> where not it.is_empty(), "needs at least one prefix"
+
 pub data Office {
   name: Name,
   papers: List<Paper>,
@@ -12,6 +14,8 @@ pub data Office {
   min_letter_height: Length,
   allows_crossing_pointers: Bool = false,
   allows_obscured_lettering: Bool = false,
+  caption_prefixes: Prefixes = ["FIG.", "Fig."],
+  captions_lone_figure: Bool = true,  // If false, a set's only figure must have no caption.
 }
   where not papers.is_empty(), "needs at least one paper",
     papers.all(paper => margins.usable_area(paper) is not none),

@@ -9,6 +9,7 @@ expect sample_office().margins.usable_area(a4) == area(25, 25, 195, 287)
 expect sample_office().margins.usable_area(Paper { width: 40, height: 297 }) is none
 
 test "rules that make no sense are refused" {
+  expect refusal(`"name"`, `"caption_prefixes": [], "name"`) == "needs at least one prefix"
   expect refusal("3.2", "0") == "must be more than 0 and at most 1000000"
   expect refusal(`"top": 25`, `"top": -1`) == "must be 0 to 1000000"
   expect refusal(`"top": 25`, `"top": 280`) == "has a paper that its margins cover"
