@@ -27,11 +27,25 @@ pub data Label {
   is_underlined: Bool = false,  // It names the surface that it's on, so it needs no pointer line.
 } where letter_height <= max(box.width(), box.height()), "has letters larger than its box"
 
+// Marks where a section view is taken, with a name such as A-A or III-III.
+pub data SectionLine { name: Number, points: Line }
+
+// Names a section line, and the figure that it's drawn on.
+pub data Cut { figure: Number, line: Number }
+
+pub Cut is Json
+
+pub Cut is Shown {
+  fn text(self) -> Text { "section line {@line} of figure {@figure}" }
+}
+
 pub data Figure {
   number: Number,
   box: Area,  // Around the artwork. The labels and the caption may be outside it.
   caption: Lettering? = none,
   labels: List<Label> = [],
+  section_lines: List<SectionLine> = [],
+  section_of: Cut? = none,  // Where it's taken, if it's a section view.
 }
 
 pub data Sheet {
@@ -56,6 +70,7 @@ pub type Subject =
   | caption(figure: Number)
   | label(figure: Number, number: Number)
   | pointer(figure: Number, number: Number)
+  | section_line(Cut)
   | text(Name)
 
 pub Subject is Shown {
@@ -65,6 +80,7 @@ pub Subject is Shown {
       :caption(figure) => "the caption of figure {figure}"
       :label(figure, number) => "label {number} in figure {figure}"
       :pointer(figure, number) => "the pointer line of {number} in figure {figure}"
+      :section_line(cut) => "{cut}"
       :text(words) => "the text \"{words}\""
     }
   }
@@ -75,6 +91,10 @@ pub data Mark { subject: Subject, box: Rect, letter_height: Length? = none }
 
 fn Lettering.mark(self, take subject: Subject) -> Mark {
   Mark { subject, box: @box, letter_height: @letter_height }
+}
+
+fn SectionLine.mark(self, figure: Number) -> Mark {
+  Mark { subject: :section_line(Cut { figure, line: @name }), box: line_bounds(@points) }
 }
 
 fn Label.marks(self, figure: Number) -> List<Mark> {
@@ -101,7 +121,9 @@ fn Figure.marks(self) -> List<Mark> {
 
   var marks: List<Mark> = [Mark { subject: :artwork(@number), box: @box }]
   if @caption is some(caption) { marks.push(caption.mark(:caption(@number))) }
-  marks + @labels.flat_map(label => label.marks(@number))
+  marks
+    + @labels.flat_map(label => label.marks(@number))
+    + @section_lines.map(line => line.mark(@number))
 }
 
 pub fn Sheet.marks(self) -> List<Mark> {
@@ -136,6 +158,7 @@ spec fn Figure.is_within(self, area: Rect) -> Bool {
   area.contains(@box)
     and (if @caption is some(caption) { area.contains(caption.box) } else { true })
     and @labels.all(label => label.is_within(area))
+    and @section_lines.all(line => line.points.all(point => area.contains(point.box())))
 }
 
 spec fn Label.is_within(self, area: Rect) -> Bool {

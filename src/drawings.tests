@@ -1,4 +1,4 @@
-import ./samples { area, sample_set }
+import ./samples { area, line, sample_set }
 
 fn refusal(from: Str, to: Str) -> Text {
   _ = DrawingSet.from_json(json.encode(sample_set()).replace(from, to)) catch e {
@@ -28,6 +28,9 @@ expect refusal(`{"x":48.000,"y":62.000},`, "") == "needs at least two points"
 test "everything on a sheet is a mark" {
   var sheet = copy sample_set().sheets[0]
   sheet.texts.push(Lettering { text: "1/1", box: area(100, 26, 110, 31), letter_height: 5 })
+  sheet.figures[0].section_lines = [
+    SectionLine { name: "A-A", points: line([(99, 45), (99, 143)]) },
+  ]
   expect sheet.marks().map(mark => "{mark.subject}") == [
     "figure 1",
     "the caption of figure 1",
@@ -35,6 +38,7 @@ test "everything on a sheet is a mark" {
     "the pointer line of 10 in figure 1",
     "label 12 in figure 1",
     "the pointer line of 12 in figure 1",
+    "section line A-A of figure 1",
     `the text "1/1"`,
   ]
 }

@@ -1,5 +1,5 @@
 // What can be wrong with a set of drawings, and how each fault is put to the illustrator.
-import ./drawings { Name, Number, Paper, Subject }
+import ./drawings { Cut, Name, Number, Paper, Subject }
 import ./geometry { Length, Mm }
 
 pub type Side = top | left | right | bottom
@@ -21,6 +21,10 @@ pub type Finding =
   | no_caption(figure: Number)
   | unwanted_caption(figure: Number)
   | wrong_caption(figure: Number, caption: Name, expected: Text)
+  | no_section_view(Cut)
+  | no_section_line(view: Number, cut: Cut)
+  | section_of_itself(figure: Number)
+  | repeated_section_line(Cut)
 
 pub Finding is Shown {
   fn text(self) -> Text {
@@ -49,6 +53,10 @@ pub Finding is Shown {
       :unwanted_caption(figure) => "figure {figure} is the only figure, so it can't have a caption"
       :wrong_caption(figure, caption, expected) =>
         "figure {figure} is captioned \"{caption}\", and should be \"{expected}\""
+      :no_section_view(cut) => "no view shows {cut}"
+      :no_section_line(view, cut) => "figure {view} is taken along {cut}, which isn't drawn"
+      :section_of_itself(figure) => "figure {figure} is given as a section of itself"
+      :repeated_section_line(cut) => "{cut} is drawn more than once"
     }
   }
 }

@@ -6,6 +6,7 @@ import ./layout { check_layout }
 import ./numbers { NumberIndex, check_description }
 import ./office { Office }
 import ./pointers { check_pointers }
+import ./sections { SectionIndex }
 
 pub data SheetReport { findings: List<Finding> }
 
@@ -23,6 +24,7 @@ pub fn check(office: Office, set: DrawingSet) -> Report {
   claim every at, sheet in set.sheets {
     if result.sheets[at].is_ready() {
       layout.is_laid_out(office, sheet)
+        and sheet.figures.all(figure => sections.is_matched(set, figure))
         and sheet.figures.all(
           figure => figure.labels.all(label => numbers.matches_description(set, label))
         )
@@ -37,11 +39,13 @@ pub fn check(office: Office, set: DrawingSet) -> Report {
 
   number_index = NumberIndex(set)
   figure_index = FigureIndex(set)
+  section_index = SectionIndex(set)
   sheets = set.sheets.map(sheet => {
     findings = check_layout(office, sheet)
       + check_pointers(office, sheet)
       + number_index.check_sheet(sheet)
       + figure_index.check_sheet(office, sheet)
+      + section_index.check_sheet(sheet)
     SheetReport { findings }
   })
 
