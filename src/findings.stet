@@ -26,6 +26,11 @@ pub type Finding =
   | section_of_itself(figure: Number)
   | repeated_section_line(Cut)
 
+// Scaling and moving a whole sheet leaves every other fault as it is, and causes none.
+pub fn Finding.depends_on_scale(self) -> Bool {
+  self is :in_margin(_, _, _) | :small_lettering(_, _, _)
+}
+
 pub Finding is Shown {
   fn text(self) -> Text {
     match self {

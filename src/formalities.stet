@@ -7,13 +7,14 @@ import ./numbers { NumberIndex, check_description }
 import ./office { Office }
 import ./pointers { check_pointers }
 import ./sections { SectionIndex }
+import ./verdicts { Verdict, judge }
 
-pub data SheetReport { findings: List<Finding> }
+pub data SheetReport { verdict: Verdict, findings: List<Finding> }
 
 // `sheets` is in the order that they were supplied. `description` has the faults of no one sheet.
 pub data Report { office: Name, sheets: List<SheetReport>, description: List<Finding> }
 
-pub fn SheetReport.is_ready(self) -> Bool { @findings.is_empty() }
+pub fn SheetReport.is_ready(self) -> Bool { @verdict is :ready }
 
 pub fn Report.is_ready(self) -> Bool {
   @description.is_empty() and @sheets.all(sheet => sheet.is_ready())
@@ -21,6 +22,7 @@ pub fn Report.is_ready(self) -> Bool {
 
 pub fn check(office: Office, set: DrawingSet) -> Report {
   claim result.sheets.size == set.sheets.size
+  claim every at, sheet in set.sheets { result.sheets[at].verdict.scales_truly(office, sheet) }
   claim every at, sheet in set.sheets {
     if result.sheets[at].is_ready() {
       layout.is_laid_out(office, sheet)
@@ -46,7 +48,7 @@ pub fn check(office: Office, set: DrawingSet) -> Report {
       + number_index.check_sheet(sheet)
       + figure_index.check_sheet(office, sheet)
       + section_index.check_sheet(sheet)
-    SheetReport { findings }
+    SheetReport { verdict: judge(office, sheet, findings), findings }
   })
 
   Report { office: office.name, sheets, description: check_description(set) }

@@ -25,6 +25,7 @@ test "a set that needs correction exits with 1" with scenarios {
       Sheet 1: needs correction
         - the office doesn't accept paper of 200 mm by 297 mm
         - figure 1 reaches 5 mm into the right margin
+        Rescaling alone can't fix it.
       The set, for Sample office: needs correction
 
       """

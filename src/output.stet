@@ -1,13 +1,17 @@
 // Writes out a report.
 import printf
-import ./findings { Finding }
+import ./findings { Finding, in_mm }
 import ./formalities { Report }
+import ./geometry { Point }
+import ./scaling { Percent, Rescale }
+import ./verdicts { Verdict }
 
 pub fn as_text(report: Report) -> Text {
   var lines = List<Text>()
   for at, sheet in report.sheets {
     lines.push("Sheet {at + 1}: {status(sheet.is_ready())}")
     lines += bullets(sheet.findings)
+    lines += advice(sheet.verdict).map(line => "  {line}")
   }
 
   if not report.description.is_empty() {
@@ -26,3 +30,33 @@ fn status(is_ready: Bool) -> Str {
 }
 
 fn bullets(findings: [Finding]) -> List<Text> { findings.map(finding => "  - {finding}") }
+
+fn advice(verdict: Verdict) -> List<Text> {
+  match verdict {
+    :ready => []
+    :rescale(rescale, range) => [
+      "Rescaling alone fixes it, at any scale from {in_percent(range.smallest)} to {in_percent(range.largest)}.",
+      instruction(rescale),
+    ]
+    :no_scale_fits(range) => [
+      "Rescaling alone can't fix it.",
+      "The lettering needs at least {in_percent(range.smallest)}, and the margins allow at most {in_percent(range.largest)}.",
+    ]
+    :needs_editing => ["Rescaling alone can't fix it."]
+  }
+}
+
+fn instruction(rescale: Rescale) -> Text {
+  (from, to) = (position(rescale.from), position(rescale.to))
+  size = if rescale.scale == 100 {
+    "Keep the size"
+  } else {
+    "Scale everything to {in_percent(rescale.scale)}"
+  }
+
+  if rescale.from == rescale.to { return "{size}, and keep the top left corner at {from}." }
+  "{size}, and move the top left corner from {from} to {to}."
+}
+
+fn position(point: Point) -> Text { "({in_mm(point.x)}, {in_mm(point.y)})" }
+fn in_percent(scale: Percent) -> Text { "{scale.text().without_trailing_zeros()}%" }

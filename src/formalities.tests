@@ -1,0 +1,99 @@
+import ./drawings { Cut, Label, Lettering, Sheet }
+import ./geometry { Line, Mm, Point, Rect }
+import ./samples { area, line, sample_office, sample_set }
+import ./scaling { Rescale }
+
+fn verdict_on(take checked: Sheet) -> Verdict {
+  check(sample_office(), DrawingSet { ..sample_set(), sheets: [checked] }).sheets[0].verdict
+}
+
+expect check(sample_office(), sample_set()).is_ready()
+
+type Fault = paper | blank | crossing | overlap | undescribed | two_parts | caption | section
+
+test "rescaling isn't offered beside a fault that it wouldn't fix" {
+  var spoiled = sample_set().sheets[0]
+  edit only = spoiled.figures[0]
+  only.labels[0].letter_height = Mm(each(3, 4))
+  match each(Fault.all) {
+    :paper => spoiled.paper.width = 30
+    :blank => spoiled.figures = []
+    :crossing => only.labels[0].pointers = [line([(48, 62), (70, 100)])]
+    :overlap => only.labels[0].box = only.labels[1].box
+    :undescribed => only.labels[0].number = "99"
+    :two_parts => only.labels[0].part = "lever"
+    :caption => only.caption = none
+    :section => only.section_of = Cut { figure: "2", line: "A-A" }
+  }
+
+  expect verdict_on(spoiled) == :needs_editing
+}
+
+// These follow a suggestion as an illustrator would, rounding down to the nearest unit.
+fn moved_point(point: Point, by: Rescale) -> Point {
+  Point {
+    x: by.to.x + scaled(point.x - by.from.x, by),
+    y: by.to.y + scaled(point.y - by.from.y, by),
+  }
+}
+
+fn scaled(length: Mm, by: Rescale) -> Mm { Mm.units(length.units * by.scale.units / 10_000) }
+
+fn moved_box(box: Rect, by: Rescale) -> Rect {
+  near = moved_point(Point { x: box.left, y: box.top }, by)
+  far = moved_point(Point { x: box.right, y: box.bottom }, by)
+  area(near.x, near.y, far.x, far.y)
+}
+
+fn moved_text(text: Lettering, by: Rescale) -> Lettering {
+  Lettering { ..text, box: moved_box(text.box, by), letter_height: scaled(text.letter_height, by) }
+}
+
+fn rescaled(take changed: Sheet, by: Rescale) -> Sheet {
+  changed.texts = changed.texts.map(text => moved_text(text, by))
+  for edit drawn in changed.figures {
+    drawn.box = moved_box(drawn.box, by)
+    drawn.caption = drawn.caption.map(text => moved_text(text, by))
+    drawn.labels = drawn.labels.map(label => Label {
+      ..label,
+      box: moved_box(label.box, by),
+      letter_height: scaled(label.letter_height, by),
+      pointers: label.pointers.map(points => Line(points.map(point => moved_point(point, by)))),
+    })
+  }
+
+  changed
+}
+
+test "following a suggestion makes the sheet ready, and no scale outside its range does" {
+  var drawn = copy sample_set().sheets[0]
+  drawn.figures[0].box =
+    area(Mm(each(-7, 25, 60)), Mm(each(3, 50)), Mm(each(140, 196, 250)), Mm(each(140, 301)))
+  drawn.figures[0].labels[0].letter_height = Mm.units(each(1500, 2900, 3200, 4000))
+  drawn.texts = [
+    Lettering { text: "1/1", box: area(100, 20, 110, 25), letter_height: Mm(each(3, 5)) },
+  ]
+  range = match verdict_on(drawn) {
+    :rescale(rescale, range) => {
+      expect verdict_on(rescaled(drawn, rescale)) == :ready
+      range
+    }
+    :no_scale_fits(range) => range
+    :ready | :needs_editing => panic("its number is in the margin, and only its scale is at fault")
+  }
+
+  // If a scale fits anywhere, it fits in the top left corner.
+  box = drawn.figures[0].box
+  from = Point { x: min(box.left, 40), y: min(box.top, 20) }
+  for scale in [range.smallest - 0.01, range.smallest, 100, range.largest, range.largest + 0.02] {
+    tried = rescaled(drawn, Rescale { scale, from, to: Point { x: 25, y: 25 } })
+    expect (verdict_on(tried) == :ready) == (range.smallest <= scale <= range.largest)
+  }
+}
+
+test "any set that can be supplied gets a report" (set: DrawingSet) {
+  var on_a4 = copy set
+  for edit each_sheet in on_a4.sheets { each_sheet.paper = samples.a4 }
+  expect check(sample_office(), set).sheets.size == set.sheets.size
+  expect check(sample_office(), on_a4).sheets.size == set.sheets.size
+}
