@@ -26,10 +26,30 @@ pub type Finding =
   | section_of_itself(figure: Number)
   | repeated_section_line(Cut)
 
-// Scaling and moving a whole sheet leaves every other fault as it is, and causes none.
-pub fn Finding.depends_on_scale(self) -> Bool {
-  self is :in_margin(_, _, _) | :small_lettering(_, _, _)
+pub type Rule = paper | margins | lettering | pointers | numbers | figures | sections
+
+pub fn Finding.rule(self) -> Rule {
+  match self {
+    :wrong_paper(..) => :paper
+    :in_margin(..) => :margins
+    :small_lettering(..) | :overlapping_lettering(..) | :pointer_through_lettering(..) => :lettering
+    :no_pointer(..) | :crossing_pointers(..) => :pointers
+    :undescribed_number(..) | :undrawn_number(..) | :ambiguous_label(..) | :ambiguous_number(..) =>
+      :numbers
+    :no_figure
+      | :repeated_figure(..)
+      | :no_caption(..)
+      | :unwanted_caption(..)
+      | :wrong_caption(..) => :figures
+    :no_section_view(..)
+      | :no_section_line(..)
+      | :section_of_itself(..)
+      | :repeated_section_line(..) => :sections
+  }
 }
+
+// Scaling and moving a whole sheet leaves every other fault as it is, and causes none.
+pub fn Finding.depends_on_scale(self) -> Bool { self is :in_margin(..) | :small_lettering(..) }
 
 pub Finding is Shown {
   fn text(self) -> Text {

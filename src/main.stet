@@ -12,6 +12,7 @@ import ./output
 data Options {
   office: cli.File,    // the office's rules, as JSON
   drawings: cli.File,  // the sheets and the described parts, as JSON
+  json: Bool,          // print the report as JSON
 }
 
 Options is cli.Cli { office as "OFFICE", drawings as "DRAWINGS" }
@@ -28,7 +29,8 @@ fn main() -> u8 {
   rules = Office.from_json(office_json) catch e { return stop(2, "{options.office.text()}: {e}") }
   set = DrawingSet.from_json(set_json) catch e { return stop(2, "{options.drawings.text()}: {e}") }
   report = formalities.check(rules, set)
-  io.write_stdout(output.as_text(report)) catch e { return stop(3, "the report was lost: {e}") }
+  written = if options.json { output.as_json(report) } else { output.as_text(report) }
+  io.write_stdout(written) catch e { return stop(3, "the report was lost: {e}") }
   if report.is_ready() { 0 } else { 1 }
 }
 

@@ -49,6 +49,14 @@ test "a number that's drawn nowhere holds up the set, but no sheet" with scenari
   })
 }
 
+test "--json prints the report as JSON" with scenarios {
+  sheets = `"sheets":[{"sheet":1,"ready":true,"findings":[]}]`
+  expected = json.pretty(`{"office":"Sample office","ready":true,` + sheets + `,"description":[]}`)
+  with_tool(() => {
+    expect run_command("office set --json") == CommandResult { stdout: expected + "\n" }
+  })
+}
+
 fn refused(message: Str) -> CommandResult {
   CommandResult { exit_code: 2, stderr: "formalities: {message}\n" }
 }

@@ -1,9 +1,10 @@
-// Writes out a report.
+// Writes out a report, as text for people or as JSON for other programs.
+import json { Json }
 import printf
 import ./findings { Finding, in_mm }
-import ./formalities { Report }
+import ./formalities { Report, SheetReport }
 import ./geometry { Point }
-import ./scaling { Percent, Rescale }
+import ./scaling { Percent, Rescale, ScaleRange }
 import ./verdicts { Verdict }
 
 pub fn as_text(report: Report) -> Text {
@@ -60,3 +61,46 @@ fn instruction(rescale: Rescale) -> Text {
 
 fn position(point: Point) -> Text { "({in_mm(point.x)}, {in_mm(point.y)})" }
 fn in_percent(scale: Percent) -> Text { "{scale.text().without_trailing_zeros()}%" }
+
+data FindingJson { rule: Text, message: Text }
+
+data SheetJson {
+  sheet: Int,
+  ready: Bool,
+  findings: List<FindingJson>,
+  rescale: Rescale?,
+  scale_range: ScaleRange?,
+}
+
+data ReportJson is Json {
+  office: Text,
+  ready: Bool,
+  sheets: List<SheetJson>,
+  description: List<FindingJson>,
+}
+
+pub fn as_json(report: Report) -> Text {
+  written = json.encode(ReportJson {
+    office: report.office,
+    ready: report.is_ready(),
+    sheets: List.filled_by(report.sheets.size, at => sheet_json(at + 1, report.sheets[at])),
+    description: report.description.map(finding_json),
+  })
+
+  json.pretty(written) + "\n"
+}
+
+fn sheet_json(number: Int, sheet: SheetReport) -> SheetJson {
+  (rescale, scale_range): (Rescale?, ScaleRange?) = match sheet.verdict {
+    :rescale(suggested, range) => (suggested, range)
+    :no_scale_fits(range) => (none, range)
+    :ready | :needs_editing => (none, none)
+  }
+
+  findings = sheet.findings.map(finding_json)
+  SheetJson { sheet: number, ready: sheet.is_ready(), findings, rescale, scale_range }
+}
+
+fn finding_json(finding: Finding) -> FindingJson {
+  FindingJson { rule: finding.rule().name, message: "{finding}" }
+}

@@ -23,3 +23,16 @@ test "the advice says how to rescale, or why no scale fits" {
     "The lettering needs at least 106.67%, and the margins allow at most 106.25%.",
   ]
 }
+
+test "JSON has the findings, and a rescale only if one fixes the sheet" {
+  expected = [
+    `{"office":"Sample office","ready":false,"sheets":[{"sheet":1,"ready":false,"findings":[`,
+    `{"rule":"margins","message":"figure 1 reaches 5 mm into the right margin"}],`,
+    `"rescale":{"scale":100.00,"from":{"x":40.000,"y":50.000},"to":{"x":35.000,"y":50.000}},`,
+    `"scale_range":{"smallest":80.00,"largest":106.25}}],"description":[]}`,
+  ]
+  expect as_json(report_with(area(60, 50, 200, 140), 4)) == json.pretty(expected.join("")) + "\n"
+
+  stuck = as_json(report_with(area(60, 50, 200, 140), 3))
+  expect stuck.contains(`"scale_range"`) and not stuck.contains(`"rescale"`)
+}

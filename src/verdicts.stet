@@ -24,7 +24,7 @@ pub spec fn Verdict.scales_truly(self, office: Office, sheet: Sheet) -> Bool {
 pub fn judge(office: Office, sheet: Sheet, findings: [Finding]) -> Verdict {
   claim (result is :ready) == findings.is_empty()
   claim (result is :needs_editing)
-    == findings.any(finding => finding is not :in_margin(_, _, _) | :small_lettering(_, _, _))
+    == findings.any(finding => finding is not :in_margin(..) | :small_lettering(..))
   claim result.scales_truly(office, sheet)
 
   if findings.is_empty() { return :ready }
