@@ -18,3 +18,25 @@
 6. A sheet is never ready with something in a margin, lettering that's too small, or pointer lines
    that cross where the office forbids it.
 7. A sheet is never ready with a section line that has no view, or a section view that has no line.
+
+## Other rules
+- Numbers of parts and figures, and names of section lines, are compared exactly: 12a isn't 12A.
+- Parts' names are compared without regard to case or spacing. "Arm" and "arms" are two parts.
+- A label that contradicts the description holds up its own sheet only. A number that the
+  description gives to two parts holds up every sheet that shows it.
+- Only a label counts as drawing a number. A caption or another text doesn't.
+- Touching a margin, lettering of exactly the minimum height, and boxes that abut are all allowed.
+- A paper has to be exactly one of the office's sizes, and turned sideways it's another size.
+- A sheet with no figure needs correction.
+- A label needs a pointer line unless it's underlined. Where a line begins and ends isn't checked.
+- One label's pointer lines may fork, if each is listed from the same first point. They may pass
+  through that label's own box.
+- Section lines may cross anything, and figures' boxes may overlap.
+- A caption is one of the office's prefixes and the figure's number. More may follow after a space.
+- No two figures have the same number. Their order isn't checked.
+- A section line may have several views, but a figure can't have two lines of the same name.
+- Scales go in steps of 0.01%. The suggestion is the scale nearest to 100%, with the shortest move.
+  Its "top left corner" is that of the box around everything on the sheet.
+- Input is refused, and not judged, if it has an unknown field, no sheet, a blank name, a number
+  with a space at either end, a box with no area, letters larger than both sides of their box, a
+  length beyond a kilometer, or an office's paper that its own margins cover.
