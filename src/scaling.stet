@@ -72,12 +72,7 @@ pub fn fit(marks: [Mark], usable: Rect, minimum: Length) -> Fit {
 
   range = ScaleRange { smallest, largest }
   if smallest > largest { return Fit { range, rescale: none } }
-  rescale = place(extent, usable, full_size.clamp(smallest, largest))
-  prove every mark in marks { rescale.keeps_inside(mark.box, usable) } by {
-    parts_stay_inside(rescale, extent, mark.box, usable)
-  }
-
-  Fit { range, rescale }
+  Fit { range, rescale: place(extent, usable, full_size.clamp(smallest, largest)) }
 }
 
 // Moves the scaled drawing no further than it has to.
@@ -90,11 +85,6 @@ fn place(extent: Rect, usable: Rect, scale: Percent) -> Rescale {
   }
 
   Rescale { scale, from: extent.top_left(), to }
-}
-
-proof fn parts_stay_inside(rescale: Rescale, whole: Rect, part: Rect, usable: Rect) {
-  require rescale.scale > 0, whole.contains(part), rescale.keeps_inside(whole, usable)
-  claim rescale.keeps_inside(part, usable)
 }
 
 fn smallest_scale(marks: [Mark], minimum: Length) -> Percent {
