@@ -98,26 +98,18 @@ fn SectionLine.mark(self, figure: Number) -> Mark {
 }
 
 fn Label.marks(self, figure: Number) -> List<Mark> {
-  claim every area: Rect {
-    if all_within(result, area) { @is_within(area) }
-  }
+  claim every area: Rect { all_within(result, area) == @is_within(area) }
 
-  claim every height: Length {
-    if all_as_high(result, height) { @has_letters_of(height) }
-  }
+  claim every height: Length { all_as_high(result, height) == @has_letters_of(height) }
 
   own = Mark { subject: :label(figure, @number), box: @box, letter_height: @letter_height }
   [own] + @pointers.map(line => Mark { subject: :pointer(figure, @number), box: line_bounds(line) })
 }
 
 fn Figure.marks(self) -> List<Mark> {
-  claim every area: Rect {
-    if all_within(result, area) { @is_within(area) }
-  }
+  claim every area: Rect { all_within(result, area) == @is_within(area) }
 
-  claim every height: Length {
-    if all_as_high(result, height) { @has_letters_of(height) }
-  }
+  claim every height: Length { all_as_high(result, height) == @has_letters_of(height) }
 
   var marks: List<Mark> = [Mark { subject: :artwork(@number), box: @box }]
   if @caption is some(caption) { marks.push(caption.mark(:caption(@number))) }
@@ -127,14 +119,10 @@ fn Figure.marks(self) -> List<Mark> {
 }
 
 pub fn Sheet.marks(self) -> List<Mark> {
-  // No ink and no lettering is left out.
-  claim every area: Rect {
-    if all_within(result, area) { @is_within(area) }
-  }
+  // No ink and no lettering is left out, and no mark reaches further or has smaller letters.
+  claim every area: Rect { all_within(result, area) == @is_within(area) }
 
-  claim every height: Length {
-    if all_as_high(result, height) { @has_letters_of(height) }
-  }
+  claim every height: Length { all_as_high(result, height) == @has_letters_of(height) }
 
   @figures.flat_map(figure => figure.marks()) + @texts.map(text => text.mark(:text(text.text)))
 }
