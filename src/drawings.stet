@@ -1,7 +1,7 @@
 // What the illustrator supplies: the sheets, and the parts that the description names.
 import json { Json }
 import unicode
-import ./geometry { Length, Line, Rect, line_bounds }
+import ./geometry { Length, Line, Placement, Rect, Scale, line_bounds, line_is_within }
 
 pub type Name = Text where not unicode.trim(it).is_empty(), "can't be blank"
 
@@ -98,18 +98,34 @@ fn SectionLine.mark(self, figure: Number) -> Mark {
 }
 
 fn Label.marks(self, figure: Number) -> List<Mark> {
-  claim every area: Rect { all_within(result, area) == @is_within(area) }
+  claim every area: Rect {
+    every placement: Placement {
+      all_within(result, area, placement) == @is_within(area, placement)
+    }
+  }
 
-  claim every height: Length { all_as_high(result, height) == @has_letters_of(height) }
+  claim every height: Length {
+    every scale: Scale {
+      all_as_high(result, height, scale) == @has_letters_of(height, scale)
+    }
+  }
 
   own = Mark { subject: :label(figure, @number), box: @box, letter_height: @letter_height }
   [own] + @pointers.map(line => Mark { subject: :pointer(figure, @number), box: line_bounds(line) })
 }
 
 fn Figure.marks(self) -> List<Mark> {
-  claim every area: Rect { all_within(result, area) == @is_within(area) }
+  claim every area: Rect {
+    every placement: Placement {
+      all_within(result, area, placement) == @is_within(area, placement)
+    }
+  }
 
-  claim every height: Length { all_as_high(result, height) == @has_letters_of(height) }
+  claim every height: Length {
+    every scale: Scale {
+      all_as_high(result, height, scale) == @has_letters_of(height, scale)
+    }
+  }
 
   var marks: List<Mark> = [Mark { subject: :artwork(@number), box: @box }]
   if @caption is some(caption) { marks.push(caption.mark(:caption(@number))) }
@@ -119,48 +135,70 @@ fn Figure.marks(self) -> List<Mark> {
 }
 
 pub fn Sheet.marks(self) -> List<Mark> {
-  // No ink and no lettering is left out, and no mark reaches further or has smaller letters.
-  claim every area: Rect { all_within(result, area) == @is_within(area) }
-
-  claim every height: Length { all_as_high(result, height) == @has_letters_of(height) }
+  claim @is_measured_by(result)
 
   @figures.flat_map(figure => figure.marks()) + @texts.map(text => text.mark(:text(text.text)))
 }
 
-pub spec fn all_within(marks: [Mark], area: Rect) -> Bool {
-  every mark in marks { area.contains(mark.box) }
+// No ink and no lettering is left out, and no mark reaches further or has smaller letters.
+pub spec fn Sheet.is_measured_by(self, marks: [Mark]) -> Bool {
+  (every area: Rect {
+    every placement: Placement {
+      all_within(marks, area, placement) == @is_within(area, placement)
+    }
+  })
+    and (every height: Length {
+      every scale: Scale {
+        all_as_high(marks, height, scale) == @has_letters_of(height, scale)
+      }
+    })
 }
 
-pub spec fn all_as_high(marks: [Mark], minimum: Length) -> Bool {
+pub spec fn all_within(marks: [Mark], area: Rect, placement: Placement) -> Bool {
+  every mark in marks { mark.box.is_within(area, placement) }
+}
+
+pub spec fn all_as_high(marks: [Mark], minimum: Length, scale: Scale) -> Bool {
   every mark in marks {
-    if mark.letter_height is some(height) { height >= minimum }
+    if mark.letter_height is some(height) { is_as_high(height, minimum, scale) }
   }
 }
 
+spec fn is_as_high(height: Length, minimum: Length, scale: Scale) -> Bool {
+  height.units * scale >= minimum.units * 10_000
+}
+
 // The same two rules, in terms of what the illustrator supplied.
-pub spec fn Sheet.is_within(self, area: Rect) -> Bool {
-  @figures.all(figure => figure.is_within(area)) and @texts.all(text => area.contains(text.box))
+pub spec fn Sheet.fits(self, area: Rect, minimum: Length, placement: Placement) -> Bool {
+  @is_within(area, placement) and @has_letters_of(minimum, placement.scale)
 }
 
-spec fn Figure.is_within(self, area: Rect) -> Bool {
-  area.contains(@box)
-    and (if @caption is some(caption) { area.contains(caption.box) } else { true })
-    and @labels.all(label => label.is_within(area))
-    and @section_lines.all(line => line.points.all(point => area.contains(point.box())))
+pub spec fn Sheet.is_within(self, area: Rect, placement: Placement) -> Bool {
+  @figures.all(figure => figure.is_within(area, placement))
+    and @texts.all(text => text.box.is_within(area, placement))
 }
 
-spec fn Label.is_within(self, area: Rect) -> Bool {
-  area.contains(@box) and @pointers.all(line => line.all(point => area.contains(point.box())))
+spec fn Figure.is_within(self, area: Rect, placement: Placement) -> Bool {
+  @box.is_within(area, placement)
+    and (if @caption is some(caption) { caption.box.is_within(area, placement) } else { true })
+    and @labels.all(label => label.is_within(area, placement))
+    and @section_lines.all(line => line_is_within(line.points, area, placement))
 }
 
-pub spec fn Sheet.has_letters_of(self, minimum: Length) -> Bool {
-  @figures.all(figure => figure.has_letters_of(minimum))
-    and @texts.all(text => text.letter_height >= minimum)
+spec fn Label.is_within(self, area: Rect, placement: Placement) -> Bool {
+  @box.is_within(area, placement) and @pointers.all(line => line_is_within(line, area, placement))
 }
 
-spec fn Figure.has_letters_of(self, minimum: Length) -> Bool {
-  (if @caption is some(caption) { caption.letter_height >= minimum } else { true })
-    and @labels.all(label => label.has_letters_of(minimum))
+pub spec fn Sheet.has_letters_of(self, minimum: Length, scale: Scale) -> Bool {
+  @figures.all(figure => figure.has_letters_of(minimum, scale))
+    and @texts.all(text => is_as_high(text.letter_height, minimum, scale))
 }
 
-spec fn Label.has_letters_of(self, minimum: Length) -> Bool { @letter_height >= minimum }
+spec fn Figure.has_letters_of(self, minimum: Length, scale: Scale) -> Bool {
+  (if @caption is some(caption) { is_as_high(caption.letter_height, minimum, scale) } else { true })
+    and @labels.all(label => label.has_letters_of(minimum, scale))
+}
+
+spec fn Label.has_letters_of(self, minimum: Length, scale: Scale) -> Bool {
+  is_as_high(@letter_height, minimum, scale)
+}

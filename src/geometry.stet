@@ -54,6 +54,26 @@ fn Rect.union(self, other: Rect) -> Rect {
 
 pub fn Point.box(self) -> Rect { Rect { left: @x, top: @y, right: @x, bottom: @y } }
 
+// In ten-thousandths, which are steps of 0.01%.
+pub type Scale = Int where it > 0
+
+// Scales a drawing about the sheet's corner, and shifts it. So that nothing is rounded, the shifts
+// are in ten-thousandths of Mm's unit.
+pub spec data Placement { scale: Scale, dx: Int, dy: Int }
+
+pub spec fn as_drawn() -> Placement { Placement { scale: 10_000, dx: 0, dy: 0 } }
+
+pub spec fn Rect.is_within(self, area: Rect, placement: Placement) -> Bool {
+  @left.units * placement.scale + placement.dx >= area.left.units * 10_000
+    and @right.units * placement.scale + placement.dx <= area.right.units * 10_000
+    and @top.units * placement.scale + placement.dy >= area.top.units * 10_000
+    and @bottom.units * placement.scale + placement.dy <= area.bottom.units * 10_000
+}
+
+pub spec fn line_is_within(line: Line, area: Rect, placement: Placement) -> Bool {
+  every point in line { point.box().is_within(area, placement) }
+}
+
 // The smallest box that contains them all.
 pub fn bounds(boxes: [Rect]) -> Rect {
   require not boxes.is_empty()
@@ -70,6 +90,11 @@ pub fn bounds(boxes: [Rect]) -> Rect {
 
 pub fn line_bounds(line: Line) -> Rect {
   claim every point in line { result.contains(point.box()) }
+  claim every area: Rect {
+    every placement: Placement {
+      result.is_within(area, placement) == line_is_within(line, area, placement)
+    }
+  }
 
   bounds(line.map(point => point.box()))
 }

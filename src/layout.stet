@@ -1,14 +1,13 @@
 // Checks a sheet's paper, margins and lettering.
 import ./drawings { Mark, Sheet }
 import ./findings { Finding, Side }
-import ./geometry { Length, Mm, Rect }
+import ./geometry { Length, Mm, Rect, as_drawn }
 import ./office { Office }
 
 pub spec fn is_laid_out(office: Office, sheet: Sheet) -> Bool {
   office.papers.has(sheet.paper)
     and office.margins.usable_area(sheet.paper) is some(usable)
-    and sheet.is_within(usable)
-    and sheet.has_letters_of(office.min_letter_height)
+    and sheet.fits(usable, office.min_letter_height, as_drawn())
 }
 
 pub fn check_layout(office: Office, sheet: Sheet) -> List<Finding> {

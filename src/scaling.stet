@@ -1,6 +1,6 @@
 // Finds a scale and a place for a sheet's marks that satisfy both the margins and the lettering.
-import ./drawings { Mark }
-import ./geometry { Length, Mm, Point, Rect, bounds }
+import ./drawings { Mark, Sheet, all_as_high, all_within }
+import ./geometry { Length, Mm, Placement, Point, Rect, Scale, bounds }
 
 pub type Percent = Decimal(2)
 
@@ -12,47 +12,22 @@ pub data ScaleRange { smallest: Percent, largest: Percent }
 // Select everything on the sheet, scale it, and move its top left corner from `from` to `to`.
 pub data Rescale { scale: Percent, from: Point, to: Point }
 
-// Whether every mark meets both rules once it's scaled about the sheet's corner and shifted. So
-// that nothing is rounded, `scale` is in ten-thousandths, and the shifts in ten-thousandths of Mm's
-// unit.
-spec fn fits(marks: [Mark], usable: Rect, minimum: Length, scale: Int, dx: Int, dy: Int) -> Bool {
-  is_legible(marks, minimum, scale)
-    and marks.all(mark => lands_inside(mark.box, usable, scale, dx, dy))
-}
+spec fn Rescale.placement(self) -> Placement {
+  require @scale > 0
 
-spec fn is_legible(marks: [Mark], minimum: Length, scale: Int) -> Bool {
-  every mark in marks {
-    if mark.letter_height is some(height) { height.units * scale >= minimum.units * 10_000 }
+  Placement {
+    scale: @scale.units,
+    dx: @to.x.units * 10_000 - @from.x.units * @scale.units,
+    dy: @to.y.units * 10_000 - @from.y.units * @scale.units,
   }
 }
 
-spec fn lands_inside(box: Rect, usable: Rect, scale: Int, dx: Int, dy: Int) -> Bool {
-  box.left.units * scale + dx >= usable.left.units * 10_000
-    and box.right.units * scale + dx <= usable.right.units * 10_000
-    and box.top.units * scale + dy >= usable.top.units * 10_000
-    and box.bottom.units * scale + dy <= usable.bottom.units * 10_000
+pub spec fn Rescale.satisfies(self, sheet: Sheet, usable: Rect, minimum: Length) -> Bool {
+  @scale > 0 and sheet.fits(usable, minimum, @placement())
 }
 
-spec fn Rescale.keeps_inside(self, box: Rect, usable: Rect) -> Bool {
-  dx = @to.x.units * 10_000 - @from.x.units * @scale.units
-  dy = @to.y.units * 10_000 - @from.y.units * @scale.units
-  lands_inside(box, usable, @scale.units, dx, dy)
-}
-
-pub spec fn Rescale.satisfies(self, marks: [Mark], usable: Rect, minimum: Length) -> Bool {
-  @scale > 0
-    and is_legible(marks, minimum, @scale.units)
-    and marks.all(mark => @keeps_inside(mark.box, usable))
-}
-
-pub spec fn nothing_fits(marks: [Mark], usable: Rect, minimum: Length) -> Bool {
-  every scale: Int {
-    every dx: Int {
-      every dy: Int {
-        scale <= 0 or not fits(marks, usable, minimum, scale, dx, dy)
-      }
-    }
-  }
+pub spec fn nothing_fits(sheet: Sheet, usable: Rect, minimum: Length) -> Bool {
+  every placement: Placement { not sheet.fits(usable, minimum, placement) }
 }
 
 // `rescale` is the smallest change that works, or none if the range is empty.
@@ -60,8 +35,15 @@ pub data Fit { range: ScaleRange, rescale: Rescale? }
 
 // The marks have to cover some area, as those of any figure do.
 pub fn fit(marks: [Mark], usable: Rect, minimum: Length) -> Fit {
-  claim if result.rescale is some(rescale) { rescale.satisfies(marks, usable, minimum) }
-  claim if result.rescale is none { nothing_fits(marks, usable, minimum) }
+  claim every sheet: Sheet {
+    if sheet.is_measured_by(marks) {
+      if result.rescale is some(rescale) {
+        rescale.satisfies(sheet, usable, minimum)
+      } else {
+        nothing_fits(sheet, usable, minimum)
+      }
+    }
+  }
 
   extent = bounds(marks.map(mark => mark.box))
   smallest = smallest_scale(marks, minimum)
@@ -70,6 +52,16 @@ pub fn fit(marks: [Mark], usable: Rect, minimum: Length) -> Fit {
     largest_scale(extent.height(), usable.height()),
   )
 
+  prove every area: Rect {
+    every placement: Placement {
+      all_within(marks, area, placement) == extent.is_within(area, placement)
+    }
+  }
+
+  prove every placement: Placement {
+    if extent.is_within(usable, placement) { placement.scale <= largest.units }
+  }
+
   range = ScaleRange { smallest, largest }
   if smallest > largest { return Fit { range, rescale: none } }
   Fit { range, rescale: place(extent, usable, full_size.clamp(smallest, largest)) }
@@ -77,7 +69,8 @@ pub fn fit(marks: [Mark], usable: Rect, minimum: Length) -> Fit {
 
 // Moves the scaled drawing no further than it has to.
 fn place(extent: Rect, usable: Rect, scale: Percent) -> Rescale {
-  claim result.scale == scale and result.keeps_inside(extent, usable)
+  require scale > 0
+  claim result.scale == scale and extent.is_within(usable, result.placement())
 
   to = Point {
     x: extent.left.clamp(usable.left, usable.right - room_needed(extent.width(), scale)),
@@ -89,8 +82,8 @@ fn place(extent: Rect, usable: Rect, scale: Percent) -> Rescale {
 
 fn smallest_scale(marks: [Mark], minimum: Length) -> Percent {
   claim result > 0
-  claim every scale: Int {
-    if scale > 0 { is_legible(marks, minimum, scale) == (scale >= result.units) }
+  claim every scale: Scale {
+    all_as_high(marks, minimum, scale) == (scale >= result.units)
   }
 
   lowest = marks.filter_map(mark => mark.letter_height).min() else return Percent.units(1)

@@ -14,9 +14,9 @@ pub type Verdict =
 pub spec fn Verdict.scales_truly(self, office: Office, sheet: Sheet) -> Bool {
   match self {
     :rescale(rescale, _) => office.margins.usable_area(sheet.paper) is some(usable)
-      and rescale.satisfies(sheet.marks(), usable, office.min_letter_height)
+      and rescale.satisfies(sheet, usable, office.min_letter_height)
     :no_scale_fits(_) => office.margins.usable_area(sheet.paper) is some(usable)
-      and scaling.nothing_fits(sheet.marks(), usable, office.min_letter_height)
+      and scaling.nothing_fits(sheet, usable, office.min_letter_height)
     :ready | :needs_editing => true
   }
 }
