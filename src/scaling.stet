@@ -1,6 +1,6 @@
 // Finds a scale and a place for a sheet's marks that satisfy both the margins and the lettering.
 import ./drawings { Mark, Sheet, all_as_high, all_within }
-import ./geometry { Length, Mm, Placement, Point, Rect, Scale, bounds }
+import ./geometry { Length, Mm, Placement, Point, Rect, Scale, as_drawn, bounds }
 
 pub type Percent = Decimal(2)
 
@@ -30,6 +30,45 @@ pub spec fn nothing_fits(sheet: Sheet, usable: Rect, minimum: Length) -> Bool {
   every placement: Placement { not sheet.fits(usable, minimum, placement) }
 }
 
+// The lettering is high enough at just the scales from `smallest` up. No scale above `largest` gets
+// inside the margins, wherever it's put, and each of the others does at a position that can be
+// given.
+pub spec fn ScaleRange.is_exact(self, sheet: Sheet, usable: Rect, minimum: Length) -> Bool {
+  @smallest > 0
+    and @largest >= 0
+    and (every scale: Scale {
+      sheet.has_letters_of(minimum, scale) == (scale >= @smallest.units)
+    })
+    and (every placement: Placement {
+      if sheet.is_within(usable, placement) { placement.scale <= @largest.units }
+    })
+    and (every scale: Percent {
+      if 0 < scale <= @largest { has_room(sheet, usable, scale) }
+    })
+}
+
+pub spec fn ScaleRange.is_nearest_full_size(self, scale: Percent) -> Bool {
+  @smallest <= scale <= @largest
+    and (scale <= 100 or scale == @smallest)
+    and (scale >= 100 or scale == @largest)
+}
+
+spec fn has_room(sheet: Sheet, usable: Rect, scale: Percent) -> Bool {
+  any rescale: Rescale {
+    rescale.scale == scale and scale > 0 and sheet.is_within(usable, rescale.placement())
+  }
+}
+
+// Whether it's the top left corner of the smallest box around everything on the sheet.
+pub spec fn is_corner_of(corner: Point, sheet: Sheet) -> Bool {
+  (any box: Rect {
+    sheet.is_within(box, as_drawn()) and box.top_left() == corner
+  })
+    and (every box: Rect {
+      if sheet.is_within(box, as_drawn()) { box.left <= corner.x and box.top <= corner.y }
+    })
+}
+
 // `rescale` is the smallest change that works, or none if the range is empty.
 pub data Fit { range: ScaleRange, rescale: Rescale? }
 
@@ -38,12 +77,19 @@ pub fn fit(marks: [Mark], usable: Rect, minimum: Length) -> Fit {
   claim every sheet: Sheet {
     if sheet.is_measured_by(marks) {
       if result.rescale is some(rescale) {
-        rescale.satisfies(sheet, usable, minimum)
+        rescale.satisfies(sheet, usable, minimum) and is_corner_of(rescale.from, sheet)
       } else {
         nothing_fits(sheet, usable, minimum)
       }
     }
   }
+
+  claim every sheet: Sheet {
+    if sheet.is_measured_by(marks) { result.range.is_exact(sheet, usable, minimum) }
+  }
+
+  claim (result.rescale is none) == (result.range.smallest > result.range.largest)
+  claim if result.rescale is some(rescale) { result.range.is_nearest_full_size(rescale.scale) }
 
   extent = bounds(marks.map(mark => mark.box))
   smallest = smallest_scale(marks, minimum)
@@ -62,6 +108,18 @@ pub fn fit(marks: [Mark], usable: Rect, minimum: Length) -> Fit {
     if extent.is_within(usable, placement) { placement.scale <= largest.units }
   }
 
+  // A scale that fits anywhere fits in the top left corner.
+  prove every sheet: Sheet {
+    every scale: Percent {
+      if sheet.is_measured_by(marks) and 0 < scale <= largest { has_room(sheet, usable, scale) }
+    }
+  } by {
+    cornered = Rescale { scale, from: extent.top_left(), to: usable.top_left() }
+    prove extent.is_within(usable, cornered.placement())
+    prove all_within(marks, usable, cornered.placement())
+  }
+
+  prove all_within(marks, extent, as_drawn())
   range = ScaleRange { smallest, largest }
   if smallest > largest { return Fit { range, rescale: none } }
   Fit { range, rescale: place(extent, usable, full_size.clamp(smallest, largest)) }

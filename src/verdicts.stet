@@ -12,11 +12,16 @@ pub type Verdict =
 
 // Whether what the verdict says about rescaling is true of the sheet.
 pub spec fn Verdict.scales_truly(self, office: Office, sheet: Sheet) -> Bool {
+  usable = office.margins.usable_area(sheet.paper) else return self is :ready | :needs_editing
+  minimum = office.min_letter_height
   match self {
-    :rescale(rescale, _) => office.margins.usable_area(sheet.paper) is some(usable)
-      and rescale.satisfies(sheet, usable, office.min_letter_height)
-    :no_scale_fits(_) => office.margins.usable_area(sheet.paper) is some(usable)
-      and scaling.nothing_fits(sheet, usable, office.min_letter_height)
+    :rescale(rescale, range) => rescale.satisfies(sheet, usable, minimum)
+      and scaling.is_corner_of(rescale.from, sheet)
+      and range.is_exact(sheet, usable, minimum)
+      and range.is_nearest_full_size(rescale.scale)
+    :no_scale_fits(range) => scaling.nothing_fits(sheet, usable, minimum)
+      and range.is_exact(sheet, usable, minimum)
+      and range.smallest > range.largest
     :ready | :needs_editing => true
   }
 }
