@@ -1,4 +1,5 @@
 // Exact plane geometry, in millimeters from a sheet's top left corner. y grows downward.
+part proofs/geometry
 
 pub type Mm = Decimal(3)
 
@@ -114,8 +115,35 @@ fn Segment.turn(self, point: Point) -> Int {
   (forward - backward).sign()
 }
 
+// How far to go along each of two segments: `first / whole` and `second / whole` of the way.
+spec data Fractions { first: Int, second: Int, whole: Int }
+
+spec fn Fractions.are_proper(self) -> Bool {
+  @whole > 0 and 0 <= @first <= @whole and 0 <= @second <= @whole
+}
+
+spec fn Fractions.mark_one_point(self, a: Segment, b: Segment) -> Bool {
+  @are_proper()
+    and along(a.from.x, a.to.x, @first, @whole) == along(b.from.x, b.to.x, @second, @whole)
+    and along(a.from.y, a.to.y, @first, @whole) == along(b.from.y, b.to.y, @second, @whole)
+}
+
+// It's multiplied by `whole`, so that nothing is rounded.
+spec fn along(from: Coordinate, to: Coordinate, share: Int, whole: Int) -> Int {
+  from.units * whole + (to.units - from.units) * share
+}
+
+pub spec fn Segment.shares_point_with(self, other: Segment) -> Bool {
+  opaque
+  any at: Fractions { at.mark_one_point(self, other) }
+}
+
 // Whether the two share any point, even an end.
 pub fn Segment.meets(self, other: Segment) -> Bool {
+  claim result == @shares_point_with(other)
+
+  proof sharing_is_straddling(self, other)
+
   // The boxes settle the case where all four ends are in one line.
   @box().touches(other.box())
     and @turn(other.from) * @turn(other.to) <= 0
