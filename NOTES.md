@@ -7,6 +7,7 @@
   a move. Figures aren't scaled or moved one by one, and the paper stays the same.
 - **Do pointer lines that only touch count as crossing?** Yes, since a reader can't tell which
   goes where.
+- **May a pointer line cross itself?** Yes. Only two different lines count as crossing.
 - **May one part name have two numbers?** Yes. "Screw 12" and "screw 14" may be two screws.
 
 ## Rules that must always hold
@@ -29,7 +30,8 @@
 - A paper has to be exactly one of the office's sizes, and turned sideways it's another size.
 - A sheet with no figure needs correction.
 - A label needs a pointer line unless it's underlined. Where a line begins and ends isn't checked.
-- One label's pointer lines may fork, if each is listed from the same first point. They may pass
+- One label's pointer lines may fork, if each is listed from the same first point. Once they've
+  parted, neither may meet the other again, even on the stretch that they shared. They may pass
   through that label's own box.
 - Section lines may cross anything, and figures' boxes may overlap.
 - A caption is one of the office's prefixes and the figure's number. More may follow after a space.

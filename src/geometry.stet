@@ -106,6 +106,9 @@ pub fn segments(line: Line) -> List<Segment> {
   List.filled_by(line.size - 1, at => Segment { from: line[at], to: line[at + 1] })
 }
 
+// Its first point, as a segment of no length.
+pub fn Segment.start(self) -> Segment { Segment { from: @from, to: @from } }
+
 fn Segment.box(self) -> Rect { @from.box().union(@to.box()) }
 
 // Which side of the segment's line a point is on: -1 or 1, or 0 if it's on that line.

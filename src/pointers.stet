@@ -62,24 +62,28 @@ fn crossings(pointers: [Pointer]) -> List<Finding> {
 }
 
 fn Pointer.crosses(self, other: Pointer) -> Bool {
-  if not @box.touches(other.box) { return false }
-  joined = @joined_segments(other)
-  for at, segment in @segments {
-    apart = if at < joined { other.segments[joined..] } else { other.segments[..] }
-    if apart.any(each => segment.meets(each)) { return true }
+  @box.touches(other.box) and segments_cross(@segments, other.segments, @label == other.label)
+}
+
+// Two lines of one label may set out together and then fork. Two of their segments are joined, and
+// meant to meet, if the lines haven't parted on the way to them.
+fn segments_cross(first: [Segment], second: [Segment], may_fork: Bool) -> Bool {
+  if not may_fork {
+    return first.any(one => second.any(other => one.meets(other)))
+  }
+
+  // For each of the second line's segments, whether it's joined to the latest of the first's.
+  var is_joined = List.filled(second.size, false)
+  for at, one in first {
+    for other_at, other in second {
+      is_joined[other_at] = (at == 0 and other_at == 0 and one.from == other.from)
+        or (is_joined[other_at] and other.meets(one.start()))
+        or (other_at > 0 and is_joined[other_at - 1] and one.meets(other.start()))
+      if not is_joined[other_at] and one.meets(other) { return true }
+    }
   }
 
   false
-}
-
-// Two lines of one label may set out together and then fork. This counts the segments up to and
-// including the fork, which are meant to meet.
-fn Pointer.joined_segments(self, other: Pointer) -> Int {
-  if @label != other.label { return 0 }
-  most = min(@segments.size, other.segments.size)
-  var count = 0
-  while count < most and @segments[count].from == other.segments[count].from { count += 1 }
-  count
 }
 
 fn obscured_lettering(sheet: Sheet, pointers: [Pointer]) -> List<Finding> {

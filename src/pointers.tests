@@ -41,6 +41,28 @@ test "a label's own lines may fan out or fork, but not cross" {
     == [crossing("10", "10")]
 }
 
+// Lists a label's two lines in either order.
+fn forked(one: Line, other: Line) -> List<Text> {
+  messages([upper(if each(true, false) { [one, other] } else { [other, one] })])
+}
+
+test "a branch may not turn back across the stretch that it shared" {
+  trunk = line([(48, 62), (70, 62), (70, 70), (80, 70)])
+  expect forked(trunk, line([(48, 62), (70, 62), (70, 70), (60, 55)])) == [crossing("10", "10")]
+  expect forked(trunk, line([(48, 62), (70, 62), (70, 70), (60, 62.001)])) == []
+}
+
+test "a branch may leave from the middle of a straight line, but not come back to it" {
+  straight = line([(48, 62), (88, 62)])
+  expect forked(straight, line([(48, 62), (60, 62), (70, 70)])) == []
+  expect forked(straight, line([(48, 62), (48, 62), (55, 62), (60, 62), (70, 70)])) == []
+  expect forked(straight, line([(48, 62), (60, 62), (70, 70), (80, 62)])) == [crossing("10", "10")]
+}
+
+test "a branch has to be listed from the same first point" {
+  expect forked(line([(48, 62), (88, 62)]), line([(60, 62), (70, 70)])) == [crossing("10", "10")]
+}
+
 test "lines of two labels may not set out together, even with the same number" {
   twin = Label { ..lower([line([(48, 62), (88, 62)])]), number: "10" }
   expect messages([upper([falling]), twin]) == [crossing("10", "10")]
