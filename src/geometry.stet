@@ -102,7 +102,17 @@ pub fn line_bounds(line: Line) -> Rect {
 
 pub data Segment { from: Point, to: Point }
 
+pub spec fn pieces(line: Line) -> [Segment] {
+  range_list(0, line.size - 1).map(at => Segment { from: line[at], to: line[at + 1] })
+}
+
+pub spec fn Rect.holds(self, segment: Segment) -> Bool {
+  @contains(segment.from.box()) and @contains(segment.to.box())
+}
+
 pub fn segments(line: Line) -> List<Segment> {
+  claim result == pieces(line)
+
   List.filled_by(line.size - 1, at => Segment { from: line[at], to: line[at + 1] })
 }
 
@@ -151,6 +161,19 @@ pub fn Segment.meets(self, other: Segment) -> Bool {
   @box().touches(other.box())
     and @turn(other.from) * @turn(other.to) <= 0
     and other.turn(@from) * other.turn(@to) <= 0
+}
+
+pub proof fn sharing_is_mutual(a: Segment, b: Segment) {
+  claim a.shares_point_with(b) == b.shares_point_with(a)
+
+  prove a.meets(b) == b.meets(a)
+}
+
+pub proof fn sharing_needs_touching(a: Segment, b: Segment, around_a: Rect, around_b: Rect) {
+  require around_a.holds(a), around_b.holds(b)
+  claim if a.shares_point_with(b) { around_a.touches(around_b) }
+
+  sharing_is_straddling(a, b)
 }
 
 // Whether the segment gets past the box's edge.

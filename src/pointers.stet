@@ -1,13 +1,75 @@
 // Checks that each label on a sheet has a pointer line, that no two of those cross, and that
 // nothing obscures the lettering.
-import ./drawings { Sheet, Subject }
+part proofs/pointers
+
+import ./drawings { Label, Sheet, Subject }
 import ./findings { Finding }
-import ./geometry { Rect, Segment, line_bounds, segments }
+import ./geometry { Line, Rect, Segment, line_bounds, pieces, segments }
 import ./office { Office }
 
+// Where a pointer line is listed on its sheet. Numbers wouldn't do, since one may be drawn twice.
+data Listing { figure: Size, label: Size, line: Size }
+
+fn Listing.new(figure: Size, label: Size, line: Size) -> Listing { Listing { figure, label, line } }
+
+spec fn Listing.is_on(self, sheet: Sheet) -> Bool {
+  @figure < sheet.figures.size
+    and @label < sheet.figures[@figure].labels.size
+    and @line < sheet.figures[@figure].labels[@label].pointers.size
+}
+
+spec fn Listing.label_on(self, sheet: Sheet) -> Label {
+  require @is_on(sheet)
+
+  sheet.figures[@figure].labels[@label]
+}
+
+spec fn Listing.line_on(self, sheet: Sheet) -> Line {
+  require @is_on(sheet)
+
+  @label_on(sheet).pointers[@line]
+}
+
+spec fn share_label(a: Listing, b: Listing) -> Bool { a.figure == b.figure and a.label == b.label }
+
+pub spec fn has_crossing(sheet: Sheet) -> Bool {
+  any a: Listing {
+    any b: Listing { cross_on(sheet, a, b) }
+  }
+}
+
+spec fn cross_on(sheet: Sheet, a: Listing, b: Listing) -> Bool {
+  a != b
+    and a.is_on(sheet)
+    and b.is_on(sheet)
+    and lines_cross(pieces(a.line_on(sheet)), pieces(b.line_on(sheet)), share_label(a, b))
+}
+
+// Two lines cross if they share any point, except where those that may fork are still together.
+spec fn lines_cross(a: [Segment], b: [Segment], may_fork: Bool) -> Bool {
+  any i, one in a {
+    any j, other in b {
+      one.shares_point_with(other) and not (may_fork and are_together(a, b, i, j))
+    }
+  }
+}
+
+// Whether one path leads from the start of both lines to a[i] and b[j], without leaving either.
+spec fn are_together(a: [Segment], b: [Segment], i: Int, j: Int) -> Bool {
+  decreases max(i + j + 1, 0)
+
+  if not (0 <= i < a.size and 0 <= j < b.size) { return false }
+  if i == 0 and j == 0 { return a[0].from == b[0].from }
+  (b[j].shares_point_with(a[i].start()) and are_together(a, b, i - 1, j))
+    or (a[i].shares_point_with(b[j].start()) and are_together(a, b, i, j - 1))
+}
+
 pub fn check_pointers(office: Office, sheet: Sheet) -> List<Finding> {
+  claim if result.is_empty() { office.allows_crossing_pointers or not has_crossing(sheet) }
+
   var findings = missing_pointers(sheet)
   pointers = all_pointers(sheet)
+  proof pairs_cover_sheet(pointers, sheet)
   if not office.allows_crossing_pointers { findings += crossings(pointers) }
   if not office.allows_obscured_lettering { findings += obscured_lettering(sheet, pointers) }
   findings
@@ -20,23 +82,31 @@ fn missing_pointers(sheet: Sheet) -> List<Finding> {
   })
 }
 
-// `label` is the position of its figure and its label, since a number may be drawn twice.
 type Pointer {
   subject: Subject,
-  label: (Int, Int),
+  listing: Listing,
   label_box: Rect,
   segments: List<Segment>,
   box: Rect,
 }
+  claim every segment in @segments { @box.holds(segment) }
 
 fn all_pointers(sheet: Sheet) -> List<Pointer> {
+  claim are_all_listed(result, sheet)
+
   var pointers = List<Pointer>()
   for figure_at, figure in sheet.figures {
+    invariant are_listed_before(pointers, sheet, Listing(figure_at, 0, 0))
+
     for label_at, label in figure.labels {
-      for line in label.pointers {
+      invariant are_listed_before(pointers, sheet, Listing(figure_at, label_at, 0))
+
+      for line_at, line in label.pointers {
+        invariant are_listed_before(pointers, sheet, Listing(figure_at, label_at, line_at))
+
         pointers.push(Pointer {
           subject: :pointer(figure.number, label.number),
-          label: (figure_at, label_at),
+          listing: Listing(figure_at, label_at, line_at),
           label_box: label.box,
           segments: segments(line),
           box: line_bounds(line),
@@ -49,9 +119,16 @@ fn all_pointers(sheet: Sheet) -> List<Pointer> {
 }
 
 fn crossings(pointers: [Pointer]) -> List<Finding> {
+  claim result.is_empty() == not any_pair_crosses(pointers)
+
   var findings = List<Finding>()
   for at, first in pointers {
-    for second in pointers[at + 1..] {
+    invariant findings.is_empty() == every i in 0..at { is_clear_up_to(pointers, i, pointers.size) }
+
+    spec was_empty = findings.is_empty()
+    for _done, second in pointers[at + 1..] {
+      invariant findings.is_empty() == (was_empty and is_clear_up_to(pointers, at, at + 1 + _done))
+
       if first.crosses(second) {
         findings.push(:crossing_pointers(first.subject, second.subject))
       }
@@ -62,12 +139,26 @@ fn crossings(pointers: [Pointer]) -> List<Finding> {
 }
 
 fn Pointer.crosses(self, other: Pointer) -> Bool {
-  @box.touches(other.box) and segments_cross(@segments, other.segments, @label == other.label)
+  claim result == pair_crosses(self, other)
+
+  prove every one in @segments {
+    every each in other.segments {
+      if one.shares_point_with(each) { @box.touches(other.box) }
+    }
+  } by {
+    geometry.sharing_needs_touching(one, each, @box, other.box)
+  }
+
+  if not @box.touches(other.box) { return false }
+  may_fork = @listing.figure == other.listing.figure and @listing.label == other.listing.label
+  segments_cross(@segments, other.segments, may_fork)
 }
 
 // Two lines of one label may set out together and then fork. Two of their segments are joined, and
 // meant to meet, if the lines haven't parted on the way to them.
 fn segments_cross(first: [Segment], second: [Segment], may_fork: Bool) -> Bool {
+  claim result == lines_cross(first, second, may_fork)
+
   if not may_fork {
     return first.any(one => second.any(other => one.meets(other)))
   }
@@ -75,7 +166,24 @@ fn segments_cross(first: [Segment], second: [Segment], may_fork: Bool) -> Bool {
   // For each of the second line's segments, whether it's joined to the latest of the first's.
   var is_joined = List.filled(second.size, false)
   for at, one in first {
+    invariant is_joined.size == second.size
+    invariant every j, each in is_joined { each == are_together(first, second, at - 1, j) }
+    invariant every i in 0..at {
+      every j, each in second {
+        if first[i].shares_point_with(each) { are_together(first, second, i, j) }
+      }
+    }
+
     for other_at, other in second {
+      invariant is_joined.size == second.size
+      invariant every j, each in is_joined {
+        each == are_together(first, second, if j < other_at { at } else { at - 1 }, j)
+      }
+
+      invariant every j in 0..other_at {
+        if one.shares_point_with(second[j]) { are_together(first, second, at, j) }
+      }
+
       is_joined[other_at] = (at == 0 and other_at == 0 and one.from == other.from)
         or (is_joined[other_at] and other.meets(one.start()))
         or (other_at > 0 and is_joined[other_at - 1] and one.meets(other.start()))
