@@ -34,6 +34,7 @@ pub fn check(office: Office, set: DrawingSet) -> Report {
     }
   }
 
+  claim result.description.is_empty() == numbers.parts_match(set)
   claim if result.is_ready() {
     every part in set.parts {
       numbers.is_drawn(set, part.number) and numbers.only_names(set, part.number, part.name)

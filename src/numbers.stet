@@ -27,7 +27,22 @@ pub spec fn only_names(set: DrawingSet, number: Number, name: Name) -> Bool {
 
 pub spec fn matches_description(set: DrawingSet, label: Label) -> Bool {
   is_described(set, label.number)
+    and set.parts.all(
+      part => part.number != label.number or only_names(set, part.number, part.name)
+    )
     and (if label.part is some(name) { only_names(set, label.number, name) } else { true })
+}
+
+pub spec fn labels_match(set: DrawingSet, sheet: Sheet) -> Bool {
+  every figure in sheet.figures {
+    every label in figure.labels { matches_description(set, label) }
+  }
+}
+
+pub spec fn parts_match(set: DrawingSet) -> Bool {
+  every part in set.parts {
+    is_drawn(set, part.number) and only_names(set, part.number, part.name)
+  }
 }
 
 // The first name that a number was given, and the latest that's of another part.
@@ -38,10 +53,7 @@ fn Meaning.also_named(self, other: Name) -> Meaning {
 }
 
 fn meanings(parts: [Part]) -> Map<Number, Meaning> {
-  claim every number, _ in result {
-    any part in parts { part.number == number }
-  }
-
+  claim every number, meaning in result { meaning.is_given_by(parts, number) }
   claim every part in parts { is_recorded(result, part) }
 
   var found = Map<Number, Meaning>()
@@ -53,6 +65,12 @@ fn meanings(parts: [Part]) -> Map<Number, Meaning> {
   found
 }
 
+spec fn Meaning.is_given_by(self, parts: [Part], number: Number) -> Bool {
+  parts.any(part => part.number == number and part.name == @name)
+    and (@rival is none
+      or parts.any(part => part.number == number and part_key(part.name) != part_key(@name)))
+}
+
 spec fn is_recorded(found: Map<Number, Meaning>, part: Part) -> Bool {
   found.get(part.number) is some(meaning)
     and (meaning.rival is not none or part_key(meaning.name) == part_key(part.name))
@@ -62,7 +80,7 @@ spec fn is_recorded(found: Map<Number, Meaning>, part: Part) -> Bool {
 pub type NumberIndex { described: Map<Number, Meaning>, labeled: Map<Number, Meaning> }
 
 pub spec fn NumberIndex.is_of(self, set: DrawingSet) -> Bool {
-  (every number, _ in @described { is_described(set, number) })
+  (every number, meaning in @described { meaning.is_given_by(set.parts, number) })
     and (every part in set.parts { is_recorded(@described, part) })
 }
 
@@ -79,11 +97,7 @@ fn all_labels(set: DrawingSet) -> List<Label> {
 
 pub fn NumberIndex.check_sheet(self, sheet: Sheet) -> List<Finding> {
   claim every set: DrawingSet {
-    if @is_of(set) and result.is_empty() {
-      every figure in sheet.figures {
-        every label in figure.labels { matches_description(set, label) }
-      }
-    }
+    if @is_of(set) { result.is_empty() == labels_match(set, sheet) }
   }
 
   sheet.figures.flat_map(
@@ -95,7 +109,7 @@ pub fn NumberIndex.check_sheet(self, sheet: Sheet) -> List<Finding> {
 // others. Labels are only compared with each other where it's silent.
 fn NumberIndex.check_label(self, figure: Number, label: Label) -> List<Finding> {
   claim every set: DrawingSet {
-    if @is_of(set) and result.is_empty() { matches_description(set, label) }
+    if @is_of(set) { result.is_empty() == matches_description(set, label) }
   }
 
   var findings = List<Finding>()
@@ -110,26 +124,21 @@ fn NumberIndex.check_label(self, figure: Number, label: Label) -> List<Finding> 
 }
 
 fn drawn_numbers(set: DrawingSet) -> Set<Number> {
-  claim every number in result { is_drawn(set, number) }
+  claim every number: Number { result.has(number) == is_drawn(set, number) }
 
   Set.of(all_labels(set).map(label => label.number))
 }
 
 // Finds the faults that belong to no sheet.
 pub fn check_description(set: DrawingSet) -> List<Finding> {
-  claim if result.is_empty() {
-    every part in set.parts {
-      is_drawn(set, part.number) and only_names(set, part.number, part.name)
-    }
-  }
+  claim result.is_empty() == parts_match(set)
 
   drawn = drawn_numbers(set)
   described = meanings(set.parts)
   var findings = List<Finding>()
   for number, meaning in described {
-    invariant if findings.is_empty() {
-      every done, its in described { _rest.has(done) or (drawn.has(done) and its.rival is none) }
-    }
+    invariant findings.is_empty()
+      == every done, its in described { _rest.has(done) or (drawn.has(done) and its.rival is none) }
 
     if not drawn.has(number) { findings.push(:undrawn_number(number, meaning.name)) }
     if meaning.rival is some(rival) {

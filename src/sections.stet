@@ -1,12 +1,14 @@
 // Cross-checks section views with the lines that they're taken along, across all the sheets.
-import ./drawings { Cut, DrawingSet, Figure, Sheet }
+import ./drawings { Cut, DrawingSet, Figure, SectionLine, Sheet }
 import ./findings { Finding }
+
+spec fn has_line_for(figure: Figure, cut: Cut) -> Bool {
+  figure.number == cut.figure and figure.section_lines.any(line => line.name == cut.line)
+}
 
 spec fn is_marked(set: DrawingSet, cut: Cut) -> Bool {
   any sheet in set.sheets {
-    any figure in sheet.figures {
-      figure.number == cut.figure and figure.section_lines.any(line => line.name == cut.line)
-    }
+    any figure in sheet.figures { has_line_for(figure, cut) }
   }
 }
 
@@ -26,24 +28,63 @@ pub spec fn is_matched(set: DrawingSet, figure: Figure) -> Bool {
     })
 }
 
+spec fn have_distinct_names(lines: [SectionLine]) -> Bool {
+  every i, first in lines {
+    every j, second in lines { i == j or first.name != second.name }
+  }
+}
+
+pub spec fn sections_match(set: DrawingSet, sheet: Sheet) -> Bool {
+  every figure in sheet.figures {
+    is_matched(set, figure) and have_distinct_names(figure.section_lines)
+  }
+}
+
 // The cuts that are marked by a line, and those that are shown by a view.
 pub type SectionIndex { marked: Set<Cut>, shown: Set<Cut> }
 
 pub spec fn SectionIndex.is_of(self, set: DrawingSet) -> Bool {
-  (every cut in @marked { is_marked(set, cut) }) and (every cut in @shown { is_shown(set, cut) })
+  every cut: Cut {
+    @marked.has(cut) == is_marked(set, cut) and @shown.has(cut) == is_shown(set, cut)
+  }
 }
 
 pub fn SectionIndex.new(set: DrawingSet) -> SectionIndex {
   claim result.is_of(set)
 
   figures = set.sheets.flat_map(sheet => sheet.figures)
-  SectionIndex {
-    marked: Set.of(figures.flat_map(marked_cuts)),
-    shown: Set.of(figures.filter_map(shown_cut)),
+  marked = figures.flat_map(marked_cuts)
+  shown = figures.filter_map(shown_cut)
+  prove every sheet in set.sheets {
+    every figure in sheet.figures { figures.has(figure) }
   }
+
+  prove every cut in marked { is_marked(set, cut) }
+  prove every cut in shown { is_shown(set, cut) }
+  prove every figure in figures {
+    every cut: Cut {
+      if has_line_for(figure, cut) { marked.has(cut) }
+    }
+  }
+
+  prove every figure in figures {
+    if shown_cut(figure) is some(cut) { shown.has(cut) }
+  }
+
+  prove every cut: Cut {
+    if is_marked(set, cut) { marked.has(cut) }
+  }
+
+  prove every cut: Cut {
+    if is_shown(set, cut) { shown.has(cut) }
+  }
+
+  SectionIndex { marked: Set.of(marked), shown: Set.of(shown) }
 }
 
 fn marked_cuts(figure: Figure) -> List<Cut> {
+  claim every cut: Cut { result.has(cut) == has_line_for(figure, cut) }
+
   figure.section_lines.map(line => Cut { figure: figure.number, line: line.name })
 }
 
@@ -54,9 +95,7 @@ fn shown_cut(figure: Figure) -> Cut? {
 
 pub fn SectionIndex.check_sheet(self, sheet: Sheet) -> List<Finding> {
   claim every set: DrawingSet {
-    if @is_of(set) and result.is_empty() {
-      every figure in sheet.figures { is_matched(set, figure) }
-    }
+    if @is_of(set) { result.is_empty() == sections_match(set, sheet) }
   }
 
   sheet.figures.flat_map(figure => @check_figure(figure) + repeated_lines(figure))
@@ -64,7 +103,7 @@ pub fn SectionIndex.check_sheet(self, sheet: Sheet) -> List<Finding> {
 
 fn SectionIndex.check_figure(self, figure: Figure) -> List<Finding> {
   claim every set: DrawingSet {
-    if @is_of(set) and result.is_empty() { is_matched(set, figure) }
+    if @is_of(set) { result.is_empty() == is_matched(set, figure) }
   }
 
   unshown = marked_cuts(figure).filter(cut => not @shown.has(cut))
@@ -80,8 +119,18 @@ fn SectionIndex.check_figure(self, figure: Figure) -> List<Finding> {
 }
 
 fn repeated_lines(figure: Figure) -> List<Finding> {
+  claim result.is_empty() == have_distinct_names(figure.section_lines)
+
   var seen = Set<Cut>(), findings = List<Finding>()
-  for cut in marked_cuts(figure) {
+  for _at, cut in marked_cuts(figure) {
+    spec done = figure.section_lines[.._at]
+
+    invariant every each: Cut {
+      seen.has(each) == (each.figure == figure.number and done.any(line => line.name == each.line))
+    }
+
+    invariant findings.is_empty() == have_distinct_names(done)
+
     if not seen.add(cut) { findings.push(:repeated_section_line(cut)) }
   }
 
