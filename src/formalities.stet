@@ -26,6 +26,7 @@ pub fn check(office: Office, set: DrawingSet) -> Report {
   claim every at, sheet in set.sheets {
     if result.sheets[at].is_ready() {
       layout.is_laid_out(office, sheet)
+        and captions.figures_are_named(office, set, sheet)
         and (office.allows_crossing_pointers or not pointers.has_crossing(sheet))
         and sheet.figures.all(figure => sections.is_matched(set, figure))
         and sheet.figures.all(
