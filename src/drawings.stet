@@ -98,6 +98,7 @@ fn SectionLine.mark(self, figure: Number) -> Mark {
 }
 
 fn Label.marks(self, figure: Number) -> List<Mark> {
+  claim lettered_boxes(result) == [@box]
   claim every area: Rect {
     every placement: Placement {
       all_within(result, area, placement) == @is_within(area, placement)
@@ -115,6 +116,7 @@ fn Label.marks(self, figure: Number) -> List<Mark> {
 }
 
 fn Figure.marks(self) -> List<Mark> {
+  claim lettered_boxes(result) == @lettering_boxes()
   claim every area: Rect {
     every placement: Placement {
       all_within(result, area, placement) == @is_within(area, placement)
@@ -129,15 +131,45 @@ fn Figure.marks(self) -> List<Mark> {
 
   var marks: List<Mark> = [Mark { subject: :artwork(@number), box: @box }]
   if @caption is some(caption) { marks.push(caption.mark(:caption(@number))) }
-  marks
-    + @labels.flat_map(label => label.marks(@number))
-    + @section_lines.map(line => line.mark(@number))
+  of_labels = @labels.flat_map(label => label.marks(@number))
+  prove every height: Length {
+    every scale: Scale {
+      all_as_high(of_labels, height, scale)
+        == @labels.all(label => label.has_letters_of(height, scale))
+    }
+  }
+
+  prove every area: Rect {
+    every placement: Placement {
+      all_within(of_labels, area, placement)
+        == @labels.all(label => label.is_within(area, placement))
+    }
+  }
+
+  marks + of_labels + @section_lines.map(line => line.mark(@number))
 }
 
 pub fn Sheet.marks(self) -> List<Mark> {
   claim @is_measured_by(result)
+  claim lettered_boxes(result) == @lettering_boxes()
 
-  @figures.flat_map(figure => figure.marks()) + @texts.map(text => text.mark(:text(text.text)))
+  of_figures = @figures.flat_map(figure => figure.marks())
+  proof boxes_by_parts(@figures, figure => figure.marks(), figure => figure.lettering_boxes())
+  prove every height: Length {
+    every scale: Scale {
+      all_as_high(of_figures, height, scale)
+        == @figures.all(figure => figure.has_letters_of(height, scale))
+    }
+  }
+
+  prove every area: Rect {
+    every placement: Placement {
+      all_within(of_figures, area, placement)
+        == @figures.all(figure => figure.is_within(area, placement))
+    }
+  }
+
+  of_figures + @texts.map(text => text.mark(:text(text.text)))
 }
 
 // No ink and no lettering is left out, and no mark reaches further or has smaller letters.
@@ -201,4 +233,29 @@ spec fn Figure.has_letters_of(self, minimum: Length, scale: Scale) -> Bool {
 
 spec fn Label.has_letters_of(self, minimum: Length, scale: Scale) -> Bool {
   is_as_high(@letter_height, minimum, scale)
+}
+
+// The box of each caption, label and other text.
+pub spec fn Sheet.lettering_boxes(self) -> [Rect] {
+  @figures.flat_map(figure => figure.lettering_boxes()) + @texts.map(text => text.box)
+}
+
+spec fn Figure.lettering_boxes(self) -> [Rect] {
+  of_labels = @labels.map(label => label.box)
+  if @caption is some(caption) { [caption.box] + of_labels } else { of_labels }
+}
+
+pub spec fn lettered_boxes(marks: [Mark]) -> [Rect] {
+  marks.filter(mark => mark.letter_height is not none).map(mark => mark.box)
+}
+
+proof fn boxes_by_parts<T: Exact>(
+  items: [T],
+  marks_of: fn(T) -> List<Mark>,
+  boxes_of: fn(T) -> List<Rect>,
+) {
+  require every item in items { lettered_boxes(marks_of(item)) == boxes_of(item) }
+  claim lettered_boxes(items.flat_map(marks_of)) == items.flat_map(boxes_of)
+
+  if items.size > 0 { boxes_by_parts(items[..items.size - 1], marks_of, boxes_of) }
 }

@@ -28,6 +28,7 @@ pub fn check(office: Office, set: DrawingSet) -> Report {
       layout.is_laid_out(office, sheet)
         and captions.figures_are_named(office, set, sheet)
         and (office.allows_crossing_pointers or not pointers.has_crossing(sheet))
+        and pointers.is_clearly_labeled(office, sheet)
         and sheet.figures.all(figure => sections.is_matched(set, figure))
         and sheet.figures.all(
           figure => figure.labels.all(label => numbers.matches_description(set, label))

@@ -64,8 +64,43 @@ spec fn are_together(a: [Segment], b: [Segment], i: Int, j: Int) -> Bool {
     or (a[i].shares_point_with(b[j].start()) and are_together(a, b, i, j - 1))
 }
 
+spec fn has_bare_label(sheet: Sheet) -> Bool {
+  any figure in sheet.figures {
+    any label in figure.labels { label.pointers.size == 0 and not label.is_underlined }
+  }
+}
+
+spec fn has_obscured_lettering(sheet: Sheet) -> Bool {
+  boxes = sheet.lettering_boxes()
+  any at, box in boxes { overlaps_later(boxes, at) or is_run_through(sheet, box) }
+}
+
+spec fn overlaps_later(boxes: [Rect], at: Int) -> Bool {
+  require 0 <= at < boxes.size
+
+  any later in at + 1..boxes.size { boxes[at].overlaps(boxes[later]) }
+}
+
+spec fn is_run_through(sheet: Sheet, box: Rect) -> Bool {
+  any listing: Listing {
+    listing.is_on(sheet)
+      and listing.label_on(sheet).box != box
+      and line_enters(pieces(listing.line_on(sheet)), box)
+  }
+}
+
+spec fn line_enters(line: [Segment], box: Rect) -> Bool {
+  any piece in line { piece.enters(box) }
+}
+
+pub spec fn is_clearly_labeled(office: Office, sheet: Sheet) -> Bool {
+  not has_bare_label(sheet)
+    and (office.allows_crossing_pointers or not has_crossing(sheet))
+    and (office.allows_obscured_lettering or not has_obscured_lettering(sheet))
+}
+
 pub fn check_pointers(office: Office, sheet: Sheet) -> List<Finding> {
-  claim if result.is_empty() { office.allows_crossing_pointers or not has_crossing(sheet) }
+  claim result.is_empty() == is_clearly_labeled(office, sheet)
 
   var findings = missing_pointers(sheet)
   pointers = all_pointers(sheet)
@@ -76,6 +111,8 @@ pub fn check_pointers(office: Office, sheet: Sheet) -> List<Finding> {
 }
 
 fn missing_pointers(sheet: Sheet) -> List<Finding> {
+  claim result.is_empty() == not has_bare_label(sheet)
+
   sheet.figures.flat_map(figure => {
     bare = figure.labels.filter(label => label.pointers.is_empty() and not label.is_underlined)
     bare.map(label => Finding.no_pointer(figure.number, label.number))
@@ -195,16 +232,36 @@ fn segments_cross(first: [Segment], second: [Segment], may_fork: Bool) -> Bool {
 }
 
 fn obscured_lettering(sheet: Sheet, pointers: [Pointer]) -> List<Finding> {
+  proved require are_all_listed(pointers, sheet)
+  claim result.is_empty() == not has_obscured_lettering(sheet)
+
+  spec boxes = sheet.lettering_boxes()
   lettering = sheet.marks().filter(mark => mark.letter_height is not none)
   var findings = List<Finding>()
+  prove lettering.size == boxes.size and every at, mark in lettering { mark.box == boxes[at] }
   for at, mark in lettering {
-    for other in lettering[at + 1..] {
+    invariant findings.is_empty() == every i in 0..at {
+      not overlaps_later(boxes, i) and not is_run_through(sheet, boxes[i])
+    }
+
+    spec was_empty = findings.is_empty()
+    for _done, other in lettering[at + 1..] {
+      invariant findings.is_empty()
+        == (was_empty
+          and every later in at + 1..at + 1 + _done { not boxes[at].overlaps(boxes[later]) })
+
       if mark.box.overlaps(other.box) {
         findings.push(:overlapping_lettering(mark.subject, other.subject))
       }
     }
 
-    for pointer in pointers {
+    spec is_apart = findings.is_empty()
+    prove is_apart == (was_empty and not overlaps_later(boxes, at))
+    proof pointers_cover_box(pointers, sheet, mark.box)
+    for _done, pointer in pointers {
+      invariant findings.is_empty()
+        == (is_apart and every i in 0.._done { not obscures(pointers[i], mark.box) })
+
       if pointer.runs_through(mark.box) {
         findings.push(:pointer_through_lettering(pointer.subject, mark.subject))
       }
@@ -216,5 +273,7 @@ fn obscured_lettering(sheet: Sheet, pointers: [Pointer]) -> List<Finding> {
 
 // A line may begin inside its own label's box, which often has some padding.
 fn Pointer.runs_through(self, box: Rect) -> Bool {
+  claim result == obscures(self, box)
+
   @box.overlaps(box) and box != @label_box and @segments.any(segment => segment.enters(box))
 }

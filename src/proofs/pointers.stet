@@ -1,4 +1,4 @@
-// Why the list of a sheet's pointers, compared in one order only, finds every crossing.
+// Why a flat list of pointers, with each pair compared in one order, stands for the sheet's lines.
 part of pointers
 
 spec fn Listing.is_before(self, other: Listing) -> Bool {
@@ -88,4 +88,13 @@ proof fn pairs_cover_sheet(pointers: [Pointer], sheet: Sheet) {
       cross_on(sheet, first.listing, second.listing) == (i != j and pair_crosses(first, second))
     }
   }
+}
+
+spec fn obscures(pointer: Pointer, box: Rect) -> Bool {
+  pointer.label_box != box and line_enters(pointer.segments, box)
+}
+
+proof fn pointers_cover_box(pointers: [Pointer], sheet: Sheet, box: Rect) {
+  require are_all_listed(pointers, sheet)
+  claim is_run_through(sheet, box) == any pointer in pointers { obscures(pointer, box) }
 }
