@@ -1,7 +1,7 @@
 // Checks that each figure has a number of its own, and a caption that gives it.
 import unicode
 import ./drawings { DrawingSet, Figure, Number, Sheet }
-import ./findings { Finding }
+import ./findings { Finding, none_depends_on_scale }
 import ./office { Office }
 
 spec fn figure_count(set: DrawingSet) -> Int { set.sheets.sum(sheet => sheet.figures.size) }
@@ -60,6 +60,7 @@ pub fn FigureIndex.new(set: DrawingSet) -> FigureIndex {
 }
 
 pub fn FigureIndex.check_sheet(self, office: Office, sheet: Sheet) -> List<Finding> {
+  claim none_depends_on_scale(result)
   claim every set: DrawingSet {
     if @is_of(set) { result.is_empty() == figures_are_named(office, set, sheet) }
   }

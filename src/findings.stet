@@ -51,6 +51,18 @@ pub fn Finding.rule(self) -> Rule {
 // Scaling and moving a whole sheet leaves every other fault as it is, and causes none.
 pub fn Finding.depends_on_scale(self) -> Bool { self is :in_margin(..) | :small_lettering(..) }
 
+pub spec fn none_depends_on_scale(findings: [Finding]) -> Bool {
+  every finding in findings { not finding.depends_on_scale() }
+}
+
+pub proof fn joined_findings(first: [Finding], rest: [Finding]) {
+  require none_depends_on_scale(rest)
+  claim (first + rest).all(finding => finding.depends_on_scale())
+    == (rest.size == 0 and first.all(finding => finding.depends_on_scale()))
+
+  if rest.size > 0 { prove not (first + rest)[first.size].depends_on_scale() }
+}
+
 pub Finding is Shown {
   fn text(self) -> Text {
     match self {

@@ -1,8 +1,9 @@
 // The library's entry point: checks a set of patent drawings against one office's rules.
 import ./captions { FigureIndex }
-import ./drawings { DrawingSet, Name }
-import ./findings { Finding }
-import ./layout { check_layout }
+import ./drawings { DrawingSet, Name, Sheet }
+import ./findings { Finding, joined_findings }
+import ./geometry { Placement, as_drawn }
+import ./layout { check_layout, is_laid_out }
 import ./numbers { NumberIndex, check_description }
 import ./office { Office }
 import ./pointers { check_pointers }
@@ -20,15 +21,45 @@ pub fn Report.is_ready(self) -> Bool {
   @description.is_empty() and @sheets.all(sheet => sheet.is_ready())
 }
 
+// Whether the sheet meets every rule but those on margins and the height of lettering.
+spec fn is_otherwise_correct(office: Office, set: DrawingSet, sheet: Sheet) -> Bool {
+  layout.has_paper_and_figure(office, sheet)
+    and pointers.is_clearly_labeled(office, sheet)
+    and numbers.labels_match(set, sheet)
+    and captions.figures_are_named(office, set, sheet)
+    and sections.sections_match(set, sheet)
+}
+
+spec fn is_correct(office: Office, set: DrawingSet, sheet: Sheet) -> Bool {
+  is_otherwise_correct(office, set, sheet) and is_laid_out(office, sheet, as_drawn())
+}
+
+// Each sheet deserves exactly one kind of verdict.
+spec fn is_deserved(verdict: Verdict, office: Office, set: DrawingSet, sheet: Sheet) -> Bool {
+  if not is_otherwise_correct(office, set, sheet) { return verdict is :needs_editing }
+  if is_laid_out(office, sheet, as_drawn()) { return verdict is :ready }
+  if any placement: Placement { is_laid_out(office, sheet, placement) } {
+    return verdict is :rescale(..)
+  }
+
+  verdict is :no_scale_fits(_)
+}
+
 pub fn check(office: Office, set: DrawingSet) -> Report {
   claim result.sheets.size == set.sheets.size
+  claim every at, sheet in set.sheets { is_deserved(result.sheets[at].verdict, office, set, sheet) }
   claim every at, sheet in set.sheets { result.sheets[at].verdict.scales_truly(office, sheet) }
+  claim every sheet in result.sheets { sheet.is_ready() == sheet.findings.is_empty() }
+  claim result.description.is_empty() == numbers.parts_match(set)
+  claim result.is_ready()
+    == (numbers.parts_match(set) and set.sheets.all(sheet => is_correct(office, set, sheet)))
+
+  // What must never be sent to an office, however the definitions above change.
   claim every at, sheet in set.sheets {
     if result.sheets[at].is_ready() {
-      layout.is_laid_out(office, sheet)
-        and captions.figures_are_named(office, set, sheet)
+      office.papers.has(sheet.paper)
+        and is_laid_out(office, sheet, as_drawn())
         and (office.allows_crossing_pointers or not pointers.has_crossing(sheet))
-        and pointers.is_clearly_labeled(office, sheet)
         and sheet.figures.all(figure => sections.is_matched(set, figure))
         and sheet.figures.all(
           figure => figure.labels.all(label => numbers.matches_description(set, label))
@@ -36,24 +67,56 @@ pub fn check(office: Office, set: DrawingSet) -> Report {
     }
   }
 
-  claim result.description.is_empty() == numbers.parts_match(set)
   claim if result.is_ready() {
     every part in set.parts {
       numbers.is_drawn(set, part.number) and numbers.only_names(set, part.number, part.name)
     }
   }
 
-  number_index = NumberIndex(set)
-  figure_index = FigureIndex(set)
-  section_index = SectionIndex(set)
-  sheets = set.sheets.map(sheet => {
-    findings = check_layout(office, sheet)
-      + check_pointers(office, sheet)
-      + number_index.check_sheet(sheet)
-      + figure_index.check_sheet(office, sheet)
-      + section_index.check_sheet(sheet)
-    SheetReport { verdict: judge(office, sheet, findings), findings }
-  })
+  index = SetIndex {
+    numbers: NumberIndex(set),
+    figures: FigureIndex(set),
+    sections: SectionIndex(set),
+  }
 
+  sheets = set.sheets.map(sheet => index.check_sheet(office, sheet))
+  prove index.is_of(set)
+  prove every at, sheet in set.sheets { is_deserved(sheets[at].verdict, office, set, sheet) }
+  prove every at, sheet in set.sheets { sheets[at].is_ready() == is_correct(office, set, sheet) }
   Report { office: office.name, sheets, description: check_description(set) }
+}
+
+// What the check of one sheet needs to know about the whole set.
+type SetIndex { numbers: NumberIndex, figures: FigureIndex, sections: SectionIndex }
+
+spec fn SetIndex.is_of(self, set: DrawingSet) -> Bool {
+  @numbers.is_of(set) and @figures.is_of(set) and @sections.is_of(set)
+}
+
+fn SetIndex.check_sheet(self, office: Office, sheet: Sheet) -> SheetReport {
+  claim result.is_ready() == result.findings.is_empty()
+  claim result.verdict.scales_truly(office, sheet)
+  claim every set: DrawingSet {
+    if @is_of(set) { is_deserved(result.verdict, office, set, sheet) }
+  }
+
+  of_layout = check_layout(office, sheet)
+  of_content = check_pointers(office, sheet)
+    + @numbers.check_sheet(sheet)
+    + @figures.check_sheet(office, sheet)
+    + @sections.check_sheet(sheet)
+  proof joined_findings(of_layout, of_content)
+  findings = of_layout + of_content
+  prove every set: DrawingSet {
+    if @is_of(set) { findings.is_empty() == is_correct(office, set, sheet) }
+  }
+
+  prove every set: DrawingSet {
+    if @is_of(set) {
+      findings.all(finding => finding.depends_on_scale())
+        == is_otherwise_correct(office, set, sheet)
+    }
+  }
+
+  SheetReport { verdict: judge(office, sheet, findings), findings }
 }

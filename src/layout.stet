@@ -1,17 +1,23 @@
 // Checks a sheet's paper, margins and lettering.
 import ./drawings { Mark, Sheet }
 import ./findings { Finding, Side }
-import ./geometry { Length, Mm, Rect, as_drawn }
+import ./geometry { Length, Mm, Placement, Rect, as_drawn }
 import ./office { Office }
 
-pub spec fn is_laid_out(office: Office, sheet: Sheet) -> Bool {
-  office.papers.has(sheet.paper)
-    and office.margins.usable_area(sheet.paper) is some(usable)
-    and sheet.fits(usable, office.min_letter_height, as_drawn())
+pub spec fn has_paper_and_figure(office: Office, sheet: Sheet) -> Bool {
+  office.papers.has(sheet.paper) and sheet.figures.size > 0
+}
+
+// Whether the sheet meets both the margins and the lettering height, once it's scaled and moved.
+pub spec fn is_laid_out(office: Office, sheet: Sheet, placement: Placement) -> Bool {
+  office.margins.usable_area(sheet.paper) is some(usable)
+    and sheet.fits(usable, office.min_letter_height, placement)
 }
 
 pub fn check_layout(office: Office, sheet: Sheet) -> List<Finding> {
-  claim if result.is_empty() { is_laid_out(office, sheet) }
+  claim result.is_empty()
+    == (has_paper_and_figure(office, sheet) and is_laid_out(office, sheet, as_drawn()))
+  claim result.all(finding => finding.depends_on_scale()) == has_paper_and_figure(office, sheet)
 
   var findings = List<Finding>()
   if not office.papers.has(sheet.paper) { findings.push(:wrong_paper(sheet.paper)) }
@@ -27,7 +33,8 @@ pub fn check_layout(office: Office, sheet: Sheet) -> List<Finding> {
 }
 
 fn check_margins(mark: Mark, usable: Rect) -> List<Finding> {
-  claim result.is_empty() == usable.contains(mark.box)
+  claim result.is_empty() == mark.box.is_within(usable, as_drawn())
+  claim every finding in result { finding is :in_margin(..) }
 
   Side.all.filter_map(side => {
     depth = overshoot(mark.box, usable, side)

@@ -1,7 +1,7 @@
 // Cross-checks the reference numbers in the drawings with those in the description.
 import unicode
 import ./drawings { DrawingSet, Label, Name, Number, Part, Sheet }
-import ./findings { Finding }
+import ./findings { Finding, none_depends_on_scale }
 
 // Two names are of the same part if they have the same key, which ignores case and spacing.
 pub fn part_key(name: Str) -> Text { unicode.name_key(unicode.words(name).join(" ")) }
@@ -96,6 +96,7 @@ fn all_labels(set: DrawingSet) -> List<Label> {
 }
 
 pub fn NumberIndex.check_sheet(self, sheet: Sheet) -> List<Finding> {
+  claim none_depends_on_scale(result)
   claim every set: DrawingSet {
     if @is_of(set) { result.is_empty() == labels_match(set, sheet) }
   }
@@ -108,6 +109,7 @@ pub fn NumberIndex.check_sheet(self, sheet: Sheet) -> List<Finding> {
 // The description decides what a number means, so a wrong label on one sheet doesn't hold up the
 // others. Labels are only compared with each other where it's silent.
 fn NumberIndex.check_label(self, figure: Number, label: Label) -> List<Finding> {
+  claim none_depends_on_scale(result)
   claim every set: DrawingSet {
     if @is_of(set) { result.is_empty() == matches_description(set, label) }
   }

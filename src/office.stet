@@ -28,6 +28,7 @@ pub fn Office.from_json(source: [u8]) -> Office { json.decode_strict<Office>(sou
 
 // The part of the paper that's inside the margins, or none if they cover it.
 pub fn Margins.usable_area(self, paper: Paper) -> Rect? {
+  claim (result is none) == (@left + @right >= paper.width or @top + @bottom >= paper.height)
   claim if result is some(usable) {
     usable.top == @top
       and usable.left == @left

@@ -3,7 +3,7 @@
 part proofs/pointers
 
 import ./drawings { Label, Sheet, Subject }
-import ./findings { Finding }
+import ./findings { Finding, none_depends_on_scale }
 import ./geometry { Line, Rect, Segment, line_bounds, pieces, segments }
 import ./office { Office }
 
@@ -100,6 +100,7 @@ pub spec fn is_clearly_labeled(office: Office, sheet: Sheet) -> Bool {
 }
 
 pub fn check_pointers(office: Office, sheet: Sheet) -> List<Finding> {
+  claim none_depends_on_scale(result)
   claim result.is_empty() == is_clearly_labeled(office, sheet)
 
   var findings = missing_pointers(sheet)
@@ -156,6 +157,7 @@ fn all_pointers(sheet: Sheet) -> List<Pointer> {
 }
 
 fn crossings(pointers: [Pointer]) -> List<Finding> {
+  claim none_depends_on_scale(result)
   claim result.is_empty() == not any_pair_crosses(pointers)
 
   var findings = List<Finding>()
@@ -232,6 +234,7 @@ fn segments_cross(first: [Segment], second: [Segment], may_fork: Bool) -> Bool {
 }
 
 fn obscured_lettering(sheet: Sheet, pointers: [Pointer]) -> List<Finding> {
+  claim none_depends_on_scale(result)
   proved require are_all_listed(pointers, sheet)
   claim result.is_empty() == not has_obscured_lettering(sheet)
 

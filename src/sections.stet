@@ -1,6 +1,6 @@
 // Cross-checks section views with the lines that they're taken along, across all the sheets.
 import ./drawings { Cut, DrawingSet, Figure, SectionLine, Sheet }
-import ./findings { Finding }
+import ./findings { Finding, none_depends_on_scale }
 
 spec fn has_line_for(figure: Figure, cut: Cut) -> Bool {
   figure.number == cut.figure and figure.section_lines.any(line => line.name == cut.line)
@@ -94,6 +94,7 @@ fn shown_cut(figure: Figure) -> Cut? {
 }
 
 pub fn SectionIndex.check_sheet(self, sheet: Sheet) -> List<Finding> {
+  claim none_depends_on_scale(result)
   claim every set: DrawingSet {
     if @is_of(set) { result.is_empty() == sections_match(set, sheet) }
   }
@@ -102,6 +103,7 @@ pub fn SectionIndex.check_sheet(self, sheet: Sheet) -> List<Finding> {
 }
 
 fn SectionIndex.check_figure(self, figure: Figure) -> List<Finding> {
+  claim none_depends_on_scale(result)
   claim every set: DrawingSet {
     if @is_of(set) { result.is_empty() == is_matched(set, figure) }
   }
@@ -119,6 +121,7 @@ fn SectionIndex.check_figure(self, figure: Figure) -> List<Finding> {
 }
 
 fn repeated_lines(figure: Figure) -> List<Finding> {
+  claim none_depends_on_scale(result)
   claim result.is_empty() == have_distinct_names(figure.section_lines)
 
   var seen = Set<Cut>(), findings = List<Finding>()
