@@ -116,6 +116,7 @@ fn Label.marks(self, figure: Number) -> List<Mark> {
 }
 
 fn Figure.marks(self) -> List<Mark> {
+  claim cover_area(result)
   claim lettered_boxes(result) == @lettering_boxes()
   claim every area: Rect {
     every placement: Placement {
@@ -151,6 +152,7 @@ fn Figure.marks(self) -> List<Mark> {
 
 pub fn Sheet.marks(self) -> List<Mark> {
   claim @is_measured_by(result)
+  claim @figures.is_empty() or cover_area(result)
   claim lettered_boxes(result) == @lettering_boxes()
 
   of_figures = @figures.flat_map(figure => figure.marks())
@@ -184,6 +186,12 @@ pub spec fn Sheet.is_measured_by(self, marks: [Mark]) -> Bool {
         all_as_high(marks, height, scale) == @has_letters_of(height, scale)
       }
     })
+}
+
+pub spec fn cover_area(marks: [Mark]) -> Bool {
+  any mark in marks {
+    mark.box.left < mark.box.right and mark.box.top < mark.box.bottom
+  }
 }
 
 pub spec fn all_within(marks: [Mark], area: Rect, placement: Placement) -> Bool {

@@ -46,6 +46,7 @@ spec fn is_deserved(verdict: Verdict, office: Office, set: DrawingSet, sheet: Sh
 }
 
 pub fn check(office: Office, set: DrawingSet) -> Report {
+  claim never panics except [prelude.Slice.sum]  // That would take more than 2^63 figures.
   claim result.sheets.size == set.sheets.size
   claim every at, sheet in set.sheets { is_deserved(result.sheets[at].verdict, office, set, sheet) }
   claim every at, sheet in set.sheets { result.sheets[at].verdict.scales_truly(office, sheet) }

@@ -1,5 +1,5 @@
 // Finds a scale and a place for a sheet's marks that satisfy both the margins and the lettering.
-import ./drawings { Mark, Sheet, all_as_high, all_within }
+import ./drawings { Mark, Sheet, all_as_high, all_within, cover_area }
 import ./geometry { Length, Mm, Placement, Point, Rect, Scale, as_drawn, bounds }
 
 pub type Percent = Decimal(2)
@@ -74,6 +74,7 @@ pub data Fit { range: ScaleRange, rescale: Rescale? }
 
 // The marks have to cover some area, as those of any figure do.
 pub fn fit(marks: [Mark], usable: Rect, minimum: Length) -> Fit {
+  proved require cover_area(marks)
   claim every sheet: Sheet {
     if sheet.is_measured_by(marks) {
       if result.rescale is some(rescale) {

@@ -1,6 +1,7 @@
 // Decides from a sheet's findings whether it's ready, and whether rescaling alone would fix it.
 import ./drawings { Sheet }
 import ./findings { Finding }
+import ./layout
 import ./office { Office }
 import ./scaling { Rescale, ScaleRange }
 
@@ -27,6 +28,10 @@ pub spec fn Verdict.scales_truly(self, office: Office, sheet: Sheet) -> Bool {
 }
 
 pub fn judge(office: Office, sheet: Sheet, findings: [Finding]) -> Verdict {
+  proved require if findings.all(finding => finding.depends_on_scale()) {
+    layout.has_paper_and_figure(office, sheet)
+  }
+
   claim (result is :ready) == findings.is_empty()
   claim (result is :needs_editing)
     == findings.any(finding => finding is not :in_margin(..) | :small_lettering(..))
