@@ -189,9 +189,7 @@ pub spec fn Sheet.is_measured_by(self, marks: [Mark]) -> Bool {
 }
 
 pub spec fn cover_area(marks: [Mark]) -> Bool {
-  any mark in marks {
-    mark.box.left < mark.box.right and mark.box.top < mark.box.bottom
-  }
+  any mark in marks { mark.box.has_area() }
 }
 
 pub spec fn all_within(marks: [Mark], area: Rect, placement: Placement) -> Bool {

@@ -1,6 +1,6 @@
 // The library's entry point: checks a set of patent drawings against one office's rules.
 import ./captions { FigureIndex }
-import ./drawings { DrawingSet, Name, Sheet }
+import ./drawings { DrawingSet, Name, Part, Sheet }
 import ./findings { Finding, joined_findings }
 import ./geometry { Placement, as_drawn }
 import ./layout { check_layout, is_laid_out }
@@ -71,6 +71,14 @@ pub fn check(office: Office, set: DrawingSet) -> Report {
   claim if result.is_ready() {
     every part in set.parts {
       numbers.is_drawn(set, part.number) and numbers.only_names(set, part.number, part.name)
+    }
+  }
+
+  claim every one: Part {
+    every other: Part {
+      if result.is_ready() and numbers.is_named(set, one) and numbers.is_named(set, other) {
+        one.number != other.number or numbers.part_key(one.name) == numbers.part_key(other.name)
+      }
     }
   }
 

@@ -18,7 +18,14 @@ pub data Rect { left: Coordinate, top: Coordinate, right: Coordinate, bottom: Co
 
 pub fn Rect.width(self) -> Mm { @right - @left }
 pub fn Rect.height(self) -> Mm { @bottom - @top }
-pub fn Rect.top_left(self) -> Point { Point { x: @left, y: @top } }
+
+pub fn Rect.top_left(self) -> Point {
+  claim result.x == @left and result.y == @top
+
+  Point { x: @left, y: @top }
+}
+
+pub spec fn Rect.has_area(self) -> Bool { @left < @right and @top < @bottom }
 
 // The edge counts as inside.
 pub fn Rect.contains(self, inner: Rect) -> Bool {
@@ -32,6 +39,12 @@ pub fn Rect.touches(self, other: Rect) -> Bool {
 
 // Whether the two share more than an edge.
 pub fn Rect.overlaps(self, other: Rect) -> Bool {
+  claim if @has_area() and other.has_area() {
+    result
+      == (max(@left, other.left) < min(@right, other.right)
+        and max(@top, other.top) < min(@bottom, other.bottom))
+  }
+
   @left < other.right and other.left < @right and @top < other.bottom and other.top < @bottom
 }
 
@@ -53,7 +66,11 @@ fn Rect.union(self, other: Rect) -> Rect {
   }
 }
 
-pub fn Point.box(self) -> Rect { Rect { left: @x, top: @y, right: @x, bottom: @y } }
+pub fn Point.box(self) -> Rect {
+  claim result.top_left() == self and result.left == result.right and result.top == result.bottom
+
+  Rect { left: @x, top: @y, right: @x, bottom: @y }
+}
 
 // In ten-thousandths, which are steps of 0.01%.
 pub type Scale = Int where it > 0
@@ -117,7 +134,11 @@ pub fn segments(line: Line) -> List<Segment> {
 }
 
 // Its first point, as a segment of no length.
-pub fn Segment.start(self) -> Segment { Segment { from: @from, to: @from } }
+pub fn Segment.start(self) -> Segment {
+  claim result.from == @from and result.to == result.from
+
+  Segment { from: @from, to: @from }
+}
 
 fn Segment.box(self) -> Rect { @from.box().union(@to.box()) }
 

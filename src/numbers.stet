@@ -45,6 +45,15 @@ pub spec fn parts_match(set: DrawingSet) -> Bool {
   }
 }
 
+// Whether the description or any label gives this number to this name.
+pub spec fn is_named(set: DrawingSet, naming: Part) -> Bool {
+  set.parts.has(naming) or any sheet in set.sheets {
+    any figure in sheet.figures {
+      any label in figure.labels { label.number == naming.number and label.part == naming.name }
+    }
+  }
+}
+
 // The first name that a number was given, and the latest that's of another part.
 type Meaning { name: Name, rival: Name? = none }
 
