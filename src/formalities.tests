@@ -1,11 +1,13 @@
-import ./drawings { Cut, Label, Lettering, Sheet }
+import ./drawings { Cut, Label, Lettering, SectionLine, Sheet }
 import ./geometry { Line, Mm, Point, Rect }
 import ./samples { area, line, sample_office, sample_set }
-import ./scaling { Rescale }
+import ./scaling { Percent, Rescale }
 
-fn verdict_on(take checked: Sheet) -> Verdict {
-  check(sample_office(), DrawingSet { ..sample_set(), sheets: [checked] }).sheets[0].verdict
+fn report_on(take checked: Sheet) -> SheetReport {
+  check(sample_office(), DrawingSet { ..sample_set(), sheets: [checked] }).sheets[0]
 }
+
+fn verdict_on(take checked: Sheet) -> Verdict { report_on(checked).verdict }
 
 expect check(sample_office(), sample_set()).is_ready()
 
@@ -39,6 +41,8 @@ fn moved_point(point: Point, by: Rescale) -> Point {
 
 fn scaled(length: Mm, by: Rescale) -> Mm { Mm.units(length.units * by.scale.units / 10_000) }
 
+fn moved_line(points: Line, by: Rescale) -> Line { points.map(point => moved_point(point, by)) }
+
 fn moved_box(box: Rect, by: Rescale) -> Rect {
   near = moved_point(Point { x: box.left, y: box.top }, by)
   far = moved_point(Point { x: box.right, y: box.bottom }, by)
@@ -58,8 +62,10 @@ fn rescaled(take changed: Sheet, by: Rescale) -> Sheet {
       ..label,
       box: moved_box(label.box, by),
       letter_height: scaled(label.letter_height, by),
-      pointers: label.pointers.map(points => Line(points.map(point => moved_point(point, by)))),
+      pointers: label.pointers.map(points => moved_line(points, by)),
     })
+
+    for edit cut in drawn.section_lines { cut.points = moved_line(cut.points, by) }
   }
 
   changed
@@ -89,6 +95,75 @@ test "following a suggestion makes the sheet ready, and no scale outside its ran
     tried = rescaled(drawn, Rescale { scale, from, to: Point { x: 25, y: 25 } })
     expect (verdict_on(tried) == :ready) == (range.smallest <= scale <= range.largest)
   }
+}
+
+// A few places 10 mm apart, so that things often touch, and every scale is exact.
+type Cell = Int where 0 <= it < 16
+
+fn point_at(cell: Cell) -> Point {
+  Point { x: Mm(60 + cell % 4 * 10), y: Mm(60 + cell / 4 * 10) }
+}
+
+fn box_at(cell: Cell) -> Rect {
+  corner = point_at(cell)
+  area(corner.x, corner.y, corner.x + 20, corner.y + 10)
+}
+
+type Steps = Int where 1 <= it <= 100_000
+
+test "rescaling neither causes nor cures any other fault" (
+  labels: [(Cell, Cell, Cell, Cell?); 3],
+  caption: Cell,
+  steps: Steps,
+  shift: (i16, i16),
+) {
+  var drawn = copy sample_set().sheets[0]
+  edit only = drawn.figures[0]
+  only.caption = Lettering { text: "FIG. 1", box: box_at(caption), letter_height: 10 }
+  only.section_lines = [SectionLine { name: "A-A", points: line([(100, 40), (100, 150)]) }]
+  only.labels = []
+  for at, (start, bend, end, branch) in labels {
+    var pointers: List<Line> = [[start, bend, end].map(point_at)]
+    if branch is some(other_end) { pointers.push([start, bend, other_end].map(point_at)) }
+    only.labels.push(Label { number: "{10 + at}", box: box_at(start), letter_height: 10, pointers })
+  }
+
+  to = Point { x: Mm.units(shift.0), y: Mm.units(shift.1) }
+  moved = rescaled(drawn, Rescale { scale: Percent.units(steps), from: point_at(0), to })
+  expect other_faults(moved) == other_faults(drawn)
+}
+
+fn other_faults(take checked: Sheet) -> List<Finding> {
+  report_on(checked).findings
+    .filter(finding => finding is not :in_margin(..) | :small_lettering(..))
+}
+
+type Ink = caption | label | pointer | section_line | text
+
+test "each kind of thing on a sheet can set the largest scale, and moves with the rest" {
+  var set = sample_set()
+  set.sheets.push(samples.sheet([
+    drawings.Figure { ..samples.figure("2"), section_of: Cut { figure: "1", line: "A-A" } },
+  ]))
+  edit drawn = set.sheets[0]
+  drawn.figures[0].section_lines = [SectionLine { name: "A-A", points: line([(70, 90), (99, 90)]) }]
+
+  // This makes the drawing 200 mm wide, where there's room for 170.
+  far = Lettering { text: "FIG. 1", box: area(220, 100, 240, 105), letter_height: 5 }
+  match each(Ink.all) {
+    :caption => drawn.figures[0].caption = far
+    :label => drawn.figures[0].labels[0].box = far.box
+    :pointer => drawn.figures[0].labels[0].pointers = [line([(48, 62), (240, 62), (80, 70)])]
+    :section_line => drawn.figures[0].section_lines[0].points = line([(70, 90), (240, 90)])
+    :text => drawn.texts = [far]
+  }
+
+  :rescale(rescale, range) =
+    check(sample_office(), set).sheets[0].verdict else panic("only its width is at fault")
+  expect (range.smallest, range.largest) == (80, 85)
+  expect rescale == Rescale { scale: 85, from: Point { x: 40, y: 50 }, to: Point { x: 25, y: 50 } }
+  set.sheets[0] = rescaled(set.sheets[0], rescale)
+  expect check(sample_office(), set).is_ready()
 }
 
 test "any set that can be supplied gets a report" (set: DrawingSet) {
