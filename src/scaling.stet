@@ -26,6 +26,18 @@ pub spec fn Rescale.satisfies(self, sheet: Sheet, usable: Rect, minimum: Length)
   @scale > 0 and sheet.fits(usable, minimum, @placement())
 }
 
+// At this scale, no other position inside the margins is a shorter move on either axis.
+pub spec fn Rescale.moves_least(self, sheet: Sheet, usable: Rect) -> Bool {
+  @scale > 0 and every to: Point {
+    if sheet.is_within(usable, Rescale { ..self, to }.placement()) { @moves_no_further_than(to) }
+  }
+}
+
+spec fn Rescale.moves_no_further_than(self, to: Point) -> Bool {
+  (@to.x.units - @from.x.units).abs() <= (to.x.units - @from.x.units).abs()
+    and (@to.y.units - @from.y.units).abs() <= (to.y.units - @from.y.units).abs()
+}
+
 pub spec fn nothing_fits(sheet: Sheet, usable: Rect, minimum: Length) -> Bool {
   every placement: Placement { not sheet.fits(usable, minimum, placement) }
 }
@@ -78,7 +90,9 @@ pub fn fit(marks: [Mark], usable: Rect, minimum: Length) -> Fit {
   claim every sheet: Sheet {
     if sheet.is_measured_by(marks) {
       if result.rescale is some(rescale) {
-        rescale.satisfies(sheet, usable, minimum) and is_corner_of(rescale.from, sheet)
+        rescale.satisfies(sheet, usable, minimum)
+          and is_corner_of(rescale.from, sheet)
+          and rescale.moves_least(sheet, usable)
       } else {
         nothing_fits(sheet, usable, minimum)
       }
@@ -130,6 +144,11 @@ pub fn fit(marks: [Mark], usable: Rect, minimum: Length) -> Fit {
 fn place(extent: Rect, usable: Rect, scale: Percent) -> Rescale {
   require scale > 0
   claim result.scale == scale and extent.is_within(usable, result.placement())
+  claim every other: Point {
+    if extent.is_within(usable, Rescale { ..result, to: other }.placement()) {
+      result.moves_no_further_than(other)
+    }
+  }
 
   to = Point {
     x: extent.left.clamp(usable.left, usable.right - room_needed(extent.width(), scale)),

@@ -17,6 +17,7 @@ pub spec fn Verdict.scales_truly(self, office: Office, sheet: Sheet) -> Bool {
   minimum = office.min_letter_height
   match self {
     :rescale(rescale, range) => rescale.satisfies(sheet, usable, minimum)
+      and rescale.moves_least(sheet, usable)
       and scaling.is_corner_of(rescale.from, sheet)
       and range.is_exact(sheet, usable, minimum)
       and range.is_nearest_full_size(rescale.scale)
