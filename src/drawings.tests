@@ -23,6 +23,10 @@ expect refusal(`"right":140.000`, `"right":140.0001`)
   == "must have at most 3 digits after the point"
 
 expect refusal(`"letter_height":4.000`, `"letter_height":9`) == "has letters larger than its box"
+expect refusal(`"letter_height":4.000`, `"letter_height":8`) == "accepted"
+expect refusal(`"letter_height":5.000`, `"letter_height":21`) == "has letters larger than its box"
+expect refusal(`"letter_height":5.000`, `"letter_height":20`) == "accepted"
+expect refusal(`"bottom":140.000`, `"bottom":50`) == "needs a width and a height"
 expect refusal(`{"x":48.000,"y":62.000},`, "") == "needs at least two points"
 
 test "everything on a sheet is a mark" {

@@ -30,6 +30,26 @@ test "case and spacing don't make another part" {
   expect messages([("10", "écrou cap")], [named("10", " ÉCROU  Cap")]) == []
 }
 
+test "any other difference in a name makes another part" {
+  other = each(
+    "upper arms",
+    "upperarm",
+    "upper-arm",
+    "arm upper",
+    "upper",
+    "arm",
+    "upper arm 2",
+    "üpper arm",
+  )
+  expect messages([("10", "upper arm")], [named("10", other)])
+    == ["number 10 in figure 1 names both \"upper arm\" and \"{other}\""]
+}
+
+test "any kind of space may part a name's words" {
+  spaced = each("upper\tarm", "upper\narm", "upper\u{a0}arm", "\u{3000}upper arm ")
+  expect messages([("10", "upper arm")], [named("10", spaced)]) == []
+}
+
 test "two parts may have the same name" {
   expect messages([("10", "screw"), ("12", "screw")], [label("10", 60), label("12", 60)]) == []
 }

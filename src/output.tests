@@ -1,4 +1,4 @@
-import ./drawings { Area }
+import ./drawings { Area, Cut, Subject }
 import ./geometry { Length }
 import ./samples { area, sample_office, sample_set }
 
@@ -35,4 +35,78 @@ test "JSON has the findings, and a rescale only if one fixes the sheet" {
 
   stuck = as_json(report_with(area(60, 50, 200, 140), 3))
   expect stuck.contains(`"scale_range"`) and not stuck.contains(`"rescale"`)
+}
+
+test "each sheet's verdict is written in its own place, as text and as JSON" {
+  range = ScaleRange { smallest: 120, largest: 90.5 }
+  small = Finding.small_lettering(:caption("2"), 2.5, 3)
+  report = Report {
+    office: "Here",
+    sheets: [
+      SheetReport { verdict: :needs_editing, findings: [:no_figure] },
+      SheetReport { verdict: :no_scale_fits(range), findings: [small] },
+      SheetReport { verdict: :ready, findings: [] },
+    ],
+    description: [:undrawn_number("14", "spring")],
+  }
+
+  expect as_text(report).lines() == [
+    "Sheet 1: needs correction",
+    "  - the sheet has no figure",
+    "  Rescaling alone can't fix it.",
+    "Sheet 2: needs correction",
+    "  - the caption of figure 2 has letters 2.5 mm high, and the minimum is 3 mm",
+    "  Rescaling alone can't fix it.",
+    "  The lettering needs at least 120%, and the margins allow at most 90.5%.",
+    "Sheet 3: ready",
+    "Description: needs correction",
+    "  - number 14 (spring) isn't in any drawing",
+    "The set, for Here: needs correction",
+  ]
+
+  expected = [
+    `{"office":"Here","ready":false,"sheets":[`,
+    `{"sheet":1,"ready":false,"findings":[{"rule":"figures","message":"the sheet has no figure"}]},`,
+    `{"sheet":2,"ready":false,"findings":[{"rule":"lettering","message":`,
+    `"the caption of figure 2 has letters 2.5 mm high, and the minimum is 3 mm"}],`,
+    `"scale_range":{"smallest":120.00,"largest":90.50}},`,
+    `{"sheet":3,"ready":true,"findings":[]}],`,
+    `"description":[{"rule":"numbers","message":"number 14 (spring) isn't in any drawing"}]}`,
+  ]
+  expect as_json(report) == json.pretty(expected.join("")) + "\n"
+}
+
+fn are_under(rule: Str, listed: [Finding]) -> Bool {
+  listed.all(finding => finding_json(finding).rule == rule)
+}
+
+test "JSON files each kind of finding under its rule" {
+  (label, cut) = (Subject.label("1", "10"), Cut { figure: "1", line: "A-A" })
+  expect are_under("paper", [:wrong_paper(samples.a4)])
+  expect are_under("margins", [:in_margin(label, :top, 1)])
+  expect are_under("lettering", [
+    :small_lettering(label, 2, 3),
+    :overlapping_lettering(label, label),
+    :pointer_through_lettering(label, label),
+  ])
+  expect are_under("pointers", [:no_pointer("1", "10"), :crossing_pointers(label, label)])
+  expect are_under("numbers", [
+    :undescribed_number("1", "10"),
+    :undrawn_number("10", "arm"),
+    :ambiguous_label("1", "10", "arm", "pin"),
+    :ambiguous_number("10", "arm", "pin"),
+  ])
+  expect are_under("figures", [
+    :no_figure,
+    :repeated_figure("1"),
+    :no_caption("1"),
+    :unwanted_caption("1"),
+    :wrong_caption("1", "FIG. 2", "FIG. 1"),
+  ])
+  expect are_under("sections", [
+    :no_section_view(cut),
+    :no_section_line("2", cut),
+    :section_of_itself("1"),
+    :repeated_section_line(cut),
+  ])
 }
