@@ -17,7 +17,8 @@ fn captioned(number: Number, text: Name) -> Figure {
 fn uncaptioned(number: Number) -> Figure { Figure { ..figure(number), caption: none } }
 
 test "a caption is a prefix and the number, and may go on" {
-  text = each("FIG. 1", "Fig.1", " FIG. 1 PRIOR ART", "FIG.\u{a0}1\u{3000}PRIOR ART")
+  text =
+    each("FIG. 1", "Fig.1", "\u{3000}FIG. 1", " FIG. 1 PRIOR ART", "FIG.\u{a0}1\u{3000}PRIOR ART")
   expect messages([captioned("1", text)]) == []
 }
 

@@ -29,6 +29,11 @@ expect refusal(`"letter_height":5.000`, `"letter_height":20`) == "accepted"
 expect refusal(`"bottom":140.000`, `"bottom":50`) == "needs a width and a height"
 expect refusal(`{"x":48.000,"y":62.000},`, "") == "needs at least two points"
 
+test "lettering may stand sideways in a tall, narrow box" {
+  expect refusal(`"right":48.000`, `"right":41`) == "accepted"
+  expect refusal(`"right":110.000`, `"right":91`) == "accepted"
+}
+
 test "everything on a sheet is a mark" {
   var sheet = copy sample_set().sheets[0]
   sheet.texts.push(Lettering { text: "1/1", box: area(100, 26, 110, 31), letter_height: 5 })

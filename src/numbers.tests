@@ -26,6 +26,18 @@ test "numbers have to match exactly, in both directions" {
     == ["number 12A in figure 1 isn't in the description", "number 12a (pin) isn't in any drawing"]
 }
 
+test "every number that's at fault is named" {
+  parts: List<(Number, Name)> = [("10", "arm"), ("12", "pin"), ("10", "cam"), ("12", "nut")]
+  expect messages(parts, [label("14", 60), label("16", 60)]) == [
+    "number 14 in figure 1 isn't in the description",
+    "number 16 in figure 2 isn't in the description",
+    "number 10 (arm) isn't in any drawing",
+    `number 10 names both "arm" and "cam"`,
+    "number 12 (pin) isn't in any drawing",
+    `number 12 names both "pin" and "nut"`,
+  ]
+}
+
 test "case and spacing don't make another part" {
   expect messages([("10", "écrou cap")], [named("10", " ÉCROU  Cap")]) == []
 }

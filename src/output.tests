@@ -110,3 +110,13 @@ test "JSON files each kind of finding under its rule" {
     :repeated_section_line(cut),
   ])
 }
+
+test "JSON doesn't call a set ready when only its description is at fault" {
+  var set = sample_set()
+  set.parts.push(drawings.Part { number: "14", name: "spring" })
+  expected = [
+    `{"office":"Sample office","ready":false,"sheets":[{"sheet":1,"ready":true,"findings":[]}],`,
+    `"description":[{"rule":"numbers","message":"number 14 (spring) isn't in any drawing"}]}`,
+  ]
+  expect as_json(formalities.check(sample_office(), set)) == json.pretty(expected.join("")) + "\n"
+}

@@ -162,3 +162,14 @@ test "a pointer line may begin inside its own label, but enter no other letterin
     "the pointer line of 10 in figure 1 runs through label 12 in figure 1",
   ]
 }
+
+test "every bare label and every overlap is named" {
+  labels = [label("10", 60), label("12", 63), label("14", 66)]
+  expect messages(labels.map(each => Label { ..each, pointers: [] })) == [
+    "label 10 in figure 1 has no pointer line, and isn't underlined",
+    "label 12 in figure 1 has no pointer line, and isn't underlined",
+    "label 14 in figure 1 has no pointer line, and isn't underlined",
+    "label 10 in figure 1 overlaps label 12 in figure 1",
+    "label 12 in figure 1 overlaps label 14 in figure 1",
+  ]
+}

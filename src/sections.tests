@@ -45,3 +45,8 @@ test "one view can't stand for two lines" {
   expect messages([cut_along("1", ["A-A", "A-A"]), view("2", "1", "A-A")])
     == ["section line A-A of figure 1 is drawn more than once"]
 }
+
+test "each of a figure's lines needs its own view" {
+  expect messages([cut_along("1", ["A-A", "B-B", "C-C"]), view("2", "1", "B-B")])
+    == ["no view shows section line A-A of figure 1", "no view shows section line C-C of figure 1"]
+}
