@@ -176,7 +176,14 @@ pub spec fn Segment.shares_point_with(self, other: Segment) -> Bool {
 pub fn Segment.meets(self, other: Segment) -> Bool {
   claim result == @shares_point_with(other)
 
-  proof sharing_is_straddling(self, other)
+  // Each of the three tests below is one part of `straddle`.
+  proof {
+    (u, v, w) = (vector(@from, @to), vector(other.from, other.to), vector(@from, other.from))
+    sharing_is_straddling(self, other)
+    prove @box().touches(other.box()) == (spans_touch(u.x, v.x, w.x) and spans_touch(u.y, v.y, w.y))
+    turns_differ(self, other, cross(u, w), cross(u, w) + cross(u, v))
+    turns_differ(other, self, cross(w, v), cross(w, v) - cross(u, v))
+  }
 
   // The boxes settle the case where all four ends are in one line.
   @box().touches(other.box())

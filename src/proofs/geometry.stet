@@ -118,3 +118,11 @@ proof fn sharing_is_straddling(a: Segment, b: Segment) {
     prove shared_point(u, v, w).mark_one_point(a, b)
   }
 }
+
+proof fn turns_differ(a: Segment, b: Segment, at_start: Int, at_end: Int) {
+  require at_start == cross(vector(a.from, a.to), vector(a.from, b.from))
+  require at_end == cross(vector(a.from, a.to), vector(a.from, b.to))
+  claim (a.turn(b.from) * a.turn(b.to) <= 0) == spans_zero(at_start, at_end)
+
+  prove a.turn(b.from) == at_start.sign() and a.turn(b.to) == at_end.sign()
+}
