@@ -59,8 +59,6 @@ pub proof fn joined_findings(first: [Finding], rest: [Finding]) {
   require none_depends_on_scale(rest)
   claim (first + rest).all(finding => finding.depends_on_scale())
     == (rest.size == 0 and first.all(finding => finding.depends_on_scale()))
-
-  if rest.size > 0 { prove not (first + rest)[first.size].depends_on_scale() }
 }
 
 pub Finding is Shown {

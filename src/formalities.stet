@@ -89,7 +89,6 @@ pub fn check(office: Office, set: DrawingSet) -> Report {
   }
 
   sheets = set.sheets.map(sheet => index.check_sheet(office, sheet))
-  prove index.is_of(set)
   prove every at, sheet in set.sheets { is_deserved(sheets[at].verdict, office, set, sheet) }
   prove every at, sheet in set.sheets { sheets[at].is_ready() == is_correct(office, set, sheet) }
   Report { office: office.name, sheets, description: check_description(set) }
@@ -116,10 +115,13 @@ fn SetIndex.check_sheet(self, office: Office, sheet: Sheet) -> SheetReport {
     + @sections.check_sheet(sheet)
   proof joined_findings(of_layout, of_content)
   findings = of_layout + of_content
+
+  // `judge` asks two things of the findings. The first is whether there are any.
   prove every set: DrawingSet {
     if @is_of(set) { findings.is_empty() == is_correct(office, set, sheet) }
   }
 
+  // The second is whether a scale could change them all.
   prove every set: DrawingSet {
     if @is_of(set) {
       findings.all(finding => finding.depends_on_scale())

@@ -134,11 +134,7 @@ fn all_pointers(sheet: Sheet) -> List<Pointer> {
 
   var pointers = List<Pointer>()
   for figure_at, figure in sheet.figures {
-    invariant are_listed_before(pointers, sheet, Listing(figure_at, 0, 0))
-
     for label_at, label in figure.labels {
-      invariant are_listed_before(pointers, sheet, Listing(figure_at, label_at, 0))
-
       for line_at, line in label.pointers {
         invariant are_listed_before(pointers, sheet, Listing(figure_at, label_at, line_at))
 
@@ -205,16 +201,7 @@ fn segments_cross(first: [Segment], second: [Segment], may_fork: Bool) -> Bool {
   // For each of the second line's segments, whether it's joined to the latest of the first's.
   var is_joined = List.filled(second.size, false)
   for at, one in first {
-    invariant is_joined.size == second.size
-    invariant every j, each in is_joined { each == are_together(first, second, at - 1, j) }
-    invariant every i in 0..at {
-      every j, each in second {
-        if first[i].shares_point_with(each) { are_together(first, second, i, j) }
-      }
-    }
-
     for other_at, other in second {
-      invariant is_joined.size == second.size
       invariant every j, each in is_joined {
         each == are_together(first, second, if j < other_at { at } else { at - 1 }, j)
       }
@@ -241,7 +228,6 @@ fn obscured_lettering(sheet: Sheet, pointers: [Pointer]) -> List<Finding> {
   spec boxes = sheet.lettering_boxes()
   lettering = sheet.marks().filter(mark => mark.letter_height is not none)
   var findings = List<Finding>()
-  prove lettering.size == boxes.size and every at, mark in lettering { mark.box == boxes[at] }
   for at, mark in lettering {
     invariant findings.is_empty() == every i in 0..at {
       not overlaps_later(boxes, i) and not is_run_through(sheet, boxes[i])
@@ -259,7 +245,6 @@ fn obscured_lettering(sheet: Sheet, pointers: [Pointer]) -> List<Finding> {
     }
 
     spec is_apart = findings.is_empty()
-    prove is_apart == (was_empty and not overlaps_later(boxes, at))
     proof pointers_cover_box(pointers, sheet, mark.box)
     for _done, pointer in pointers {
       invariant findings.is_empty()

@@ -67,18 +67,6 @@ pub fn SectionIndex.new(set: DrawingSet) -> SectionIndex {
     }
   }
 
-  prove every figure in figures {
-    if shown_cut(figure) is some(cut) { shown.has(cut) }
-  }
-
-  prove every cut: Cut {
-    if is_marked(set, cut) { marked.has(cut) }
-  }
-
-  prove every cut: Cut {
-    if is_shown(set, cut) { shown.has(cut) }
-  }
-
   SectionIndex { marked: Set.of(marked), shown: Set.of(shown) }
 }
 

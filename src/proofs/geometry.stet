@@ -43,12 +43,6 @@ proof fn gap_crossed(u: Vector, v: Vector, w: Vector, at: Fractions) {
 proof fn shared_spans_touch(u: Int, v: Int, w: Int, at: Fractions) {
   require at.are_proper(), gap(u, v, w, at) == 0
   claim spans_touch(u, v, w)
-
-  prove min(0, u) * at.whole <= u * at.first <= max(0, u) * at.whole
-  prove min(0, v) * at.whole <= v * at.second <= max(0, v) * at.whole
-
-  scaling_keeps_order(min(0, u), w + max(0, v), at.whole)
-  scaling_keeps_order(w + min(0, v), max(0, u), at.whole)
 }
 
 proof fn shared_point_straddles(u: Vector, v: Vector, w: Vector, at: Fractions) {
@@ -58,6 +52,8 @@ proof fn shared_point_straddles(u: Vector, v: Vector, w: Vector, at: Fractions) 
   shared_spans_touch(u.x, v.x, w.x, at)
   shared_spans_touch(u.y, v.y, w.y, at)
   gap_crossed(u, v, w, at)
+
+  // Each segment's distance from the other's line is like a third axis, where the point is at 0.
   shared_spans_touch(0, cross(u, v), cross(u, w), at)
   shared_spans_touch(cross(u, v), 0, cross(w, v), at)
 }
@@ -97,6 +93,7 @@ proof fn straddling_shares_point(u: Vector, v: Vector, w: Vector) {
   require straddle(u, v, w)
   claim coincide(u, v, w, shared_point(u, v, w))
 
+  // On one line that isn't upright, two points with the same x have the same y.
   if cross(u, v) == 0 { gap_crossed(u, v, w, shared_end(u.x, v.x, w.x)) }
 }
 
@@ -113,16 +110,11 @@ proof fn sharing_is_straddling(a: Segment, b: Segment) {
     shared_point_straddles(u, v, w, at)
   }
 
-  if straddle(u, v, w) {
-    straddling_shares_point(u, v, w)
-    prove shared_point(u, v, w).mark_one_point(a, b)
-  }
+  if straddle(u, v, w) { straddling_shares_point(u, v, w) }
 }
 
 proof fn turns_differ(a: Segment, b: Segment, at_start: Int, at_end: Int) {
   require at_start == cross(vector(a.from, a.to), vector(a.from, b.from))
   require at_end == cross(vector(a.from, a.to), vector(a.from, b.to))
   claim (a.turn(b.from) * a.turn(b.to) <= 0) == spans_zero(at_start, at_end)
-
-  prove a.turn(b.from) == at_start.sign() and a.turn(b.to) == at_end.sign()
 }

@@ -82,12 +82,6 @@ proof fn pairs_cover_sheet(pointers: [Pointer], sheet: Sheet) {
   } by {
     crossing_is_mutual(first.segments, second.segments, share_label(first.listing, second.listing))
   }
-
-  prove every i, first in pointers {
-    every j, second in pointers {
-      cross_on(sheet, first.listing, second.listing) == (i != j and pair_crosses(first, second))
-    }
-  }
 }
 
 spec fn obscures(pointer: Pointer, box: Rect) -> Bool {
