@@ -7,7 +7,8 @@
   a move. Figures aren't scaled or moved one by one, and the paper stays the same.
 - **Do pointer lines that only touch count as crossing?** Yes, since a reader can't tell which
   goes where.
-- **May a pointer line cross itself?** Yes. Only two different lines count as crossing.
+- **May a pointer line cross itself?** Yes. Only two different lines count as crossing, though a
+  loop in the stretch that two forked lines share does count, since each then crosses the other.
 - **May one part name have two numbers?** Yes. "Screw 12" and "screw 14" may be two screws.
 
 ## Rules that must always hold
