@@ -10,7 +10,9 @@ import ./office { Office }
 // Where a pointer line is listed on its sheet. Numbers wouldn't do, since one may be drawn twice.
 data Listing { figure: Size, label: Size, line: Size }
 
-fn Listing.new(figure: Size, label: Size, line: Size) -> Listing { Listing { figure, label, line } }
+spec fn Listing.new(figure: Size, label: Size, line: Size) -> Listing {
+  Listing { figure, label, line }
+}
 
 spec fn Listing.is_on(self, sheet: Sheet) -> Bool {
   @figure < sheet.figures.size
@@ -120,13 +122,16 @@ fn missing_pointers(sheet: Sheet) -> List<Finding> {
   })
 }
 
+// Every pair of these is compared, so one more stored field slows a crowded sheet noticeably.
 type Pointer {
   subject: Subject,
-  listing: Listing,
+  label: (Int, Int),
+  listing: ProofOnly<Listing>,
   label_box: Rect,
   segments: List<Segment>,
   box: Rect,
 }
+  claim @label == (@listing.figure, @listing.label)
   claim every segment in @segments { @box.holds(segment) }
 
 fn all_pointers(sheet: Sheet) -> List<Pointer> {
@@ -140,7 +145,8 @@ fn all_pointers(sheet: Sheet) -> List<Pointer> {
 
         pointers.push(Pointer {
           subject: :pointer(figure.number, label.number),
-          listing: Listing(figure_at, label_at, line_at),
+          label: (figure_at, label_at),
+          listing: proof_only(Listing(figure_at, label_at, line_at)),
           label_box: label.box,
           segments: segments(line),
           box: line_bounds(line),
@@ -185,8 +191,7 @@ fn Pointer.crosses(self, other: Pointer) -> Bool {
   }
 
   if not @box.touches(other.box) { return false }
-  may_fork = @listing.figure == other.listing.figure and @listing.label == other.listing.label
-  segments_cross(@segments, other.segments, may_fork)
+  segments_cross(@segments, other.segments, @label == other.label)
 }
 
 // Two lines of one label may set out together and then fork. Two of their segments are joined, and
