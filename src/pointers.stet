@@ -10,10 +10,6 @@ import ./office { Office }
 // Where a pointer line is listed on its sheet. Numbers wouldn't do, since one may be drawn twice.
 data Listing { figure: Size, label: Size, line: Size }
 
-spec fn Listing.new(figure: Size, label: Size, line: Size) -> Listing {
-  Listing { figure, label, line }
-}
-
 spec fn Listing.is_on(self, sheet: Sheet) -> Bool {
   @figure < sheet.figures.size
     and @label < sheet.figures[@figure].labels.size
@@ -141,12 +137,14 @@ fn all_pointers(sheet: Sheet) -> List<Pointer> {
   for figure_at, figure in sheet.figures {
     for label_at, label in figure.labels {
       for line_at, line in label.pointers {
-        invariant are_listed_before(pointers, sheet, Listing(figure_at, label_at, line_at))
+        spec here = Listing { figure: figure_at, label: label_at, line: line_at }
+
+        invariant are_listed_before(pointers, sheet, here)
 
         pointers.push(Pointer {
           subject: :pointer(figure.number, label.number),
           label: (figure_at, label_at),
-          listing: proof_only(Listing(figure_at, label_at, line_at)),
+          listing: proof_only(here),
           label_box: label.box,
           segments: segments(line),
           box: line_bounds(line),
