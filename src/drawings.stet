@@ -62,7 +62,9 @@ pub data DrawingSet { parts: List<Part>, sheets: List<Sheet> }
 pub DrawingSet is Json
 
 // Unknown fields are refused, since what's under a misspelled one would go unchecked.
-pub fn DrawingSet.from_json(source: [u8]) -> DrawingSet { json.decode_strict<DrawingSet>(source) }
+pub fn DrawingSet.from_json(source: [u8]) -> DrawingSet fails json.Error {
+  json.decode_strict<DrawingSet>(source)
+}
 
 // Says which thing on a sheet a finding is about.
 pub type Subject =
@@ -150,7 +152,7 @@ fn Figure.marks(self) -> List<Mark> {
   marks + of_labels + @section_lines.map(line => line.mark(@number))
 }
 
-pub fn Sheet.marks(self) -> List<Mark> {
+internal fn Sheet.marks(self) -> List<Mark> {
   claim @is_measured_by(result)
   claim @figures.is_empty() or cover_area(result)
   claim lettered_boxes(result) == @lettering_boxes()
@@ -175,7 +177,7 @@ pub fn Sheet.marks(self) -> List<Mark> {
 }
 
 // No ink and no lettering is left out, and no mark reaches further or has smaller letters.
-pub spec fn Sheet.is_measured_by(self, marks: [Mark]) -> Bool {
+internal spec fn Sheet.is_measured_by(self, marks: [Mark]) -> Bool {
   (every area: Rect {
     every placement: Placement {
       all_within(marks, area, placement) == @is_within(area, placement)
@@ -207,11 +209,11 @@ spec fn is_as_high(height: Length, minimum: Length, scale: Scale) -> Bool {
 }
 
 // The same two rules, in terms of what the illustrator supplied.
-pub spec fn Sheet.fits(self, area: Rect, minimum: Length, placement: Placement) -> Bool {
+internal spec fn Sheet.fits(self, area: Rect, minimum: Length, placement: Placement) -> Bool {
   @is_within(area, placement) and @has_letters_of(minimum, placement.scale)
 }
 
-pub spec fn Sheet.is_within(self, area: Rect, placement: Placement) -> Bool {
+internal spec fn Sheet.is_within(self, area: Rect, placement: Placement) -> Bool {
   @figures.all(figure => figure.is_within(area, placement))
     and @texts.all(text => text.box.is_within(area, placement))
 }
@@ -227,7 +229,7 @@ spec fn Label.is_within(self, area: Rect, placement: Placement) -> Bool {
   @box.is_within(area, placement) and @pointers.all(line => line_is_within(line, area, placement))
 }
 
-pub spec fn Sheet.has_letters_of(self, minimum: Length, scale: Scale) -> Bool {
+internal spec fn Sheet.has_letters_of(self, minimum: Length, scale: Scale) -> Bool {
   @figures.all(figure => figure.has_letters_of(minimum, scale))
     and @texts.all(text => is_as_high(text.letter_height, minimum, scale))
 }

@@ -81,7 +81,7 @@ pub spec data Placement { scale: Scale, dx: Int, dy: Int }
 
 pub spec fn as_drawn() -> Placement { Placement { scale: 10_000, dx: 0, dy: 0 } }
 
-pub spec fn Rect.is_within(self, area: Rect, placement: Placement) -> Bool {
+internal spec fn Rect.is_within(self, area: Rect, placement: Placement) -> Bool {
   @left.units * placement.scale + placement.dx >= area.left.units * 10_000
     and @right.units * placement.scale + placement.dx <= area.right.units * 10_000
     and @top.units * placement.scale + placement.dy >= area.top.units * 10_000
@@ -123,7 +123,7 @@ pub spec fn pieces(line: Line) -> [Segment] {
   range_list(0, line.size - 1).map(at => Segment { from: line[at], to: line[at + 1] })
 }
 
-pub spec fn Rect.holds(self, segment: Segment) -> Bool {
+internal spec fn Rect.holds(self, segment: Segment) -> Bool {
   @contains(segment.from.box()) and @contains(segment.to.box())
 }
 

@@ -24,7 +24,9 @@ pub data Office {
 pub Office is Json
 
 // Unknown fields are refused, since a misspelled rule would go unchecked.
-pub fn Office.from_json(source: [u8]) -> Office { json.decode_strict<Office>(source) }
+pub fn Office.from_json(source: [u8]) -> Office fails json.Error {
+  json.decode_strict<Office>(source)
+}
 
 // The part of the paper that's inside the margins, or none if they cover it.
 pub fn Margins.usable_area(self, paper: Paper) -> Rect? {

@@ -2,7 +2,7 @@
 import json { Json }
 import printf
 import ./findings { Finding, in_mm }
-import ./formalities { Report, SheetReport }
+import ../formalities { Report, SheetReport }
 import ./geometry { Point }
 import ./scaling { Percent, Rescale, ScaleRange }
 import ./verdicts { Verdict }

@@ -3,6 +3,7 @@
 import json
 import os
 import subprocess
+import tempfile
 import time
 
 OFFICE = {
@@ -34,19 +35,19 @@ def sheet(number, labels):
     return {"paper": OFFICE["papers"][0], "figures": [{**figure, "labels": labels}]}
 
 
-def check(sheet_count, per_sheet):
+def check(folder, sheet_count, per_sheet):
     sheets = [
         sheet(at + 1, [label(at * per_sheet + position, position) for position in range(per_sheet)])
         for at in range(sheet_count)
     ]
     parts = [{"number": str(n), "name": f"part {n}"} for n in range(1, sheet_count * per_sheet)]
     for name, contents in ("office", OFFICE), ("set", {"parts": parts, "sheets": sheets}):
-        with open(name, "w") as file:
+        with open(os.path.join(folder, name), "w") as file:
             file.write(json.dumps(contents))
 
     started = time.monotonic()
     command = [os.environ["PROGRAM"], "office", "set"]
-    run = subprocess.run(command, capture_output=True, text=True, timeout=60)
+    run = subprocess.run(command, cwd=folder, capture_output=True, text=True, timeout=60)
     print(f"{sheet_count} sheets of {per_sheet} labels: {time.monotonic() - started:.1f} s")
     assert run.returncode == 1, run.stderr
     assert run.stdout.splitlines() == [
@@ -58,5 +59,6 @@ def check(sheet_count, per_sheet):
     ], run.stdout[:1000]
 
 
-check(1000, 100)
-check(1, 20_000)
+with tempfile.TemporaryDirectory() as scratch:
+    check(scratch, 1000, 100)
+    check(scratch, 1, 20_000)

@@ -2,11 +2,13 @@
 # Runs the built program on the example, and compares its whole report.
 set -e
 examples="$(dirname "$0")/../examples"
+report="$(mktemp)"
+trap 'rm "$report"' EXIT
 
 code=0
-"$PROGRAM" "$examples/office.json" "$examples/latch.json" > report || code=$?
+"$PROGRAM" "$examples/office.json" "$examples/latch.json" > "$report" || code=$?
 test "$code" = 1
-diff - report <<'END'
+diff - "$report" <<'END'
 Sheet 1: ready
 Sheet 2: needs correction
   - figure 2 reaches 5 mm into the right margin

@@ -1,14 +1,52 @@
 // The library's entry point: checks a set of patent drawings against one office's rules.
-import ./captions { FigureIndex }
-import ./drawings { DrawingSet, Name, Part, Sheet }
-import ./findings { Finding, joined_findings }
-import ./geometry { Placement, as_drawn }
-import ./layout { check_layout, is_laid_out }
-import ./numbers { NumberIndex, check_description }
-import ./office { Office }
-import ./pointers { check_pointers }
-import ./sections { SectionIndex }
-import ./verdicts { Verdict, judge }
+pub module
+
+import ./src/captions { FigureIndex }
+import ./src/drawings
+import ./src/findings { joined_findings }
+import ./src/geometry { Placement, as_drawn }
+import ./src/layout { check_layout, is_laid_out }
+import ./src/numbers { NumberIndex, check_description }
+import ./src/office
+import ./src/output
+import ./src/pointers { check_pointers }
+import ./src/scaling
+import ./src/sections { SectionIndex }
+import ./src/verdicts { judge }
+
+// What a caller supplies.
+pub type Office = office.Office
+pub type Margins = office.Margins
+pub type Prefixes = office.Prefixes
+pub type DrawingSet = drawings.DrawingSet
+pub type Part = drawings.Part
+pub type Sheet = drawings.Sheet
+pub type Paper = drawings.Paper
+pub type Figure = drawings.Figure
+pub type Label = drawings.Label
+pub type Lettering = drawings.Lettering
+pub type SectionLine = drawings.SectionLine
+pub type Cut = drawings.Cut
+pub type Name = drawings.Name
+pub type Number = drawings.Number
+pub type Area = drawings.Area
+pub type Rect = geometry.Rect
+pub type Line = geometry.Line
+pub type Point = geometry.Point
+pub type Mm = geometry.Mm
+pub type Coordinate = geometry.Coordinate
+pub type Distance = geometry.Distance
+pub type Length = geometry.Length
+
+// What a report holds.
+pub type Verdict = verdicts.Verdict
+pub type Rescale = scaling.Rescale
+pub type ScaleRange = scaling.ScaleRange
+pub type Percent = scaling.Percent
+pub type Finding = findings.Finding
+pub type Rule = findings.Rule
+pub type Side = findings.Side
+pub type Subject = drawings.Subject
 
 pub data SheetReport { verdict: Verdict, findings: List<Finding> }
 
@@ -20,6 +58,9 @@ pub fn SheetReport.is_ready(self) -> Bool { @verdict is :ready }
 pub fn Report.is_ready(self) -> Bool {
   @description.is_empty() and @sheets.all(sheet => sheet.is_ready())
 }
+
+pub fn Report.as_text(self) -> Text { output.as_text(self) }
+pub fn Report.as_json(self) -> Text { output.as_json(self) }
 
 // Whether the sheet meets every rule but those on margins and the height of lettering.
 spec fn is_otherwise_correct(office: Office, set: DrawingSet, sheet: Sheet) -> Bool {

@@ -1,7 +1,7 @@
-import ./drawings { Cut, Label, Lettering, SectionLine, Sheet }
-import ./geometry { Line, Mm, Point, Rect }
-import ./samples { area, line, sample_office, sample_set }
-import ./scaling { Percent, Rescale }
+import ./src/drawings { Cut, Label, Lettering, SectionLine, Sheet }
+import ./src/geometry { Line, Mm, Point, Rect }
+import ./src/samples { area, line, sample_office, sample_set }
+import ./src/scaling { Percent, Rescale }
 
 fn report_on(take checked: Sheet) -> SheetReport {
   check(sample_office(), DrawingSet { ..sample_set(), sheets: [checked] }).sheets[0]

@@ -1,7 +1,7 @@
 // These tests run the real main on a simulated machine.
 import json
 import server/scenarios { CommandResult, run_command, start_command, write_file }
-import ./samples { area, office_json, sample_set }
+import ../samples { area, office_json, sample_set }
 
 fn with_tool(scene: fn()) {
   set_json = json.encode(sample_set())
@@ -35,7 +35,7 @@ test "a set that needs correction exits with 1" with scenarios {
 
 test "a number that's drawn nowhere holds up the set, but no sheet" with scenarios {
   var set = sample_set()
-  set.parts.push(drawings.Part { number: "14", name: "spring" })
+  set.parts.push(formalities.Part { number: "14", name: "spring" })
   with_tool(() => {
     write_file("set", json.encode(set))
     expected = """

@@ -1,12 +1,9 @@
 // The command that drives the library. It exits with 0 if the set is ready, 1 if it needs
 // correction, 2 if the arguments or a file can't be used, and 3 if the report can't be written.
 import cli
+import formalities { DrawingSet, Office }
 import io
 import system
-import ./drawings { DrawingSet }
-import ./formalities
-import ./office { Office }
-import ./output
 
 // Checks a set of patent drawings against an office's rules and the written description.
 data Options {
@@ -29,7 +26,7 @@ fn main() -> u8 {
   rules = Office.from_json(office_json) catch e { return stop(2, "{options.office.text()}: {e}") }
   set = DrawingSet.from_json(set_json) catch e { return stop(2, "{options.drawings.text()}: {e}") }
   report = formalities.check(rules, set)
-  written = if options.json { output.as_json(report) } else { output.as_text(report) }
+  written = if options.json { report.as_json() } else { report.as_text() }
   io.write_stdout(written) catch e { return stop(3, "the report was lost: {e}") }
   if report.is_ready() { 0 } else { 1 }
 }
