@@ -29,6 +29,10 @@ expect refusal(`"letter_height":5.000`, `"letter_height":20`) == "accepted"
 expect refusal(`"bottom":140.000`, `"bottom":50`) == "needs a width and a height"
 expect refusal(`{"x":48.000,"y":62.000},`, "") == "needs at least two points"
 
+test "a dot isn't a pointer line" {
+  expect refusal(`{"x":80.000,"y":62.000}`, `{"x":48,"y":62}`) == "has no length"
+}
+
 test "lettering may stand sideways in a tall, narrow box" {
   expect refusal(`"right":48.000`, `"right":41`) == "accepted"
   expect refusal(`"right":110.000`, `"right":91`) == "accepted"
