@@ -4,7 +4,7 @@ pub module
 import ./src/captions { FigureIndex }
 import ./src/drawings
 import ./src/findings { joined_findings }
-import ./src/geometry { Placement, as_drawn }
+import ./src/geometry { Placement, as_drawn, has_length }
 import ./src/layout { check_layout, is_laid_out }
 import ./src/numbers { NumberIndex, check_description }
 import ./src/office
@@ -86,6 +86,14 @@ spec fn is_deserved(verdict: Verdict, office: Office, set: DrawingSet, sheet: Sh
   verdict is :no_scale_fits(_)
 }
 
+// Whether a reader can see each section line, and each label's pointer line or underline.
+spec fn has_visible_lines(figure: Figure) -> Bool {
+  figure.section_lines.all(line => has_length(line.points))
+    and figure.labels.all(
+      label => label.is_underlined or label.pointers.any(line => has_length(line))
+    )
+}
+
 pub fn check(office: Office, set: DrawingSet) -> Report {
   claim never panics except [prelude.Slice.sum]  // That would take more than 2^63 figures.
   claim result.sheets.size == set.sheets.size
@@ -106,6 +114,12 @@ pub fn check(office: Office, set: DrawingSet) -> Report {
         and sheet.figures.all(
           figure => figure.labels.all(label => numbers.matches_description(set, label))
         )
+    }
+  }
+
+  claim every at, sheet in set.sheets {
+    if result.sheets[at].is_ready() {
+      every figure in sheet.figures { has_visible_lines(figure) }
     }
   }
 

@@ -13,6 +13,12 @@ pub data Point { x: Coordinate, y: Coordinate }
 // A line of one or more straight pieces.
 pub type Line = List<Point> where it.size >= 2, "needs at least two points"
 
+pub spec fn has_length(line: Line) -> Bool {
+  any one in line {
+    any other in line { one != other }
+  }
+}
+
 pub data Rect { left: Coordinate, top: Coordinate, right: Coordinate, bottom: Coordinate }
   where left <= right and top <= bottom, "needs left <= right and top <= bottom"
 
