@@ -41,5 +41,5 @@
 - Scales go in steps of 0.01%. The suggestion is the scale nearest to 100%, with the shortest move.
   Its "top left corner" is that of the box around everything on the sheet.
 - Input is refused, and not judged, if it has an unknown field, no sheet, a blank name, a number
-  with a space at either end, a box with no area, letters larger than both sides of their box, a
-  length beyond a kilometer, or an office's paper that its own margins cover.
+  with a space at either end, a box with no area, a line with no length, letters larger than both
+  sides of their box, a length beyond a kilometer, or an office's paper that its own margins cover.

@@ -121,6 +121,8 @@ pub fn check(office: Office, set: DrawingSet) -> Report {
     if result.sheets[at].is_ready() {
       every figure in sheet.figures { has_visible_lines(figure) }
     }
+  } by {
+    lines_are_visible(office, sheet)
   }
 
   claim if result.is_ready() {
@@ -147,6 +149,16 @@ pub fn check(office: Office, set: DrawingSet) -> Report {
   prove every at, sheet in set.sheets { is_deserved(sheets[at].verdict, office, set, sheet) }
   prove every at, sheet in set.sheets { sheets[at].is_ready() == is_correct(office, set, sheet) }
   Report { office: office.name, sheets, description: check_description(set) }
+}
+
+proof fn lines_are_visible(office: Office, sheet: Sheet) {
+  claim if pointers.is_clearly_labeled(office, sheet) {
+    every figure in sheet.figures { has_visible_lines(figure) }
+  }
+
+  prove every figure in sheet.figures {
+    every label in figure.labels { label.pointers.size == 0 or has_length(label.pointers[0]) }
+  }
 }
 
 // What the check of one sheet needs to know about the whole set.

@@ -123,8 +123,13 @@ test "rescaling neither causes nor cures any other fault" (
   only.section_lines = [SectionLine { name: "A-A", points: line([(100, 40), (100, 150)]) }]
   only.labels = []
   for at, (start, bend, end, branch) in labels {
-    var pointers: List<Line> = [[start, bend, end].map(point_at)]
-    if branch is some(other_end) { pointers.push([start, bend, other_end].map(point_at)) }
+    ends: List<Cell> = if branch is some(other_end) { [end, other_end] } else { [end] }
+    var pointers = List<Line>()
+    for last in ends {
+      is_dot = start == bend and bend == last
+      if not is_dot { pointers.push([start, bend, last].map(point_at)) }
+    }
+
     only.labels.push(Label { number: "{10 + at}", box: box_at(start), letter_height: 10, pointers })
   }
 

@@ -10,8 +10,9 @@ pub type Length = Mm where 0 < it <= 1_000_000
 
 pub data Point { x: Coordinate, y: Coordinate }
 
-// A line of one or more straight pieces.
-pub type Line = List<Point> where it.size >= 2, "needs at least two points"
+// A line of one or more straight pieces. A dot is refused, or it would pass for a missing line.
+pub type Line = List<Point>
+  where it.size >= 2, "needs at least two points", it.any(point => point != it[0]), "has no length"
 
 pub spec fn has_length(line: Line) -> Bool {
   any one in line {
