@@ -33,6 +33,10 @@ test "a dot isn't a pointer line" {
   expect refusal(`{"x":80.000,"y":62.000}`, `{"x":48,"y":62}`) == "has no length"
 }
 
+test "a zero-width space can't make 10 into a second number" {
+  expect refusal(`"12"`, `"10\u200b"`) == "can't hold an invisible character or a special space"
+}
+
 test "lettering may stand sideways in a tall, narrow box" {
   expect refusal(`"right":48.000`, `"right":41`) == "accepted"
   expect refusal(`"right":110.000`, `"right":91`) == "accepted"

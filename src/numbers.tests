@@ -62,6 +62,10 @@ test "any kind of space may part a name's words" {
   expect messages([("10", "upper arm")], [named("10", spaced)]) == []
 }
 
+test "a soft hyphen doesn't make another part" {
+  expect messages([("10", "hous\u{ad}ing")], [named("10", "housing")]) == []
+}
+
 test "two parts may have the same name" {
   expect messages([("10", "screw"), ("12", "screw")], [label("10", 60), label("12", 60)]) == []
 }
