@@ -1,4 +1,4 @@
-import ./samples { area, line, sample_set }
+import ./samples { area, chars_with, invisible_chars, line, sample_set }
 
 fn refusal(from: Str, to: Str) -> Text {
   _ = DrawingSet.from_json(json.encode(sample_set()).replace(from, to)) catch e {
@@ -35,6 +35,28 @@ test "a dot isn't a pointer line" {
 
 test "a zero-width space can't make 10 into a second number" {
   expect refusal(`"12"`, `"10\u200b"`) == "can't hold an invisible character or a special space"
+}
+
+fn is_accepted(take number: Text, take name: Text) -> Bool {
+  parts = "[\{\"number\": {json.quote(number)}, \"name\": {json.quote(name)}}]"
+  sheets = `[{"paper": {"width": 1, "height": 1}, "figures": []}]`
+  _ = DrawingSet.from_json("\{\"parts\": {parts}, \"sheets\": {sheets}}") catch _ { return false }
+  true
+}
+
+test "a number holds only ink and plain spaces, and a name holds some ink" {
+  for char in invisible_chars() + chars_with("White_Space") {
+    expect not is_accepted("{char}10", "arm") and not is_accepted("10{char}", "arm")
+    expect is_accepted("10{char}a", "arm") == (char == ' ')
+    expect is_accepted("10", "{char}arm") and not is_accepted("10", " {char}")
+  }
+}
+
+test "a number may have letters and signs of any script" {
+  expect is_accepted(
+    each("12a", "12'", "12\u{2033}", "12₁", "12 bis", "Ⅲ–Ⅲ", "α", "１２", "12\u{f0a2}"),
+    "arm",
+  )
 }
 
 test "lettering may stand sideways in a tall, narrow box" {

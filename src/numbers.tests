@@ -1,4 +1,4 @@
-import ./samples { figure, label, sheet }
+import ./samples { figure, invisible_chars, label, sheet }
 
 fn named(number: Number, part: Name) -> Label { Label { ..label(number, 60), part } }
 
@@ -64,6 +64,12 @@ test "any kind of space may part a name's words" {
 
 test "a soft hyphen doesn't make another part" {
   expect messages([("10", "hous\u{ad}ing")], [named("10", "housing")]) == []
+}
+
+test "nothing that's invisible makes another part, wherever it is in the name" {
+  for char in invisible_chars() {
+    expect part_key("{char} e{char}\u{301}crou {char} c{char}ap{char}") == part_key("écrou cap")
+  }
 }
 
 test "two parts may have the same name" {

@@ -1,4 +1,5 @@
 // Small, correct drawings for tests to spoil.
+import unicode
 import ./drawings { Area, DrawingSet, Figure, Label, Lettering, Number, Paper, Part, Sheet }
 import ./geometry { Coordinate, Line, Point, Rect }
 import ./office { Office }
@@ -40,4 +41,19 @@ pub fn sample_set() -> DrawingSet {
     parts: [Part { number: "10", name: "housing" }, Part { number: "12", name: "lever" }],
     sheets: [sheet([figure("1", [label("10", 60), label("12", 80)])])],
   }
+}
+
+// Each character that has a Unicode property, such as White_Space.
+pub fn chars_with(property: Literal) -> List<Char> {
+  ranges = unicode.property_ranges(property) else panic("Unicode has that property")
+  var chars = List<Char>()
+  for range in ranges.chunks(2) {
+    for code in range[0]..=range[1] { chars.push(Char.of(u32(code)) else panic("no surrogates")) }
+  }
+
+  chars
+}
+
+pub fn invisible_chars() -> List<Char> {
+  chars_with("Default_Ignorable_Code_Point") + chars_with("Cc").filter(char => not char.is_space())
 }
