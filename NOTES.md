@@ -23,7 +23,8 @@
 
 ## Other rules
 - Numbers of parts and figures, and names of section lines, are compared exactly: 12a isn't 12A.
-- Parts' names are compared without regard to case or spacing. "Arm" and "arms" are two parts.
+- Parts' names are compared without regard to case, invisible characters, or the kind and amount of
+  space between words. "Arm" and "arms" are two parts, and so are "set screw" and "setscrew".
 - A label that contradicts the description holds up its own sheet only. A number that the
   description gives to two parts holds up every sheet that shows it.
 - Only a label counts as drawing a number. A caption or another text doesn't.
@@ -40,6 +41,8 @@
 - A section line may have several views, but a figure can't have two lines of the same name.
 - Scales go in steps of 0.01%. The suggestion is the scale nearest to 100%, with the shortest move.
   Its "top left corner" is that of the box around everything on the sheet.
-- Input is refused, and not judged, if it has an unknown field, no sheet, a blank name, a number
-  with a space at either end, a box with no area, a line with no length, letters larger than both
-  sides of their box, a length beyond a kilometer, or an office's paper that its own margins cover.
+- Input is refused, and not judged, if it has an unknown field, no sheet, a name with nothing
+  visible, a box with no area, a line with no length, letters larger than both sides of their box, a
+  length beyond a kilometer, or an office's paper that its own margins cover.
+- A number is refused if it has a space at either end, an invisible character, or any space but the
+  plain one.

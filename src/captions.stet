@@ -1,6 +1,6 @@
 // Checks that each figure has a number of its own, and a caption that gives it.
 import unicode
-import ./drawings { DrawingSet, Figure, Number, Sheet }
+import ./drawings { DrawingSet, Figure, Number, Sheet, as_printed }
 import ./findings { Finding, none_depends_on_scale }
 import ./office { Office }
 
@@ -89,7 +89,8 @@ fn FigureIndex.check_caption(self, office: Office, figure: Figure) -> Finding? {
 
 // More words may follow the number, as in "FIG. 1 PRIOR ART".
 fn gives_number(caption: Str, prefix: Str, number: Str) -> Bool {
-  after_prefix = unicode.trim(caption).strip_prefix(prefix) else return false
+  printed = as_printed(caption)
+  after_prefix = unicode.trim(printed).strip_prefix(as_printed(prefix)) else return false
   after_number = unicode.trim(after_prefix).strip_prefix(number) else return false
   (attached, _) = unicode.split_prefix_where(after_number, char => not char.is_space())
   attached.is_empty()

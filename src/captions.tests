@@ -1,5 +1,5 @@
 import ./drawings { Name }
-import ./samples { figure, sample_office, sheet }
+import ./samples { figure, invisible_chars, sample_office, sheet }
 
 // Puts each figure on a sheet of its own.
 fn messages(figures: [Figure], office: Office = sample_office()) -> List<Text> {
@@ -26,6 +26,13 @@ test "a caption with another number or prefix is wrong" {
   text = each("FIG. 2", "FIG. 12", "FIG. 21", "FIG. 1A", "FIG. 1.2", "Figure 1", "1", "FIG.")
   expect messages([captioned("1", text)])
     == ["figure 1 is captioned \"{text}\", and should be \"FIG. 1\""]
+}
+
+test "a caption is read as it prints" {
+  for char in invisible_chars() {
+    expect gives_number("{char}FIG.{char} 1{char}", "FI{char}G.", "1")
+    expect not gives_number("FIG. 1{char}2", "FIG.", "1")
+  }
 }
 
 test "the office chooses the prefixes" {

@@ -1,10 +1,11 @@
 // Cross-checks the reference numbers in the drawings with those in the description.
 import unicode
-import ./drawings { DrawingSet, Label, Name, Number, Part, Sheet }
+import ./drawings { DrawingSet, Label, Name, Number, Part, Sheet, as_printed }
 import ./findings { Finding, none_depends_on_scale }
 
-// Two names are of the same part if they have the same key, which ignores case and spacing.
-pub fn part_key(name: Str) -> Text { unicode.name_key(unicode.words(name).join(" ")) }
+// Two names are of the same part if they have the same key, which ignores case, invisible
+// characters, and how the words are spaced.
+pub fn part_key(name: Str) -> Text { unicode.name_key(unicode.words(as_printed(name)).join(" ")) }
 
 pub spec fn is_described(set: DrawingSet, number: Number) -> Bool {
   any part in set.parts { part.number == number }
@@ -137,7 +138,17 @@ fn NumberIndex.check_label(self, figure: Number, label: Label) -> List<Finding> 
 fn drawn_numbers(set: DrawingSet) -> Set<Number> {
   claim every number: Number { result.has(number) == is_drawn(set, number) }
 
-  Set.of(all_labels(set).map(label => label.number))
+  numbers = all_labels(set).map(label => label.number)
+
+  // One step for each direction. Without them, the search takes about a minute.
+  prove every number in numbers { is_drawn(set, number) }
+  prove every sheet in set.sheets {
+    every figure in sheet.figures {
+      every label in figure.labels { numbers.has(label.number) }
+    }
+  }
+
+  Set.of(numbers)
 }
 
 // Finds the faults that belong to no sheet.
