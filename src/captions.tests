@@ -41,6 +41,10 @@ test "the office chooses the prefixes" {
     == [`figure 2 is captioned "FIG. 2", and should be "図 2"`]
 }
 
+test "a stray space before an office's prefix doesn't count" {
+  expect messages([figure("1")], Office { ..sample_office(), caption_prefixes: [" FIG."] }) == []
+}
+
 test "every figure needs a caption, unless it's alone and the office wants none" {
   expect messages([uncaptioned("1")]) == ["figure 1 has no caption"]
   office = Office { ..sample_office(), captions_lone_figure: false }
