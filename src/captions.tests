@@ -45,6 +45,15 @@ test "a stray space before an office's prefix doesn't count" {
   expect messages([figure("1")], Office { ..sample_office(), caption_prefixes: [" FIG."] }) == []
 }
 
+test "the caption that's advised is accepted" (word: Name, number: Number) {
+  (before, after) = (each("", " ", "\u{feff}\u{3000}"), each("", " "))
+  office = Office { ..sample_office(), caption_prefixes: ["{before}{word}{after}"] }
+  index = FigureIndex(DrawingSet { parts: [], sheets: [sheet([figure(number)])] })
+  finding = index.check_caption(office, captioned(number, "?"))
+  some(:wrong_caption(_, _, advised)) = finding else panic("that's too short to be a caption")
+  expect messages([captioned(number, advised)], office) == []
+}
+
 test "every figure needs a caption, unless it's alone and the office wants none" {
   expect messages([uncaptioned("1")]) == ["figure 1 has no caption"]
   office = Office { ..sample_office(), captions_lone_figure: false }
