@@ -89,9 +89,16 @@ fn FigureIndex.check_caption(self, office: Office, figure: Figure) -> Finding? {
 
 // More words may follow the number, as in "FIG. 1 PRIOR ART".
 fn gives_number(caption: Str, prefix: Str, number: Str) -> Bool {
-  printed = as_printed(caption)
-  after_prefix = unicode.trim(printed).strip_prefix(as_printed(prefix)) else return false
+  printed = from_first_ink(caption)
+  after_prefix = printed.strip_prefix(from_first_ink(prefix)) else return false
   after_number = unicode.trim(after_prefix).strip_prefix(number) else return false
   (attached, _) = unicode.split_prefix_where(after_number, char => not char.is_space())
   attached.is_empty()
+}
+
+// A space at the end stays, since by the prefix "FIG. " an office asks for one before the number.
+fn from_first_ink(text: Str) -> Text {
+  printed = as_printed(text)
+  (_, rest) = unicode.split_prefix_where(printed, char => char.is_space())
+  rest
 }

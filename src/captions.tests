@@ -45,6 +45,10 @@ test "a stray space before an office's prefix doesn't count" {
   expect messages([figure("1")], Office { ..sample_office(), caption_prefixes: [" FIG."] }) == []
 }
 
+test "a space after an office's prefix does count" {
+  expect gives_number("FIG. 1 ", "FIG. ", "1") and not gives_number("FIG.1", "FIG. ", "1")
+}
+
 test "the caption that's advised is accepted" (word: Name, number: Number) {
   (before, after) = (each("", " ", "\u{feff}\u{3000}"), each("", " "))
   office = Office { ..sample_office(), caption_prefixes: ["{before}{word}{after}"] }
