@@ -1,3 +1,4 @@
+import ./geometry { Mm }
 import ./samples { area, chars_with, invisible_chars, line, sample_set }
 
 fn refusal(from: Str, to: Str) -> Text {
@@ -62,6 +63,29 @@ test "a number may have letters and signs of any script" {
 test "lettering may stand sideways in a tall, narrow box" {
   expect refusal(`"right":48.000`, `"right":41`) == "accepted"
   expect refusal(`"right":110.000`, `"right":91`) == "accepted"
+}
+
+data Letters is Json { box: Rect, letter_height: Mm }
+
+fn Letters.fields(self) -> Text {
+  object = json.encode(self)
+  object[1..object.size - 1]
+}
+
+// Gives the sample's label or caption a narrow box, which is upright or on its side.
+fn letter_refusal(from: Mm, to: Mm, letter_height: Mm) -> Text {
+  sample = each(
+    Letters { box: area(40, 60, 48, 64), letter_height: 4 },
+    Letters { box: area(90, 145, 110, 150), letter_height: 5 },
+  )
+
+  box = each(area(46, from, 47, to), area(from, 46, to, 47))
+  refusal(sample.fields(), Letters { box, letter_height }.fields())
+}
+
+test "a digit that fills its box is still accepted once it's rescaled and rounded" {
+  // This was 3.5 mm high, from 84.4 to 87.9, and has been scaled to 123.08% about 50.
+  expect letter_refusal(92.34, 96.647, 4.308) == "accepted"
 }
 
 test "everything on a sheet is a mark" {
