@@ -88,6 +88,20 @@ test "a digit that fills its box is still accepted once it's rescaled and rounde
   expect letter_refusal(92.34, 96.647, 4.308) == "accepted"
 }
 
+// In ten-thousandths of a millimeter, which is one more place than can be supplied.
+type Unrounded = Int where 10_000 <= it <= 1_000_000
+
+fn rounded(length: Int) -> Mm { Mm.units((length + 5) / 10) }
+
+test "rounding never gets letters refused, but any more than that does" (
+  from: Unrounded,
+  height: Unrounded,
+) {
+  (near, far) = (rounded(from), rounded(from + height))
+  expect letter_refusal(near, far, rounded(height)) == "accepted"
+  expect letter_refusal(near, far, far - near + 0.002) == "has letters larger than its box"
+}
+
 test "everything on a sheet is a mark" {
   var sheet = copy sample_set().sheets[0]
   sheet.texts.push(Lettering { text: "1/1", box: area(100, 26, 110, 31), letter_height: 5 })
