@@ -42,7 +42,7 @@
 - Scales go in steps of 0.01%. The suggestion is the scale nearest to 100%, with the shortest move.
   Its "top left corner" is that of the box around everything on the sheet.
 - Input is refused, and not judged, if it has an unknown field, no sheet, a name with nothing
-  visible, a box with no area, a line with no length, letters larger than both sides of their box, a
-  length beyond a kilometer, or an office's paper that its own margins cover.
+  visible, a box with no area, a line with no length, letters over 0.001 mm larger than both sides
+  of their box, a length beyond a kilometer, or an office's paper that its own margins cover.
 - A number is refused if it has a space at either end, an invisible character, or any space but the
   plain one.

@@ -26,9 +26,14 @@ pub type Area = Rect where it.left < it.right and it.top < it.bottom, "needs a w
 pub data Paper { width: Length, height: Length }
 
 // The letters may stand upright or sideways in their box. A height that fits neither way is most
-// likely in points, and would let small lettering pass.
+// likely in points, and would let small lettering pass. The height and the box's edges are each
+// rounded, so letters that just fill it can seem one unit too large.
+fn has_room_for(box: Rect, letter_height: Length) -> Bool {
+  letter_height <= max(box.width(), box.height()) + 0.001
+}
+
 pub data Lettering { text: Name, box: Area, letter_height: Length }
-  where letter_height <= max(box.width(), box.height()), "has letters larger than its box"
+  where has_room_for(box, letter_height), "has letters larger than its box"
 
 pub data Label {
   number: Number,
@@ -37,7 +42,7 @@ pub data Label {
   letter_height: Length,
   pointers: List<Line> = [],    // Each runs from the label to the part.
   is_underlined: Bool = false,  // It names the surface that it's on, so it needs no pointer line.
-} where letter_height <= max(box.width(), box.height()), "has letters larger than its box"
+} where has_room_for(box, letter_height), "has letters larger than its box"
 
 // Marks where a section view is taken, with a name such as A-A or III-III.
 pub data SectionLine { name: Number, points: Line }
