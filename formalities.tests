@@ -143,6 +143,19 @@ fn other_faults(take checked: Sheet) -> List<Finding> {
     .filter(finding => finding is not :in_margin(..) | :small_lettering(..))
 }
 
+test "a fork survives a rounded rescale, if both lines list the point where they part" (
+  steps: Steps,
+) {
+  var drawn = copy sample_set().sheets[0]
+  drawn.figures[0].labels[0].pointers = [
+    line([(48, 62), (57, 63), (66, 64)]),
+    line([(48, 62), (57, 63), (70, 75)]),
+  ]
+  corner = Point { x: 40, y: 50 }
+  by = Rescale { scale: 10 + Percent.units(steps), from: corner, to: corner }
+  expect other_faults(rescaled(drawn, by)) == []
+}
+
 type Ink = caption | label | pointer | section_line | text
 
 test "each kind of thing on a sheet can set the largest scale, and moves with the rest" {
