@@ -10,6 +10,23 @@
 - **May a pointer line cross itself?** Yes. Only two different lines count as crossing, though a
   loop in the stretch that two forked lines share does count, since each then crosses the other.
 - **May one part name have two numbers?** Yes. "Screw 12" and "screw 14" may be two screws.
+- **Must a pointer line run from its label to its figure?** No. A line anywhere on the sheet counts,
+  even one that never leaves the label's box, and a section line needn't touch its figure. To check
+  that, an office would have to say how large a gap it allows.
+- **Should a section line's letters be required?** They aren't. They're only checked if they're
+  among the sheet's texts. The alternative is a field for them on each line.
+- **Is a text such as "99" a drawn number?** No, so it needn't be described. The alternative would
+  also hold up the numbers on a graph's axes.
+- **Are look-alikes one number?** No. 10 and full-width １０ may name two parts, as may 12a with a
+  Latin and with a Cyrillic letter. The alternative is a list of the characters that an office allows.
+- **Which way does lettering stand?** The input doesn't say, so a height need only fit the box's
+  longer side. A 6 pt caption that's given as 6, in a box of 12 by 2.1 mm, passes as 6 mm high. A
+  field for its direction would catch that.
+- **How near to a line may a branch leave it?** It has to be exactly on it. If only the branch lists
+  that point, rounding can move it off a slanted line, and the fork may then count as a crossing.
+  The alternative is a tolerance, such as a line's width.
+- **Should the list of findings have a limit?** It has none, and each pair that crosses or overlaps
+  is named. So 2,000 labels in one place take 1.6 GB of memory, and twice as many four times that.
 
 ## Rules that must always hold
 1. A set is never ready while a number in my description appears in no drawing.
@@ -27,11 +44,13 @@
   space between words. "Arm" and "arms" are two parts, and so are "set screw" and "setscrew".
 - A label that contradicts the description holds up its own sheet only. A number that the
   description gives to two parts holds up every sheet that shows it.
+- Two faults only show once another is mended. Of three parts with one number, two are named. Two
+  labels with the very same box overlap, but neither's line is said to run through the other.
 - Only a label counts as drawing a number. A caption or another text doesn't.
 - Touching a margin, lettering of exactly the minimum height, and boxes that abut are all allowed.
 - A paper has to be exactly one of the office's sizes, and turned sideways it's another size.
 - A sheet with no figure needs correction.
-- A label needs a pointer line unless it's underlined. Where a line begins and ends isn't checked.
+- A label needs a pointer line unless it's underlined.
 - One label's pointer lines may fork, if each is listed from the same first point. Once they've
   parted, neither may meet the other again, even on the stretch that they shared. They may pass
   through that label's own box.
