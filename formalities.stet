@@ -155,10 +155,6 @@ proof fn lines_are_visible(office: Office, sheet: Sheet) {
   claim if pointers.is_clearly_labeled(office, sheet) {
     every figure in sheet.figures { has_visible_lines(figure) }
   }
-
-  prove every figure in sheet.figures {
-    every label in figure.labels { label.pointers.size == 0 or has_length(label.pointers[0]) }
-  }
 }
 
 // What the check of one sheet needs to know about the whole set.

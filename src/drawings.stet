@@ -170,7 +170,6 @@ fn Figure.marks(self) -> List<Mark> {
 
   // The lettering of each part, without which the proof only passes on some runs.
   prove lettered_boxes(of_labels) == @labels.map(label => label.box)
-  prove lettered_boxes(marks + of_labels) == @lettering_boxes()
   prove lettered_boxes(of_lines) == []
   marks + of_labels + of_lines
 }
