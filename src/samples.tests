@@ -43,6 +43,21 @@ pub fn sample_set() -> DrawingSet {
   }
 }
 
+// One sheet that's ready, with a single label beside the artwork.
+pub fn housing_set() -> DrawingSet {
+  pointer = line([(37, 62), (70, 70)])
+  only = Figure {
+    number: "1",
+    box: area(60, 50, 160, 150),
+    caption: Lettering { text: "FIG. 1", box: area(100, 170, 120, 175), letter_height: 5 },
+    labels: [
+      Label { number: "10", box: area(30, 60, 37, 64), letter_height: 4, pointers: [pointer] },
+    ],
+  }
+
+  DrawingSet { parts: [Part { number: "10", name: "housing" }], sheets: [sheet([only])] }
+}
+
 // Each character that has a Unicode property, such as White_Space.
 pub fn chars_with(property: Literal) -> List<Char> {
   ranges = unicode.property_ranges(property) else panic("Unicode has that property")

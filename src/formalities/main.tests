@@ -1,7 +1,7 @@
 // These tests run the real main on a simulated machine.
 import json
 import server/scenarios { CommandResult, run_command, start_command, write_file }
-import ../samples { area, office_json, sample_set }
+import ../samples { area, housing_set, office_json, sample_set }
 
 fn with_tool(scene: fn()) {
   set_json = json.encode(sample_set())
@@ -84,4 +84,22 @@ test "a report that can't be written exits with 3" with scenarios {
     process.close_output()
     expect process.wait_for_exit(1m) == 3
   })
+}
+
+fn run_on(set_json: Str) -> CommandResult {
+  write_file("set", set_json)
+  run_command("office set")
+}
+
+fn oversized(place: Str) -> CommandResult {
+  refused("set: \"sheets[0].{place}\": has letters larger than its box")
+}
+
+test "a height in points doesn't pass for millimeters in a wide box" with scenarios {
+  in_points = json.encode(housing_set()).replace(
+    `"right":120.000,"bottom":175.000},"letter_height":5.000`,
+    `"right":112,"bottom":172.1},"letter_height":6`,
+  )
+
+  with_tool(() => { expect run_on(in_points) == oversized("figures[0].caption") })
 }
