@@ -94,6 +94,20 @@ spec fn has_visible_lines(figure: Figure) -> Bool {
     )
 }
 
+// Whether each box of lettering could hold letters of that height, standing as its own do.
+spec fn has_boxes_for(sheet: Sheet, height: Length) -> Bool {
+  sheet.texts.all(text => could_hold(text.box, text.is_sideways, height))
+    and every figure in sheet.figures {
+      figure.labels.all(label => could_hold(label.box, label.is_sideways, height))
+        and if figure.caption is some(text) { could_hold(text.box, text.is_sideways, height) }
+    }
+}
+
+spec fn could_hold(box: Rect, is_sideways: Bool, height: Length) -> Bool {
+  (head, foot) = if is_sideways { (box.left, box.right) } else { (box.top, box.bottom) }
+  foot - head >= height - 0.001
+}
+
 pub fn check(office: Office, set: DrawingSet) -> Report {
   claim never panics except [prelude.Slice.sum]  // That would take more than 2^63 figures.
   claim result.sheets.size == set.sheets.size
@@ -123,6 +137,10 @@ pub fn check(office: Office, set: DrawingSet) -> Report {
     }
   } by {
     lines_are_visible(office, sheet)
+  }
+
+  claim every at, sheet in set.sheets {
+    if result.sheets[at].is_ready() { has_boxes_for(sheet, office.min_letter_height) }
   }
 
   claim if result.is_ready() {

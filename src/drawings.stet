@@ -32,7 +32,7 @@ fn has_room_for(box: Rect, letter_height: Length) -> Bool {
   letter_height <= max(box.width(), box.height()) + 0.001
 }
 
-pub data Lettering { text: Name, box: Area, letter_height: Length }
+pub data Lettering { text: Name, box: Area, letter_height: Length, is_sideways: Bool = false }
   where has_room_for(box, letter_height), "has letters larger than its box"
 
 pub data Label {
@@ -42,6 +42,7 @@ pub data Label {
   letter_height: Length,
   pointers: List<Line> = [],    // Each runs from the label to the part.
   is_underlined: Bool = false,  // It names the surface that it's on, so it needs no pointer line.
+  is_sideways: Bool = false,
 } where has_room_for(box, letter_height), "has letters larger than its box"
 
 // Marks where a section view is taken, with a name such as A-A or III-III.
