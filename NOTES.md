@@ -19,9 +19,6 @@
   also hold up the numbers on a graph's axes.
 - **Are look-alikes one number?** No. 10 and full-width １０ may name two parts, as may 12a with a
   Latin and with a Cyrillic letter. The alternative is a list of the characters that an office allows.
-- **Which way does lettering stand?** The input doesn't say, so a height need only fit the box's
-  longer side. A 6 pt caption that's given as 6, in a box of 12 by 2.1 mm, passes as 6 mm high. A
-  field for its direction would catch that.
 - **How near to a line may a branch leave it?** It has to be exactly on it. If only the branch lists
   that point, rounding can move it off a slanted line, and the fork may then count as a crossing.
   The alternative is a tolerance, such as a line's width.
@@ -37,6 +34,8 @@
 6. A sheet is never ready with something in a margin, lettering that's too small, or pointer lines
    that cross where the office forbids it.
 7. A sheet is never ready with a section line that has no view, or a section view that has no line.
+8. A sheet is never ready with lettering whose box, in the direction that the letters stand, is more
+   than 0.001 mm short of the office's minimum height.
 
 ## Other rules
 - Numbers of parts and figures, and names of section lines, are compared exactly: 12a isn't 12A.
@@ -61,7 +60,7 @@
 - Scales go in steps of 0.01%. The suggestion is the scale nearest to 100%, with the shortest move.
   Its "top left corner" is that of the box around everything on the sheet.
 - Input is refused, and not judged, if it has an unknown field, no sheet, a name with nothing
-  visible, a box with no area, a line with no length, letters over 0.001 mm larger than both sides
-  of their box, a length beyond a kilometer, or an office's paper that its own margins cover.
+  visible, a box with no area, a line with no length, letters that don't fit their box, a length
+  beyond a kilometer, or an office's paper that its own margins cover.
 - A number is refused if it has a space at either end, an invisible character, or any space but the
   plain one.

@@ -141,6 +141,8 @@ pub fn check(office: Office, set: DrawingSet) -> Report {
 
   claim every at, sheet in set.sheets {
     if result.sheets[at].is_ready() { has_boxes_for(sheet, office.min_letter_height) }
+  } by {
+    boxes_hold_letters(office, sheet)
   }
 
   claim if result.is_ready() {
@@ -173,6 +175,10 @@ proof fn lines_are_visible(office: Office, sheet: Sheet) {
   claim if pointers.is_clearly_labeled(office, sheet) {
     every figure in sheet.figures { has_visible_lines(figure) }
   }
+}
+
+proof fn boxes_hold_letters(office: Office, sheet: Sheet) {
+  claim if is_laid_out(office, sheet, as_drawn()) { has_boxes_for(sheet, office.min_letter_height) }
 }
 
 // What the check of one sheet needs to know about the whole set.

@@ -25,25 +25,26 @@ pub type Area = Rect where it.left < it.right and it.top < it.bottom, "needs a w
 
 pub data Paper { width: Length, height: Length }
 
-// The letters may stand upright or sideways in their box. A height that fits neither way is most
-// likely in points, and would let small lettering pass. The height and the box's edges are each
-// rounded, so letters that just fill it can seem one unit too large.
-fn has_room_for(box: Rect, letter_height: Length) -> Bool {
-  letter_height <= max(box.width(), box.height()) + 0.001
+// A height that doesn't fit the box, in the direction that the letters stand, is most likely in
+// points, and would let small lettering pass. The height and the box's edges are each rounded, so
+// letters that just fill it can seem one unit too large.
+fn has_room_for(box: Rect, letter_height: Length, is_sideways: Bool) -> Bool {
+  room = if is_sideways { box.width() } else { box.height() }
+  letter_height <= room + 0.001
 }
 
 pub data Lettering { text: Name, box: Area, letter_height: Length, is_sideways: Bool = false }
-  where has_room_for(box, letter_height), "has letters larger than its box"
+  where has_room_for(box, letter_height, is_sideways), "has letters larger than its box"
 
 pub data Label {
   number: Number,
   part: Name? = none,  // What the illustrator means by the number, if they say.
   box: Area,
   letter_height: Length,
+  is_sideways: Bool = false,
   pointers: List<Line> = [],    // Each runs from the label to the part.
   is_underlined: Bool = false,  // It names the surface that it's on, so it needs no pointer line.
-  is_sideways: Bool = false,
-} where has_room_for(box, letter_height), "has letters larger than its box"
+} where has_room_for(box, letter_height, is_sideways), "has letters larger than its box"
 
 // Marks where a section view is taken, with a name such as A-A or III-III.
 pub data SectionLine { name: Number, points: Line }

@@ -1,10 +1,8 @@
 import ./geometry { Mm }
 import ./samples { area, chars_with, invisible_chars, line, sample_set }
 
-fn refusal(from: Str, to: Str) -> Text {
-  _ = DrawingSet.from_json(json.encode(sample_set()).replace(from, to)) catch e {
-    return "{e.reason}"
-  }
+fn refusal(from: Str, to: Str, set: DrawingSet = sample_set()) -> Text {
+  _ = DrawingSet.from_json(json.encode(set).replace(from, to)) catch e { return "{e.reason}" }
 
   "accepted"
 }
@@ -23,10 +21,6 @@ expect refusal(`"right":140.000`, `"right":1000001`) == "must be -1000000 to 100
 expect refusal(`"right":140.000`, `"right":140.0001`)
   == "must have at most 3 digits after the point"
 
-expect refusal(`"letter_height":4.000`, `"letter_height":9`) == "has letters larger than its box"
-expect refusal(`"letter_height":4.000`, `"letter_height":8`) == "accepted"
-expect refusal(`"letter_height":5.000`, `"letter_height":21`) == "has letters larger than its box"
-expect refusal(`"letter_height":5.000`, `"letter_height":20`) == "accepted"
 expect refusal(`"bottom":140.000`, `"bottom":50`) == "needs a width and a height"
 expect refusal(`{"x":48.000,"y":62.000},`, "") == "needs at least two points"
 
@@ -60,27 +54,41 @@ test "a number may have letters and signs of any script" {
   )
 }
 
-test "lettering may stand sideways in a tall, narrow box" {
+test "letters may be as high as a wide box is wide, but only if they're sideways" {
+  (height, width) = each((4, 8), (5, 20))
+  given = ":{height}.000,\"is_sideways\":false"
+  expect refusal(given, ":{width},\"is_sideways\":true") == "accepted"
+  expect refusal(given, ":{width + 1},\"is_sideways\":true") == "has letters larger than its box"
+  expect refusal(given, ":{height}") == "accepted"
+  expect refusal(given, ":{width}") == "has letters larger than its box"
+}
+
+test "upright lettering may have a tall, narrow box" {
   expect refusal(`"right":48.000`, `"right":41`) == "accepted"
   expect refusal(`"right":110.000`, `"right":91`) == "accepted"
 }
 
-data Letters is Json { box: Rect, letter_height: Mm }
+data Letters is Json { box: Rect, letter_height: Mm, is_sideways: Bool = false }
 
 fn Letters.fields(self) -> Text {
   object = json.encode(self)
   object[1..object.size - 1]
 }
 
-// Gives the sample's label or caption a narrow box, which is upright or on its side.
+// Gives a label, a caption or a text a box that runs between two edges, in the direction that its
+// letters stand. The other side is very short or very long.
 fn letter_refusal(from: Mm, to: Mm, letter_height: Mm) -> Text {
+  var set = sample_set()
+  set.sheets[0].texts = [Lettering { text: "A", box: area(170, 60, 174, 64), letter_height: 4 }]
   sample = each(
     Letters { box: area(40, 60, 48, 64), letter_height: 4 },
     Letters { box: area(90, 145, 110, 150), letter_height: 5 },
+    Letters { box: area(170, 60, 174, 64), letter_height: 4 },
   )
 
-  box = each(area(46, from, 47, to), area(from, 46, to, 47))
-  refusal(sample.fields(), Letters { box, letter_height }.fields())
+  (is_sideways, across) = (each(false, true), Mm(each(1, 1000)))
+  box = if is_sideways { area(from, 0, to, across) } else { area(0, from, across, to) }
+  refusal(sample.fields(), Letters { box, letter_height, is_sideways }.fields(), set)
 }
 
 test "a digit that fills its box is still accepted once it's rescaled and rounded" {

@@ -1,4 +1,5 @@
 // These tests run the real main on a simulated machine.
+import formalities { Lettering }
 import json
 import server/scenarios { CommandResult, run_command, start_command, write_file }
 import ../samples { area, housing_set, office_json, sample_set }
@@ -91,6 +92,8 @@ fn run_on(set_json: Str) -> CommandResult {
   run_command("office set")
 }
 
+const ready = CommandResult { stdout: "Sheet 1: ready\nThe set, for Sample office: ready\n" }
+
 fn oversized(place: Str) -> CommandResult {
   refused("set: \"sheets[0].{place}\": has letters larger than its box")
 }
@@ -102,4 +105,35 @@ test "a height in points doesn't pass for millimeters in a wide box" with scenar
   )
 
   with_tool(() => { expect run_on(in_points) == oversized("figures[0].caption") })
+}
+
+test "letters may be a thousandth of a millimeter higher than their box" with scenarios {
+  set_json = json.encode(housing_set())
+  with_tool(() => {
+    expect run_on(set_json.replace(`"letter_height":4.000`, `"letter_height":4.001`)) == ready
+    expect run_on(set_json.replace(`"letter_height":4.000`, `"letter_height":4.002`))
+      == oversized("figures[0].labels[0]")
+  })
+}
+
+fn with_text(fields: Str) -> Text {
+  json.encode(housing_set()).replace(`"texts":[]`, `"texts":[{` + fields + "}]")
+}
+
+test "sideways letters have to fit their box's width, and not its height" with scenarios {
+  text = `"text":"A","box":{"left":170,"top":60,"right":174,"bottom":63},"letter_height":4`
+  var turned = housing_set()
+  turned.sheets[0].figures[0].caption = Lettering {
+    text: "FIG. 1",
+    box: area(170, 90, 172.1, 102),
+    letter_height: 2,
+    is_sideways: true,
+  }
+
+  in_points = json.encode(turned).replace(`"letter_height":2.000`, `"letter_height":6`)
+  with_tool(() => {
+    expect run_on(with_text(text)) == oversized("texts[0]")
+    expect run_on(with_text(text + `,"is_sideways":true`)) == ready
+    expect run_on(in_points) == oversized("figures[0].caption")
+  })
 }
