@@ -137,3 +137,21 @@ test "sideways letters have to fit their box's width, and not its height" with s
     expect run_on(in_points) == oversized("figures[0].caption")
   })
 }
+
+fn needs_editing(faults: [Str]) -> CommandResult {
+  listed = faults.map(fault => "  - {fault}\n").join("")
+  verdict = "  Rescaling alone can't fix it.\nThe set, for Sample office: needs correction\n"
+  CommandResult { exit_code: 1, stdout: "Sheet 1: needs correction\n{listed}{verdict}" }
+}
+
+const off_label = "the pointer line of 10 in figure 1 doesn't start at its label"
+
+test "a label that's moved without its pointer line needs correction" with scenarios {
+  var set = housing_set()
+  edit moved = set.sheets[0].figures[0].labels[0]
+  moved.box = area(30, 200, 37, 204)
+  moved.is_underlined = each(false, true)
+  with_tool(() => {
+    expect run_on(json.encode(set)) == needs_editing([off_label])
+  })
+}
