@@ -4,7 +4,7 @@ pub module
 import ./src/captions { FigureIndex }
 import ./src/drawings
 import ./src/findings { joined_findings }
-import ./src/geometry { Placement, as_drawn, has_length }
+import ./src/geometry { Placement, as_drawn, has_length, line_bounds }
 import ./src/layout { check_layout, is_laid_out }
 import ./src/numbers { NumberIndex, check_description }
 import ./src/office
@@ -94,6 +94,21 @@ spec fn has_visible_lines(figure: Figure) -> Bool {
     )
 }
 
+// Whether no pointer line is hidden in its label, or left far from that label or from the figure.
+spec fn has_followable_lines(figure: Figure) -> Bool {
+  every label in figure.labels {
+    every line in label.pointers {
+      ink = line_bounds(line)
+      not label.box.contains(ink)
+        and max(gap(ink, label.box), gap(ink, figure.box)) <= label.letter_height * 2
+    }
+  }
+}
+
+spec fn gap(a: Rect, b: Rect) -> Mm {
+  max(max(a.left - b.right, b.left - a.right), max(a.top - b.bottom, b.top - a.bottom))
+}
+
 // Whether each box of lettering could hold letters of that height, standing as its own do.
 spec fn has_boxes_for(sheet: Sheet, height: Length) -> Bool {
   sheet.texts.all(text => could_hold(text.box, text.is_sideways, height))
@@ -123,6 +138,7 @@ pub fn check(office: Office, set: DrawingSet) -> Report {
     if result.sheets[at].is_ready() {
       office.papers.has(sheet.paper)
         and is_laid_out(office, sheet, as_drawn())
+        and pointers.lines_link_labels(sheet)
         and (office.allows_crossing_pointers or not pointers.has_crossing(sheet))
         and sheet.figures.all(figure => sections.is_matched(set, figure))
         and sheet.figures.all(
@@ -137,6 +153,12 @@ pub fn check(office: Office, set: DrawingSet) -> Report {
     }
   } by {
     lines_are_visible(office, sheet)
+  }
+
+  claim every at, sheet in set.sheets {
+    if result.sheets[at].is_ready() {
+      every figure in sheet.figures { has_followable_lines(figure) }
+    }
   }
 
   claim every at, sheet in set.sheets {

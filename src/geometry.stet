@@ -79,6 +79,15 @@ pub fn Point.box(self) -> Rect {
   Rect { left: @x, top: @y, right: @x, bottom: @y }
 }
 
+// Whether some spot in the box is no further than `reach` from the point, on either axis.
+internal spec fn Rect.reaches(self, point: Point, reach: Mm) -> Bool {
+  any spot: Point {
+    @contains(spot.box())
+      and (spot.x - point.x).abs() <= reach
+      and (spot.y - point.y).abs() <= reach
+  }
+}
+
 // In ten-thousandths, which are steps of 0.01%.
 pub type Scale = Int where it > 0
 

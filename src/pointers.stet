@@ -2,9 +2,9 @@
 // nothing obscures the lettering.
 part proofs/pointers
 
-import ./drawings { Label, Sheet, Subject }
+import ./drawings { Figure, Label, Sheet, Subject }
 import ./findings { Finding, none_depends_on_scale }
-import ./geometry { Line, Rect, Segment, line_bounds, pieces, segments }
+import ./geometry { Line, Point, Rect, Segment, line_bounds, pieces, segments }
 import ./office { Office }
 
 // Where a pointer line is listed on its sheet. Numbers wouldn't do, since one may be drawn twice.
@@ -66,6 +66,26 @@ spec fn has_bare_label(sheet: Sheet) -> Bool {
   any figure in sheet.figures {
     any label in figure.labels { label.pointers.size == 0 and not label.is_underlined }
   }
+}
+
+// Whether each pointer line runs from its label to its figure, whichever way round it's listed.
+pub spec fn lines_link_labels(sheet: Sheet) -> Bool {
+  every figure in sheet.figures {
+    every label in figure.labels {
+      every line in label.pointers { links(line, label, figure) }
+    }
+  }
+}
+
+spec fn links(line: Line, label: Label, figure: Figure) -> Bool {
+  (first, last) = (line[0], line[line.size - 1])
+  runs_between(first, last, label, figure) or runs_between(last, first, label, figure)
+}
+
+spec fn runs_between(start: Point, end: Point, label: Label, figure: Figure) -> Bool {
+  label.box.reaches(start, label.letter_height * 2)
+    and figure.box.reaches(end, label.letter_height * 2)
+    and not label.box.contains(end.box())
 }
 
 spec fn has_obscured_lettering(sheet: Sheet) -> Bool {
