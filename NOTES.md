@@ -10,9 +10,6 @@
 - **May a pointer line cross itself?** Yes. Only two different lines count as crossing, though a
   loop in the stretch that two forked lines share does count, since each then crosses the other.
 - **May one part name have two numbers?** Yes. "Screw 12" and "screw 14" may be two screws.
-- **Must a pointer line run from its label to its figure?** No. A line anywhere on the sheet counts,
-  even one that never leaves the label's box, and a section line needn't touch its figure. To check
-  that, an office would have to say how large a gap it allows.
 - **Should a section line's letters be required?** They aren't. They're only checked if they're
   among the sheet's texts. The alternative is a field for them on each line.
 - **Is a text such as "99" a drawn number?** No, so it needn't be described. The alternative would
@@ -36,6 +33,7 @@
 7. A sheet is never ready with a section line that has no view, or a section view that has no line.
 8. A sheet is never ready with lettering whose box, in the direction that the letters stand, is more
    than 0.001 mm short of the office's minimum height.
+9. A sheet is never ready with a pointer line that doesn't run from its label to its figure.
 
 ## Other rules
 - Numbers of parts and figures, and names of section lines, are compared exactly: 12a isn't 12A.
@@ -50,6 +48,10 @@
 - A paper has to be exactly one of the office's sizes, and turned sideways it's another size.
 - A sheet with no figure needs correction.
 - A label needs a pointer line unless it's underlined.
+- A stray pointer line gets one finding: "doesn't start at its label" if neither end is near the
+  label, and otherwise "doesn't lead to its figure". These come in the order of the lines, after the
+  sheet's labels with no line and before its crossings. Rescaling can't fix one, and the line still
+  counts for margins, crossings and obscured lettering.
 - One label's pointer lines may fork, if each is listed from the same first point. Once they've
   parted, neither may meet the other again, even on the stretch that they shared. They may pass
   through that label's own box.

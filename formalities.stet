@@ -159,6 +159,8 @@ pub fn check(office: Office, set: DrawingSet) -> Report {
     if result.sheets[at].is_ready() {
       every figure in sheet.figures { has_followable_lines(figure) }
     }
+  } by {
+    lines_are_followable(sheet)
   }
 
   claim every at, sheet in set.sheets {
@@ -196,6 +198,12 @@ pub fn check(office: Office, set: DrawingSet) -> Report {
 proof fn lines_are_visible(office: Office, sheet: Sheet) {
   claim if pointers.is_clearly_labeled(office, sheet) {
     every figure in sheet.figures { has_visible_lines(figure) }
+  }
+}
+
+proof fn lines_are_followable(sheet: Sheet) {
+  claim if pointers.lines_link_labels(sheet) {
+    every figure in sheet.figures { has_followable_lines(figure) }
   }
 }
 

@@ -143,6 +143,35 @@ fn other_faults(take checked: Sheet) -> List<Finding> {
     .filter(finding => finding is not :in_margin(..) | :small_lettering(..))
 }
 
+test "a line that's just near enough, or just too far, stays so at any scale" (
+  steps: Steps,
+  shift: (i16, i16),
+) {
+  // These gaps are 20 or 30 mm, where 20 is allowed.
+  (start, end) = (Mm(each(0, 10)), Mm(each(160, 170)))
+  var drawn = samples.sheet([samples.figure("1")])
+  drawn.figures[0].caption = Lettering { text: "FIG. 1", box: box_at(15), letter_height: 10 }
+  drawn.figures[0].labels.push(Label {
+    number: "10",
+    box: area(-40, 60, -20, 70),
+    letter_height: 10,
+    pointers: [line([(start, 60), (end, 60)])],
+  })
+
+  expected: List<Finding> = if start == 10 {
+    [:pointer_off_label(:pointer("1", "10"))]
+  } else if end == 170 {
+    [:pointer_off_figure(:pointer("1", "10"))]
+  } else {
+    []
+  }
+
+  to = Point { x: Mm.units(shift.0), y: Mm.units(shift.1) }
+  moved = rescaled(drawn, Rescale { scale: Percent.units(steps), from: point_at(0), to })
+  expect other_faults(moved) == expected
+  expect (verdict_on(moved) == :needs_editing) == not expected.is_empty()
+}
+
 test "a fork survives a rounded rescale, if both lines list the point where they part" (
   steps: Steps,
 ) {
@@ -170,7 +199,10 @@ test "each kind of thing on a sheet can set the largest scale, and moves with th
   far = Lettering { text: "FIG. 1", box: area(220, 100, 240, 105), letter_height: 5 }
   match each(Ink.all) {
     :caption => drawn.figures[0].caption = far
-    :label => drawn.figures[0].labels[0].box = far.box
+    :label => {
+      drawn.figures[0].labels[0].box = far.box
+      drawn.figures[0].labels[0].pointers = [line([(220, 102), (130, 102)])]
+    }
     :pointer => drawn.figures[0].labels[0].pointers = [line([(48, 62), (240, 62), (80, 70)])]
     :section_line => drawn.figures[0].section_lines[0].points = line([(70, 90), (240, 90)])
     :text => drawn.texts = [far]

@@ -42,7 +42,7 @@ pub data Label {
   box: Area,
   letter_height: Length,
   is_sideways: Bool = false,
-  pointers: List<Line> = [],    // Each runs from the label to the part.
+  pointers: List<Line> = [],    // Each runs from the label to the part, or the other way.
   is_underlined: Bool = false,  // It names the surface that it's on, so it needs no pointer line.
 } where has_room_for(box, letter_height, is_sideways), "has letters larger than its box"
 

@@ -14,6 +14,8 @@ pub type Finding =
   | ambiguous_label(figure: Number, number: Number, part: Name, rival: Name)
   | ambiguous_number(number: Number, part: Name, rival: Name)
   | no_pointer(figure: Number, number: Number)
+  | pointer_off_label(Subject)
+  | pointer_off_figure(Subject)
   | crossing_pointers(Subject, Subject)
   | overlapping_lettering(Subject, Subject)
   | pointer_through_lettering(pointer: Subject, lettering: Subject)
@@ -33,7 +35,8 @@ pub fn Finding.rule(self) -> Rule {
     :wrong_paper(..) => :paper
     :in_margin(..) => :margins
     :small_lettering(..) | :overlapping_lettering(..) | :pointer_through_lettering(..) => :lettering
-    :no_pointer(..) | :crossing_pointers(..) => :pointers
+    :no_pointer(..) | :pointer_off_label(..) | :pointer_off_figure(..) | :crossing_pointers(..) =>
+      :pointers
     :undescribed_number(..) | :undrawn_number(..) | :ambiguous_label(..) | :ambiguous_number(..) =>
       :numbers
     :no_figure
@@ -80,6 +83,8 @@ pub Finding is Shown {
         "number {number} names both \"{part}\" and \"{rival}\""
       :no_pointer(figure, number) =>
         "label {number} in figure {figure} has no pointer line, and isn't underlined"
+      :pointer_off_label(pointer) => "{pointer} doesn't start at its label"
+      :pointer_off_figure(pointer) => "{pointer} doesn't lead to its figure"
       :crossing_pointers(first, second) => "{first} crosses {second}"
       :overlapping_lettering(first, second) => "{first} overlaps {second}"
       :pointer_through_lettering(pointer, lettering) => "{pointer} runs through {lettering}"

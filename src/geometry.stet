@@ -83,9 +83,21 @@ pub fn Point.box(self) -> Rect {
 internal spec fn Rect.reaches(self, point: Point, reach: Mm) -> Bool {
   any spot: Point {
     @contains(spot.box())
-      and (spot.x - point.x).abs() <= reach
-      and (spot.y - point.y).abs() <= reach
+      and -reach <= spot.x - point.x <= reach
+      and -reach <= spot.y - point.y <= reach
   }
+}
+
+// Whether the point is in the box, once that's grown by `reach` on each side. The grown box isn't
+// built, since its edges may be too far out for a Coordinate.
+internal fn Rect.is_near(self, point: Point, reach: Mm) -> Bool {
+  require reach >= 0
+  claim result == @reaches(point, reach)
+
+  spec nearest = Point { x: point.x.clamp(@left, @right), y: point.y.clamp(@top, @bottom) }
+  prove @contains(nearest.box())
+  max(@left - point.x, point.x - @right) <= reach
+    and max(@top - point.y, point.y - @bottom) <= reach
 }
 
 // In ten-thousandths, which are steps of 0.01%.

@@ -89,7 +89,12 @@ test "JSON files each kind of finding under its rule" {
     :overlapping_lettering(label, label),
     :pointer_through_lettering(label, label),
   ])
-  expect are_under("pointers", [:no_pointer("1", "10"), :crossing_pointers(label, label)])
+  expect are_under("pointers", [
+    :no_pointer("1", "10"),
+    :pointer_off_label(label),
+    :pointer_off_figure(label),
+    :crossing_pointers(label, label),
+  ])
   expect are_under("numbers", [
     :undescribed_number("1", "10"),
     :undrawn_number("10", "arm"),

@@ -1,5 +1,5 @@
-// Checks that each label on a sheet has a pointer line, that no two of those cross, and that
-// nothing obscures the lettering.
+// Checks that each label on a sheet has a pointer line to its figure, that no two of those cross,
+// and that nothing obscures the lettering.
 part proofs/pointers
 
 import ./drawings { Figure, Label, Sheet, Subject }
@@ -113,6 +113,7 @@ spec fn line_enters(line: [Segment], box: Rect) -> Bool {
 
 pub spec fn is_clearly_labeled(office: Office, sheet: Sheet) -> Bool {
   not has_bare_label(sheet)
+    and lines_link_labels(sheet)
     and (office.allows_crossing_pointers or not has_crossing(sheet))
     and (office.allows_obscured_lettering or not has_obscured_lettering(sheet))
 }
@@ -121,7 +122,7 @@ pub fn check_pointers(office: Office, sheet: Sheet) -> List<Finding> {
   claim none_depends_on_scale(result)
   claim result.is_empty() == is_clearly_labeled(office, sheet)
 
-  var findings = missing_pointers(sheet)
+  var findings = missing_pointers(sheet) + stray_pointers(sheet)
   pointers = all_pointers(sheet)
   proof pairs_cover_sheet(pointers, sheet)
   if not office.allows_crossing_pointers { findings += crossings(pointers) }
@@ -136,6 +137,38 @@ fn missing_pointers(sheet: Sheet) -> List<Finding> {
     bare = figure.labels.filter(label => label.pointers.is_empty() and not label.is_underlined)
     bare.map(label => Finding.no_pointer(figure.number, label.number))
   })
+}
+
+fn stray_pointers(sheet: Sheet) -> List<Finding> {
+  claim none_depends_on_scale(result)
+  claim result.is_empty() == lines_link_labels(sheet)
+
+  sheet.figures.flat_map(figure => figure.labels.flat_map(label => strays_of(label, figure)))
+}
+
+fn strays_of(label: Label, figure: Figure) -> List<Finding> {
+  claim none_depends_on_scale(result)
+  claim result.is_empty() == every line in label.pointers { links(line, label, figure) }
+
+  label.pointers.filter_map(line => check_ends(line, label, figure))
+}
+
+// The gap that's allowed grows with the label's letters, so it's the same fault at any scale.
+fn check_ends(line: Line, label: Label, figure: Figure) -> Finding? {
+  claim (result is none) == links(line, label, figure)
+
+  reach = label.letter_height * 2
+  (first, last) = (line[0], line[line.size - 1])
+  ways = [Segment { from: first, to: last }, Segment { from: last, to: first }]
+  from_label = ways.filter(way => label.box.is_near(way.from, reach))
+  if from_label.is_empty() {
+    return :pointer_off_label(:pointer(figure.number, label.number))
+  }
+
+  arrives = from_label.any(
+    way => figure.box.is_near(way.to, reach) and not label.box.contains(way.to.box())
+  )
+  if arrives { none } else { :pointer_off_figure(:pointer(figure.number, label.number)) }
 }
 
 // Every pair of these is compared, so one more stored field slows a crowded sheet noticeably.

@@ -1,6 +1,6 @@
 import ./drawings { Label, Number }
 import ./geometry { Line, Mm, Point }
-import ./samples { figure, label, line, sample_office, sheet }
+import ./samples { area, figure, label, line, sample_office, sheet }
 
 fn messages(take labels: List<Label>, office: Office = sample_office()) -> List<Text> {
   check_pointers(office, sheet([figure("1", labels)])).map(finding => "{finding}")
@@ -14,6 +14,14 @@ const rising = line([(48, 82), (88, 62)])
 
 fn crossing(first: Number, second: Number) -> Text {
   "the pointer line of {first} in figure 1 crosses the pointer line of {second} in figure 1"
+}
+
+fn off_label(number: Number) -> Text {
+  "the pointer line of {number} in figure 1 doesn't start at its label"
+}
+
+fn off_figure(number: Number) -> Text {
+  "the pointer line of {number} in figure 1 doesn't lead to its figure"
 }
 
 test "pointer lines may only cross if the office allows it" {
@@ -60,7 +68,8 @@ test "a branch may leave from the middle of a straight line, but not come back t
 }
 
 test "a branch has to be listed from the same first point" {
-  expect forked(line([(48, 62), (88, 62)]), line([(60, 62), (70, 70)])) == [crossing("10", "10")]
+  expect forked(line([(48, 62), (88, 62)]), line([(60, 62), (70, 70)]))
+    == [off_label("10"), crossing("10", "10")]
 }
 
 // A line, and each point that a pen passes in drawing it, in steps of a millimeter on either axis.
@@ -116,9 +125,9 @@ test "a line may cross itself" {
 
 type Row = Int where 0 <= it <= 5
 
-// Each line runs from a row on the left to one on the right.
+// Each line runs from a row on the left to one on the right, and starts too far from its label.
 test "each pair that crosses is named, and no other" (rows: [(Row, Row); 5]) {
-  var labels = List<Label>(), expected = List<Text>()
+  var labels = List<Label>(), expected = List.filled_by(rows.size, at => off_label("{at}"))
   for at, (from, to) in rows {
     pointer = line([(60, Mm(60 + from)), (80, Mm(60 + to))])
     labels.push(Label { ..label("{at}", Mm(60 + 5 * at)), pointers: [pointer] })
@@ -133,7 +142,7 @@ test "each pair that crosses is named, and no other" (rows: [(Row, Row); 5]) {
 
 test "lines of two labels may not set out together, even with the same number" {
   twin = Label { ..lower([line([(48, 62), (88, 62)])]), number: "10" }
-  expect messages([upper([falling]), twin]) == [crossing("10", "10")]
+  expect messages([upper([falling]), twin]) == [off_label("10"), crossing("10", "10")]
 }
 
 test "lines of different figures on a sheet may not cross" {
@@ -172,4 +181,80 @@ test "every bare label and every overlap is named" {
     "label 10 in figure 1 overlaps label 12 in figure 1",
     "label 12 in figure 1 overlaps label 14 in figure 1",
   ]
+}
+
+test "only a line's ends have to be near its label and its figure" {
+  expect messages([upper([line([(48, 62), (30, 30), (190, 30), (140, 62)])])]) == []
+  expect messages([upper([line([(30, 30), (48, 62), (80, 62)])])]) == [off_label("10")]
+  expect messages([upper([line([(48, 62), (80, 62), (190, 62)])])]) == [off_figure("10")]
+}
+
+test "a line has to lead to its own figure, and strays follow the whole sheet's bare labels" {
+  first = figure("1", [upper([line([(48, 62), (170, 62)])])])
+  labels = [label("12", 80), Label { ..label("14", 100), pointers: [] }]
+  second = Figure { number: "2", box: area(160, 50, 190, 140), labels }
+  expect check_pointers(sample_office(), sheet([first, second])) == [
+    :no_pointer("2", "14"),
+    :pointer_off_figure(:pointer("1", "10")),
+    :pointer_off_figure(:pointer("2", "12")),
+  ]
+}
+
+test "no office allows a stray line, and it still obscures lettering" {
+  labels = [upper([line([(80, 147), (120, 147)])])]
+  lenient = Office {
+    ..sample_office(),
+    allows_crossing_pointers: true,
+    allows_obscured_lettering: true,
+  }
+
+  expect messages(labels, lenient) == [off_label("10")]
+  expect messages(labels)
+    == [off_label("10"), "the pointer line of 10 in figure 1 runs through the caption of figure 1"]
+}
+
+test "a box may be grown past the largest coordinate" {
+  huge = Label {
+    number: "10",
+    box: area(-1_000_000, -1_000_000, 0, 0),
+    letter_height: 1_000_000,
+    pointers: [line([(1_000_000, -1_000_000), (1_000_000, 1_000_000)])],
+  }
+
+  expect messages([huge]) == []
+}
+
+fn is_in(point: Point, box: Rect) -> Bool {
+  box.left <= point.x <= box.right and box.top <= point.y <= box.bottom
+}
+
+// Points inside the box, on each side and corner, and just beyond those.
+fn points_around(box: Rect) -> List<Point> {
+  xs: List<Mm> = [box.left - 0.001, box.left, box.left + 2, box.right, box.right + 0.001]
+  ys: List<Mm> = [box.top - 0.001, box.top, box.top + 2, box.bottom, box.bottom + 0.001]
+  xs.flat_map(x => ys.map(y => Point { x, y }))
+}
+
+test "a line between any two edges gets the finding that the rule gives it" {
+  tried = Label { ..label("10", 60), letter_height: 3.5, is_sideways: each(false, true) }
+  artwork = figure("1")
+  (near_label, near_figure) = (area(33, 53, 55, 71), area(53, 43, 147, 147))
+  points = [tried.box, near_label, near_figure].flat_map(box => points_around(box))
+  for a in points {
+    for b in points {
+      passes = [(a, b), (b, a)].any(((start, end)) => {
+        is_in(start, near_label) and is_in(end, near_figure) and not is_in(end, tried.box)
+      })
+
+      expected: Finding? = if passes {
+        none
+      } else if is_in(a, near_label) or is_in(b, near_label) {
+        :pointer_off_figure(:pointer("1", "10"))
+      } else {
+        :pointer_off_label(:pointer("1", "10"))
+      }
+
+      expect check_ends([a, Point { x: 54, y: 62 }, b], tried, artwork) == expected
+    }
+  }
 }

@@ -1,8 +1,8 @@
 // These tests run the real main on a simulated machine.
-import formalities { Lettering }
+import formalities { Label, Lettering, Line, Part }
 import json
 import server/scenarios { CommandResult, run_command, start_command, write_file }
-import ../samples { area, housing_set, office_json, sample_set }
+import ../samples { area, housing_set, line, office_json, sample_set }
 
 fn with_tool(scene: fn()) {
   set_json = json.encode(sample_set())
@@ -145,6 +145,7 @@ fn needs_editing(faults: [Str]) -> CommandResult {
 }
 
 const off_label = "the pointer line of 10 in figure 1 doesn't start at its label"
+const off_figure = "the pointer line of 10 in figure 1 doesn't lead to its figure"
 
 test "a label that's moved without its pointer line needs correction" with scenarios {
   var set = housing_set()
@@ -153,5 +154,72 @@ test "a label that's moved without its pointer line needs correction" with scena
   moved.is_underlined = each(false, true)
   with_tool(() => {
     expect run_on(json.encode(set)) == needs_editing([off_label])
+  })
+}
+
+fn run_with_line(take pointer: Line, take set: DrawingSet = housing_set()) -> CommandResult {
+  set.sheets[0].figures[0].labels[0].pointers = [pointer]
+  run_on(json.encode(set))
+}
+
+test "a line may stop two letter heights short of its label and its figure" with scenarios {
+  with_tool(() => {
+    expect run_with_line(line([(45, 72), (52, 158)])) == ready
+    expect run_with_line(line([(52, 158), (45, 72)])) == ready
+    expect run_with_line(line([(45.001, 72), (52, 158)])) == needs_editing([off_label])
+    expect run_with_line(line([(45, 72), (52, 158.001)])) == needs_editing([off_figure])
+  })
+}
+
+test "a line has to leave its label's box, even over the artwork" with scenarios {
+  var set = housing_set()
+  set.sheets[0].figures[0].labels[0].box = area(100, 100, 107, 104)
+  with_tool(() => {
+    expect run_with_line(line([(101, 102), (107, 102)]), set) == needs_editing([off_figure])
+  })
+}
+
+test "rescaling fixes small letters, unless their line is stray" with scenarios {
+  var set = housing_set()
+  set.sheets[0].figures[0].labels[0].letter_height = 2.8
+  small = "label 10 in figure 1 has letters 2.8 mm high, and the minimum is 3.2 mm"
+  expected = """
+    Sheet 1: needs correction
+      - {small}
+      Rescaling alone fixes it, at any scale from 114.29% to 130.76%.
+      Scale everything to 114.29%, and keep the top left corner at (30 mm, 50 mm).
+    The set, for Sample office: needs correction
+
+    """
+  with_tool(() => {
+    expect run_with_line(line([(42, 62), (70, 70)]), set)
+      == CommandResult { exit_code: 1, stdout: expected }
+    expect run_with_line(line([(43, 62), (70, 70)]), set) == needs_editing([small, off_label])
+  })
+}
+
+test "a stray line still counts for the margins" with scenarios {
+  in_margin = "the pointer line of 10 in figure 1 reaches 5 mm into the left margin"
+  with_tool(() => {
+    expect run_with_line(line([(30, 62), (20, 62)])) == needs_editing([in_margin, off_figure])
+  })
+}
+
+test "stray lines are listed after bare labels, and before crossings" with scenarios {
+  var set = housing_set()
+  set.parts += [Part { number: "12", name: "lever" }, Part { number: "14", name: "spring" }]
+  fork: List<Line> = [line([(37, 92), (100, 92)]), line([(37, 92), (45, 110)])]
+  set.sheets[0].figures[0].labels += [
+    Label { number: "12", box: area(30, 90, 37, 94), letter_height: 4, pointers: fork },
+    Label { number: "14", box: area(30, 130, 37, 134), letter_height: 4 },
+  ]
+
+  with_tool(() => {
+    expect run_with_line(line([(80, 60), (80, 120)]), set) == needs_editing([
+      "label 14 in figure 1 has no pointer line, and isn't underlined",
+      off_label,
+      "the pointer line of 12 in figure 1 doesn't lead to its figure",
+      "the pointer line of 10 in figure 1 crosses the pointer line of 12 in figure 1",
+    ])
   })
 }
