@@ -1,26 +1,7 @@
 # Notes
 
 ## Open questions
-- **Which sheet is at fault when a described number is drawn nowhere?** None is. The finding goes
-  under the description, and the set needs correction even if each sheet is ready.
-- **What does rescaling cover?** One scale for everything on a sheet, lettering included, and then
-  a move. Figures aren't scaled or moved one by one, and the paper stays the same.
-- **Do pointer lines that only touch count as crossing?** Yes, since a reader can't tell which
-  goes where.
-- **May a pointer line cross itself?** Yes. Only two different lines count as crossing, though a
-  loop in the stretch that two forked lines share does count, since each then crosses the other.
-- **May one part name have two numbers?** Yes. "Screw 12" and "screw 14" may be two screws.
-- **Should a section line's letters be required?** They aren't. They're only checked if they're
-  among the sheet's texts. The alternative is a field for them on each line.
-- **Is a text such as "99" a drawn number?** No, so it needn't be described. The alternative would
-  also hold up the numbers on a graph's axes.
-- **Are look-alikes one number?** No. 10 and full-width １０ may name two parts, as may 12a with a
-  Latin and with a Cyrillic letter. The alternative is a list of the characters that an office allows.
-- **How near to a line may a branch leave it?** It has to be exactly on it. If only the branch lists
-  that point, rounding can move it off a slanted line, and the fork may then count as a crossing.
-  The alternative is a tolerance, such as a line's width.
-- **Should the list of findings have a limit?** It has none, and each pair that crosses or overlaps
-  is named. So 2,000 labels in one place take 1.6 GB of memory, and twice as many four times that.
+None.
 
 ## Rules that must always hold
 1. A set is never ready while a number in my description appears in no drawing.
@@ -39,6 +20,8 @@
 - Numbers of parts and figures, and names of section lines, are compared exactly: 12a isn't 12A.
 - Parts' names are compared without regard to case, invisible characters, or the kind and amount of
   space between words. "Arm" and "arms" are two parts, and so are "set screw" and "setscrew".
+- One part name may have two numbers. "Screw 12" and "screw 14" may be two screws.
+- A number that's drawn nowhere is the description's fault. It holds up the set, but no sheet.
 - A label that contradicts the description holds up its own sheet only. A number that the
   description gives to two parts holds up every sheet that shows it.
 - Two faults only show once another is mended. Of three parts with one number, two are named. Two
@@ -52,13 +35,17 @@
   label, and otherwise "doesn't lead to its figure". These come in the order of the lines, after the
   sheet's labels with no line and before its crossings. Rescaling can't fix one, and the line still
   counts for margins, crossings and obscured lettering.
+- Pointer lines that only touch count as crossing. One line may cross itself, but a loop in the
+  stretch that two forked lines share does count, since each then crosses the other.
 - One label's pointer lines may fork, if each is listed from the same first point. Once they've
   parted, neither may meet the other again, even on the stretch that they shared. They may pass
-  through that label's own box.
+  through that label's own box. A branch has to leave from exactly on the other line.
 - Section lines may cross anything, and figures' boxes may overlap.
 - A caption is one of the office's prefixes and the figure's number. More may follow after a space.
 - No two figures have the same number. Their order isn't checked.
 - A section line may have several views, but a figure can't have two lines of the same name.
+- Rescaling is one scale and one move for everything on a sheet, lettering included. The paper
+  stays the same.
 - Scales go in steps of 0.01%. The suggestion is the scale nearest to 100%, with the shortest move.
   Its "top left corner" is that of the box around everything on the sheet.
 - Input is refused, and not judged, if it has an unknown field, no sheet, a name with nothing
