@@ -1,7 +1,11 @@
 # Notes
 
 ## Open questions
-None.
+- **Should a suggested scale allow for letters that are 0.001 mm larger than their box?** It doesn't,
+  and goes by the height that's given. Enlarging also enlarges that excess, so letters of 1.601 mm in
+  a box of 1.6 mm get 199.88%, and are then refused as 3.2 mm in 3.198 mm. That's an exception to
+  rule 5. The alternative is to scale by the smaller of the two, but `is_sideways` would then change
+  the scale, and the height would still have to be given again.
 
 ## Rules that must always hold
 1. A set is never ready while a number in my description appears in no drawing.
