@@ -1,29 +1,36 @@
 # Notes
 
 ## Open questions
-- **Should a suggested scale allow for letters that are 0.001 mm larger than their box?** It doesn't,
-  and goes by the height that's given. Enlarging also enlarges that excess, so letters of 1.601 mm in
-  a box of 1.6 mm get 199.88%, and are then refused as 3.2 mm in 3.198 mm. That's an exception to
-  rule 5. The alternative is to scale by the smaller of the two, but `is_sideways` would then change
-  the scale, and the height would still have to be given again.
+- **Is [12] a paragraph number?** It isn't taken for one, since it may be a part or a citation, and
+  so it's shown as skipped. A paragraph number has four digits or more, or starts with 0.
+- **Which runs are like "3-3"?** Those made only of ranges with equal ends, so "lines 3-3 and 4-4" is
+  skipped. "Line 3-3′" and "pins 12 and 3-3" are checked as parts, since a skipped part could be
+  missing from a ready set.
+- **May a file have `not_references` when there's no text?** It's still refused as an unknown field,
+  since answers without a text aren't to change.
 
 ## Rules that must always hold
 1. A set is never ready while a number in my description appears in no drawing.
 2. A sheet is never ready while it shows a number that I haven't described.
 3. A set is never ready while one number names two different parts.
 4. A suggested scale satisfies both the margins and the minimum lettering height.
-5. I'm told that rescaling alone fixes a sheet when it does, and only then.
+5. I'm told that rescaling alone fixes a sheet when it does, and only then, going by the letter
+   heights that I give.
 6. A sheet is never ready with something in a margin, lettering that's too small, or pointer lines
    that cross where the office forbids it.
 7. A sheet is never ready with a section line that has no view, or a section view that has no line.
 8. A sheet is never ready with lettering whose box, in the direction that the letters stand, is more
    than 0.001 mm short of the office's minimum height.
 9. A sheet is never ready with a pointer line that doesn't run from its label to its figure.
+10. Every word with a digit in my text, paragraph numbers aside, is checked or shown as skipped.
+11. A set is never ready while a part or figure that my text mentions isn't drawn.
+12. A set is never ready while the text gives one number names that disagree with its first.
 
 ## Other rules
 - Numbers of parts and figures, and names of section lines, are compared exactly: 12a isn't 12A.
-- Parts' names are compared without regard to case, invisible characters, or the kind and amount of
-  space between words. "Arm" and "arms" are two parts, and so are "set screw" and "setscrew".
+- Names in `parts` and on labels are compared with each other without regard to case, invisible
+  characters, or the kind and amount of space between words. "Arm" and "arms" are two parts there,
+  and so are "set screw" and "setscrew".
 - One part name may have two numbers. "Screw 12" and "screw 14" may be two screws.
 - A number that's drawn nowhere is the description's fault. It holds up the set, but no sheet.
 - A label that contradicts the description holds up its own sheet only. A number that the
@@ -57,3 +64,21 @@
   beyond a kilometer, or an office's paper that its own margins cover.
 - A number is refused if it has a space at either end, an invisible character, or any space but the
   plain one.
+
+With the description's text:
+- A line ends at LF, CR LF or CR. A mention's line is that of its number, and what's inside a range
+  has the line of the range's first end.
+- A paragraph number is dropped wherever it stands, and never joins the words on either side of it.
+- A word's letters, accents and digits may be of any script. A number's are A to Z, a to z and 0 to
+  9, so 12α and full-width １０ are skipped, and may be in `parts`.
+- A unit counts only if nothing but spaces parts it from the number. Spaces around a run's commas
+  and dashes don't matter.
+- A phrase in `not_references` matches word for word, whatever spaces or signs are between the words.
+  Its numbers match exactly, so "Type 316L" matches "type-316L", but not "type 316l". A blank phrase
+  is refused.
+- A range of letters needs both in one case, and keeps its primes: 12a′-12c′ includes 12b′. Any other
+  range that doesn't fill in, such as 12-12c, mentions just its ends.
+- A figure also draws its number without the last letter, so 2a draws 2, and 2A′ draws 2′.
+- A label is compared with the text's first name for its number, and gets at most one finding about
+  names. That's for its own disagreement, or else the text's rival, or else the other labels.
+- A label that disagrees with the text isn't compared with other labels.
