@@ -1,0 +1,120 @@
+// Reads which parts and figures the description's text mentions.
+import unicode
+import ./drawings { Name, Number }
+import ./words { Word, has_number_form, split_words }
+
+pub type MentionedNumber = Number where has_number_form(it)
+
+pub type Topic = figure | part(Name)
+
+pub data Mention { number: MentionedNumber, topic: Topic, line: Int }
+
+// A word that has a digit, but mentions nothing.
+pub data Skipped { word: Text, line: Int }
+
+// What was read from a text. Both lists are in the text's order.
+pub type Description { pub readonly mentions: List<Mention>, pub readonly skipped: List<Skipped> }
+
+pub Description is Equal
+
+pub fn Description.new(text: Str) -> Description {
+  var mentions = List<Mention>(), skipped = List<Skipped>()
+  for run in split_runs(split_words(text)) {
+    if run.topic() is some(topic) {
+      mentions += run.members.map(each => Mention { number: each.word, topic, line: each.line })
+    } else {
+      skipped += run.members.map(each => Skipped { word: each.word, line: each.line })
+    }
+  }
+
+  Description { mentions, skipped }
+}
+
+// Numbers that are joined, as in "screws 10a-10c and 12". Any other word with a digit is a run of
+// its own that has no lead, so that it's skipped.
+type Run { lead: Word?, members: List<Member> }
+
+// `link` joins it to the member before.
+type Member { word: Text, line: Int, link: Link? }
+type Link = list | range
+
+const unit_words: List<Text> = ["mm", "cm", "m", "inch", "inches", "degrees", "percent"]
+const figure_words: List<Text> = ["fig", "figs", "figure", "figures"]
+
+const skipped_leads: List<Text> = [
+  "a", "about", "an", "and", "approximately", "at", "between", "by", "claim", "claims", "from",
+  "in", "is", "least", "of", "or", "than", "the", "to",
+]
+
+fn split_runs(all: [Word]) -> List<Run> {
+  is_number =
+    List.filled_by(all.size, at => has_number_form(all[at].text) and not has_unit(all, at))
+  var runs = List<Run>(), previous: Size? = none
+  for at, word in all {
+    if not word.has_digit() { continue }
+    link = if previous is some(from) and is_number[from] and is_number[at] {
+      link_after(all[from..at])
+    } else {
+      none
+    }
+
+    member = Member { word: word.text, line: word.line, link }
+    if link is not none and edit runs.last() is some(run) {
+      run.members.push(member)
+    } else {
+      runs.push(Run {
+        lead: if is_number[at] { lead_in(all[..at]) } else { none },
+        members: [member],
+      })
+    }
+
+    previous = at
+  }
+
+  runs
+}
+
+fn has_unit(all: [Word], at: Size) -> Bool {
+  signs = unicode.trim(all[at].after)
+  signs.starts_with("%")
+    or signs.starts_with("°")
+    or (signs.is_empty() and all.get(at + 1) is some(next) and unit_words.has(next.key()))
+}
+
+// Takes a number and the words that follow it, and says how they'd join it to another number.
+fn link_after(stretch: [Word]) -> Link? {
+  match stretch {
+    [number] => link_by(unicode.trim(number.after), "")
+    [number, joiner] if unicode.trim(joiner.after).is_empty() =>
+      link_by(unicode.trim(number.after), joiner.key())
+    else => none
+  }
+}
+
+table link_by(signs: Str, joiner: Str) -> Link? {
+  ","        | ""                => :list
+  "" or ","  | "and" or "or"     => :list
+  "-" or "–" | ""                => :range
+  ""         | "to" or "through" => :range
+  _          | _                 => none
+}
+
+// Takes the words before a run.
+fn lead_in(earlier: [Word]) -> Word? {
+  word = try earlier.last()
+  gap = if word.key() is "fig" | "figs" { word.after.trim_prefix(".") } else { word.after[..] }
+  if gap.char_list().all(char => char.is_space() or char == '(') { word } else { none }
+}
+
+// Returns none for a run that's skipped.
+fn Run.topic(self) -> Topic? {
+  lead = try @lead
+  key = lead.key()
+  if skipped_leads.has(key) or @names_section_lines() { return none }
+  if figure_words.has(key) { :figure } else { :part(lead.text) }
+}
+
+// Whether it's like "3-3", or "3-3 and 4-4".
+fn Run.names_section_lines(self) -> Bool {
+  @members.chunks(2).all(ends => ends is [from, to] and to.link == :range and from.word == to.word)
+}

@@ -1,0 +1,88 @@
+// Each mention as "#2" for a figure or "arm 12" for a part, and then each skipped word as "(2.5)".
+fn reading(text: Str) -> Text {
+  found = Description(text)
+  mentions = found.mentions.map(mention => match mention.topic {
+    :figure => "#{mention.number}"
+    :part(name) => "{name} {mention.number}"
+  })
+
+  (mentions + found.skipped.map(each => "({each.word})")).join(", ")
+}
+
+expect reading("") == "" and reading("No digit is here.") == ""
+
+expect reading("[0001] FIGS. 1 and 2 show a housing 10.\n[0002] A lever (12) rests on a Step S10′.")
+  == "#1, #2, housing 10, lever 12, Step S10′"
+
+test "a word that isn't a number is skipped" {
+  expect reading("arm 2.5, arm 012, arm 123456, arm s10, arm 10mm, arms 22,24, arm １０, H2O2 12")
+    == "H2O2 12, (2.5), (012), (123456), (s10), (10mm), (22,24), (１０), (H2O2)"
+}
+
+test "a measurement is skipped" {
+  unit = each(
+    "%",
+    " %",
+    "°C",
+    "\n°",
+    " mm",
+    "\u{a0}CM",
+    " m",
+    " inch",
+    " inches",
+    " degrees",
+    " percent",
+  )
+  expect reading("gap 12{unit}") == "(12)"
+  expect reading("pin 10, 12{unit} and 14") == "pin 10, (12), (14)"
+}
+
+test "a unit has to be a whole word, right after its number" {
+  expect reading("pin 12" + each(" moves", ", mm", ". M", ") %", " inched")) == "pin 12"
+}
+
+test "joined numbers share a lead" {
+  joiner = each(", ", " ,\n", " and ", " OR ", ", and ", ",or ", "-", " – ", " to ", " Through ")
+  expect reading("pins 12{joiner}16{joiner}20") == "pins 12, pins 16, pins 20"
+}
+
+test "nothing else joins numbers" {
+  between = each("; ", "/", ",, ", "--", "—", ", to ", " and/or ", " and, ", " and (", "), (", ". ")
+  expect reading("pins 12{between}16") == "pins 12, (16)"
+  expect reading("pins 12, 2.5, 16") == "pins 12, (2.5), (16)"
+}
+
+test "a lead reaches across spaces, parentheses and the point of FIG." {
+  expect reading(each("arm\n\n12", "arm(12)", "arm ( (12", "arm [0002] 12")) == "arm 12"
+  expect reading(each("FIG.2", "fig 2", "Figs. (2)", "FIGURE 2", "figures\n2")) == "#2"
+}
+
+test "a run with no lead is skipped" {
+  before = each("", "(", "arm. ", "arm, ", "arm-", "arm) ", "arm [", "figure. ", "FIG . ", "FIG.. ")
+  expect reading("{before}12 and 14") == "(12), (14)"
+}
+
+test "a run that's led by a word that names nothing is skipped" {
+  leads =
+    "a about an and approximately at between by claim claims from in is least of or than the to"
+  for lead in leads.words() {
+    expect reading("{lead} 12, 14; {lead.upper_ascii()} 16") == "(12), (14), (16)"
+  }
+}
+
+test "any other lead names a part, even a number" {
+  expect reading("with 2 arms; arm 12 14") == "with 2, arm 12, 12 14"
+}
+
+test "a section line's name is skipped" {
+  expect reading("line 3-3; FIG. 2A – 2A") == "(3), (3), (2A), (2A)"
+  expect reading("lines 3-3 and 4-4") == "(3), (3), (4), (4)"
+  expect reading("pins 3, 3; line 3-3′") == "pins 3, pins 3, line 3, line 3′"
+  expect reading("pins 3-3 and 12") == "pins 3, pins 3, pins 12"
+}
+
+test "each word has its own line" {
+  found = Description("arms\n12 and\n14 are\n\n2.5 wide")
+  expect found.mentions.map(mention => mention.line) == [2, 3]
+  expect found.skipped == [Skipped { word: "2.5", line: 5 }]
+}
