@@ -1,7 +1,7 @@
 // Reads which parts and figures the description's text mentions.
 import unicode
 import ./drawings { Name, Number }
-import ./words { Word, has_number_form, split_words }
+import ./words { Word, has_number_form, number_form, split_words }
 
 pub type MentionedNumber = Number where has_number_form(it)
 
@@ -19,9 +19,10 @@ pub Description is Equal
 
 pub fn Description.new(text: Str) -> Description {
   var mentions = List<Mention>(), skipped = List<Skipped>()
+  var spanned = SpannedFigures {}
   for run in split_runs(split_words(text)) {
     if run.topic() is some(topic) {
-      mentions += run.members.map(each => Mention { number: each.word, topic, line: each.line })
+      mentions += run.mentions(topic, edit spanned)
     } else {
       skipped += run.members.map(each => Skipped { word: each.word, line: each.line })
     }
@@ -117,4 +118,51 @@ fn Run.topic(self) -> Topic? {
 // Whether it's like "3-3", or "3-3 and 4-4".
 fn Run.names_section_lines(self) -> Bool {
   @members.chunks(2).all(ends => ends is [from, to] and to.link == :range and from.word == to.word)
+}
+
+fn Run.mentions(self, topic: Topic, edit spanned: SpannedFigures) -> List<Mention> {
+  var mentions = List<Mention>()
+  for at, member in @members {
+    line = member.line
+    mentions.push(Mention { number: member.word, topic, line })
+    if @members.get(at + 1) is some(end) and end.link == :range {
+      var inside = letters_between(member.word, end.word)
+      if topic is :figure { inside += spanned.add_between(member.word, end.word) }
+      mentions += inside.map(number => Mention { number, topic, line })
+    }
+  }
+
+  mentions
+}
+
+// What's between two numbers that differ only in their last letter, such as 12b in 12a-12c.
+fn letters_between(first: Str, last: Str) -> List<Text> {
+  from = number_form(first) else return []
+  to = number_form(last) else return []
+  low = from.letter else return []
+  high = to.letter else return []
+  is_one_case = (low is 'a'..='z') == (high is 'a'..='z')
+  var inside = List<Text>()
+  if from.stem == to.stem and from.primes == to.primes and is_one_case {
+    for letter in low + 1..high { inside.push("{from.stem}{Char(letter)}{from.primes}") }
+  }
+
+  inside
+}
+
+// The figures that have been inside a range. A later range has nothing new to say of them, and each
+// "FIGS. 1-99999" would otherwise take megabytes.
+type SpannedFigures { is_spanned: List<Bool> = [] }
+
+// Returns the new figures between two whose numbers are digits alone.
+fn SpannedFigures.add_between(edit self, first: Str, last: Str) -> List<Text> {
+  low = first.to_int() else return []
+  high = last.to_int() else return []
+  @is_spanned.grow_to(high, false)
+  var added = List<Text>()
+  for figure in low + 1..high {
+    if not replace(edit @is_spanned[figure], true) { added.push("{figure}") }
+  }
+
+  added
 }

@@ -86,3 +86,34 @@ test "each word has its own line" {
   expect found.mentions.map(mention => mention.line) == [2, 3]
   expect found.skipped == [Skipped { word: "2.5", line: 5 }]
 }
+
+test "a rising range of letters includes what's between its ends" {
+  dash = each("-", "–", " to ", " through ")
+  expect reading("pins 12a{dash}12c") == "pins 12a, pins 12b, pins 12c"
+  expect reading("FIGS. S2X′{dash}S2Z′") == "#S2X′, #S2Y′, #S2Z′"
+}
+
+test "a rising range of digits includes what's between only for figures" {
+  expect reading("FIGS. 8-11, 14 and 16 to 18") == "#8, #9, #10, #11, #14, #16, #17, #18"
+  expect reading("pins 8-11") == "pins 8, pins 11"
+}
+
+test "any other range mentions just its ends" {
+  (first, last) = each(
+    ("4", "1"),
+    ("2c", "2a"),
+    ("2a", "3c"),
+    ("2A", "2c"),
+    ("2", "2c"),
+    ("2a", "2c′"),
+    ("1", "4A"),
+    ("1′", "4′"),
+    ("S1", "S4"),
+    ("A1", "C1"),
+  )
+  expect reading("FIGS. {first}-{last}") == "#{first}, #{last}"
+}
+
+expect reading("pins 12a, 12c") == "pins 12a, pins 12c"
+expect reading("FIGS. 2-4; FIGS. 1-6") == "#2, #3, #4, #1, #2, #4, #5, #6"
+expect Description("FIGS.\n1 to\n3").mentions.map(mention => mention.line) == [2, 2, 3]
