@@ -17,10 +17,11 @@ pub type Description { pub readonly mentions: List<Mention>, pub readonly skippe
 
 pub Description is Equal
 
-pub fn Description.new(text: Str) -> Description {
+// No word is a number where it's in one of the phrases of `not_references`, such as "type 316".
+pub fn Description.new(text: Str, not_references: [Name] = []) -> Description {
   var mentions = List<Mention>(), skipped = List<Skipped>()
   var spanned = SpannedFigures {}
-  for run in split_runs(split_words(text)) {
+  for run in split_runs(split_words(text), not_references) {
     if run.topic() is some(topic) {
       mentions += run.mentions(topic, edit spanned)
     } else {
@@ -47,9 +48,8 @@ const skipped_leads: List<Text> = [
   "in", "is", "least", "of", "or", "than", "the", "to",
 ]
 
-fn split_runs(all: [Word]) -> List<Run> {
-  is_number =
-    List.filled_by(all.size, at => has_number_form(all[at].text) and not has_unit(all, at))
+fn split_runs(all: [Word], not_references: [Name]) -> List<Run> {
+  is_number = find_numbers(all, not_references)
   var runs = List<Run>(), previous: Size? = none
   for at, word in all {
     if not word.has_digit() { continue }
@@ -73,6 +73,24 @@ fn split_runs(all: [Word]) -> List<Run> {
   }
 
   runs
+}
+
+// Says of each word whether it's a number.
+fn find_numbers(all: [Word], not_references: [Name]) -> List<Bool> {
+  var is_number =
+    List.filled_by(all.size, at => has_number_form(all[at].text) and not has_unit(all, at))
+  keys = all.map(word => word.key())
+  phrases = not_references.map(phrase => split_words(phrase).map(word => word.key()))
+  by_first_key = phrases.filter(phrase => not phrase.is_empty()).group_by(phrase => phrase[0])
+  for start, key in keys {
+    candidates = by_first_key.get(key) else continue
+    for phrase in candidates {
+      if keys[start..].first_items(phrase.size) != phrase { continue }
+      for at in start..start + phrase.size { is_number[at] = false }
+    }
+  }
+
+  is_number
 }
 
 fn has_unit(all: [Word], at: Size) -> Bool {

@@ -1,6 +1,6 @@
 // Each mention as "#2" for a figure or "arm 12" for a part, and then each skipped word as "(2.5)".
-fn reading(text: Str) -> Text {
-  found = Description(text)
+fn reading(text: Str, not_references: [Name] = []) -> Text {
+  found = Description(text, not_references)
   mentions = found.mentions.map(mention => match mention.topic {
     :figure => "#{mention.number}"
     :part(name) => "{name} {mention.number}"
@@ -117,3 +117,22 @@ test "any other range mentions just its ends" {
 expect reading("pins 12a, 12c") == "pins 12a, pins 12c"
 expect reading("FIGS. 2-4; FIGS. 1-6") == "#2, #3, #4, #1, #2, #4, #5, #6"
 expect Description("FIGS.\n1 to\n3").mentions.map(mention => mention.line) == [2, 2, 3]
+
+test "a number is skipped just where it's in one of the phrases" {
+  text = each("type 316", "TYPE\n(316)", "ty\u{ad}pe [0002] 316")
+  expect reading("{text}; pin 316; subtype 316; type 3160", ["Type 316"])
+    == "pin 316, subtype 316, type 3160, (316)"
+  expect reading("uses 316 steel; uses 316", ["316 Steel"]) == "uses 316, (316)"
+}
+
+test "a phrase's numbers match exactly, and its signs don't count" {
+  expect reading("type 316L; type 316l", ["Type-316L"]) == "type 316l, (316L)"
+  expect reading("pin 12", ["-"]) == "pin 12"
+}
+
+test "phrases may overlap, share a first word, end a run or hide a figure" {
+  expect reading("size 1 x 2 x 3", ["1 x 2", "2 x 3"]) == "(1), (2), (3)"
+  expect reading("type 304, type 316", ["type 304", "type 316"]) == "(304), (316)"
+  expect reading("bolts 10, M8 and 12", ["M8"]) == "bolts 10, (M8), (12)"
+  expect reading("FIG. 7 of Smith", ["fig. 7 of Smith"]) == "(7)"
+}
