@@ -2,6 +2,7 @@
 pub module
 
 import ./src/captions { FigureIndex }
+import ./src/description
 import ./src/drawings
 import ./src/findings { joined_findings }
 import ./src/geometry { Placement, as_drawn, has_length, line_bounds }
@@ -19,6 +20,7 @@ pub type Office = office.Office
 pub type Margins = office.Margins
 pub type Prefixes = office.Prefixes
 pub type DrawingSet = drawings.DrawingSet
+pub type Description = description.Description
 pub type Part = drawings.Part
 pub type Sheet = drawings.Sheet
 pub type Paper = drawings.Paper
@@ -37,6 +39,12 @@ pub type Mm = geometry.Mm
 pub type Coordinate = geometry.Coordinate
 pub type Distance = geometry.Distance
 pub type Length = geometry.Length
+
+// What's read from a description's text.
+pub type Mention = description.Mention
+pub type MentionedNumber = description.MentionedNumber
+pub type Topic = description.Topic
+pub type Skipped = description.Skipped
 
 // What a report holds.
 pub type Verdict = verdicts.Verdict

@@ -9,6 +9,10 @@ pub type Topic = figure | part(Name)
 
 pub data Mention { number: MentionedNumber, topic: Topic, line: Int }
 
+internal spec fn Mention.is_of_part(self, number: Number) -> Bool {
+  @number == number and @topic is :part(_)
+}
+
 // A word that has a digit, but mentions nothing.
 pub data Skipped { word: Text, line: Int }
 

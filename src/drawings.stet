@@ -1,7 +1,9 @@
-// What the illustrator supplies: the sheets, and the parts that the description names.
+// What the illustrator supplies: the sheets, and the description's text or the parts that it names.
 import json { Json }
 import unicode
+import ./description { Description, Mention }
 import ./geometry { Length, Line, Placement, Rect, Scale, line_bounds, line_is_within }
+import ./words { has_number_form }
 
 pub type Name = Text where it.char_list().any(is_inked), "can't be blank"
 
@@ -75,10 +77,17 @@ pub data Sheet {
 
 pub data Part { number: Number, name: Name }
 
-pub data DrawingSet { parts: List<Part>, sheets: List<Sheet> }
-  where not sheets.is_empty(), "needs at least one sheet"
+// With a description, `parts` is only for what its text can't mention, so that it can't go stale.
+pub data DrawingSet { parts: List<Part>, sheets: List<Sheet>, description: Description? = none }
+  where not sheets.is_empty(), "needs at least one sheet",
+    description is none or parts.all(part => not has_number_form(part.number)),
+    "can't list a part whose number is read from the text"
 
-pub DrawingSet is Json
+pub DrawingSet is Json { skip description }
+
+internal fn DrawingSet.mentions(self) -> [Mention] {
+  if @description is some(text) { text.mentions } else { [] }
+}
 
 // Unknown fields are refused, since what's under a misspelled one would go unchecked.
 pub fn DrawingSet.from_json(source: [u8]) -> DrawingSet fails json.Error {

@@ -1,14 +1,17 @@
 // Cross-checks the reference numbers in the drawings with those in the description.
 import unicode
+import ./description { Mention }
 import ./drawings { DrawingSet, Label, Name, Number, Part, Sheet, as_printed }
 import ./findings { Finding, none_depends_on_scale }
+import ./words { names_agree }
 
 // Two names are of the same part if they have the same key, which ignores case, invisible
 // characters, and how the words are spaced.
 pub fn part_key(name: Str) -> Text { unicode.name_key(unicode.words(as_printed(name)).join(" ")) }
 
 pub spec fn is_described(set: DrawingSet, number: Number) -> Bool {
-  any part in set.parts { part.number == number }
+  set.parts.any(part => part.number == number)
+    or set.mentions().any(mention => mention.is_of_part(number))
 }
 
 pub spec fn is_drawn(set: DrawingSet, number: Number) -> Bool {
@@ -26,12 +29,58 @@ pub spec fn only_names(set: DrawingSet, number: Number, name: Name) -> Bool {
   }
 }
 
+// The name that a number has where the text first mentions it as a part.
+pub spec fn first_name(mentions: [Mention], number: Number) -> Name? {
+  claim (result is not none) == mentions.any(mention => mention.is_of_part(number))
+
+  last = try mentions.last()
+  if first_name(mentions[..mentions.size - 1], number) is some(earlier) { return earlier }
+  if last.number == number and last.topic is :part(name) { name } else { none }
+}
+
+// Whether each name that the text gives this number agrees with the first.
+pub spec fn keeps_its_name(mentions: [Mention], number: Number) -> Bool {
+  first = first_name(mentions, number) else return true
+  every mention in mentions {
+    if mention.number == number and mention.topic is :part(name) { names_agree(first, name) }
+  }
+}
+
+// Whether a label gives this number to this name, and the text doesn't contradict it.
+spec fn is_upheld(set: DrawingSet, naming: Part) -> Bool {
+  is_labeled(set, naming)
+    and if first_name(set.mentions(), naming.number) is some(first) {
+      names_agree(first, naming.name)
+    }
+}
+
+spec fn labels_agree(set: DrawingSet, number: Number) -> Bool {
+  every one: Part {
+    every other: Part {
+      if one.number == number
+          and other.number == number
+          and is_upheld(set, one)
+          and is_upheld(set, other) {
+        part_key(one.name) == part_key(other.name)
+      }
+    }
+  }
+}
+
+spec fn matches_text(set: DrawingSet, label: Label) -> Bool {
+  first = first_name(set.mentions(), label.number) else return true
+  keeps_its_name(set.mentions(), label.number)
+    and labels_agree(set, label.number)
+    and if label.part is some(name) { names_agree(first, name) }
+}
+
 pub spec fn matches_description(set: DrawingSet, label: Label) -> Bool {
   is_described(set, label.number)
     and set.parts.all(
       part => part.number != label.number or only_names(set, part.number, part.name)
     )
     and (if label.part is some(name) { only_names(set, label.number, name) } else { true })
+    and matches_text(set, label)
 }
 
 pub spec fn labels_match(set: DrawingSet, sheet: Sheet) -> Bool {
@@ -46,17 +95,22 @@ pub spec fn parts_match(set: DrawingSet) -> Bool {
   }
 }
 
-// Whether the description or any label gives this number to this name.
+// Whether `parts` or any label gives this number to this name.
 pub spec fn is_named(set: DrawingSet, naming: Part) -> Bool {
-  set.parts.has(naming) or any sheet in set.sheets {
+  set.parts.has(naming) or is_labeled(set, naming)
+}
+
+pub spec fn is_labeled(set: DrawingSet, naming: Part) -> Bool {
+  any sheet in set.sheets {
     any figure in sheet.figures {
       any label in figure.labels { label.number == naming.number and label.part == naming.name }
     }
   }
 }
 
-// The first name that a number was given, and the latest that's of another part.
-type Meaning { name: Name, rival: Name? = none }
+// The first name that a number was given, and one that's of another part. That's the first such
+// name in a text, and the latest in `parts` or on labels.
+pub data Meaning { name: Name, rival: Name? = none }
 
 fn Meaning.also_named(self, other: Name) -> Meaning {
   if part_key(other) == part_key(@name) { self } else { Meaning { name: @name, rival: other } }
@@ -86,19 +140,56 @@ spec fn is_recorded(found: Map<Number, Meaning>, part: Part) -> Bool {
     and (meaning.rival is not none or part_key(meaning.name) == part_key(part.name))
 }
 
-// What each number means in the description, and on the labels that name their part.
-pub type NumberIndex { described: Map<Number, Meaning>, labeled: Map<Number, Meaning> }
+pub fn meanings_in_text(mentions: [Mention]) -> Map<Number, Meaning> {
+  claim are_read_from(result, mentions)
+
+  var found = Map<Number, Meaning>()
+  for mention in mentions {
+    :part(name) = mention.topic else continue
+    edit meaning = found.get_or_insert(mention.number, Meaning { name })
+    if meaning.rival is none and not names_agree(meaning.name, name) { meaning.rival = name }
+  }
+
+  found
+}
+
+pub spec fn are_read_from(found: Map<Number, Meaning>, mentions: [Mention]) -> Bool {
+  every number: Number {
+    found.get(number)?.name == first_name(mentions, number)
+      and has_rival(found, number) == not keeps_its_name(mentions, number)
+  }
+}
+
+spec fn has_rival(found: Map<Number, Meaning>, number: Number) -> Bool {
+  found.get(number) is some(meaning) and meaning.rival is not none
+}
+
+// What each number means in `parts`, in the text, and on the labels that name their part without
+// contradicting the text.
+pub type NumberIndex {
+  described: Map<Number, Meaning>,
+  mentioned: Map<Number, Meaning>,
+  labeled: Map<Number, Meaning>,
+}
 
 pub spec fn NumberIndex.is_of(self, set: DrawingSet) -> Bool {
   (every number, meaning in @described { meaning.is_given_by(set.parts, number) })
     and (every part in set.parts { is_recorded(@described, part) })
+    and are_read_from(@mentioned, set.mentions())
+    and (every number: Number { has_rival(@labeled, number) == not labels_agree(set, number) })
 }
 
 pub fn NumberIndex.new(set: DrawingSet) -> NumberIndex {
   claim result.is_of(set)
 
   named = all_labels(set).filter_map(label => Part { number: label.number, name: try label.part })
-  NumberIndex { described: meanings(set.parts), labeled: meanings(named) }
+  mentioned = meanings_in_text(set.mentions())
+  upheld = named.filter(part => {
+    in_text = mentioned.get(part.number) else return true
+    names_agree(in_text.name, part.name)
+  })
+
+  NumberIndex { described: meanings(set.parts), mentioned, labeled: meanings(upheld) }
 }
 
 fn all_labels(set: DrawingSet) -> List<Label> {
@@ -116,8 +207,6 @@ pub fn NumberIndex.check_sheet(self, sheet: Sheet) -> List<Finding> {
   )
 }
 
-// The description decides what a number means, so a wrong label on one sheet doesn't hold up the
-// others. Labels are only compared with each other where it's silent.
 fn NumberIndex.check_label(self, figure: Number, label: Label) -> List<Finding> {
   claim none_depends_on_scale(result)
   claim every set: DrawingSet {
@@ -125,14 +214,31 @@ fn NumberIndex.check_label(self, figure: Number, label: Label) -> List<Finding> 
   }
 
   var findings = List<Finding>()
-  if not @described.has(label.number) { findings.push(:undescribed_number(figure, label.number)) }
-  known = @described.get(label.number) else @labeled.get(label.number) else return findings
-  meaning = if label.part is some(name) { known.also_named(name) } else { known }
-  if meaning.rival is some(rival) {
+  if not @described.has(label.number) and not @mentioned.has(label.number) {
+    findings.push(:undescribed_number(figure, label.number))
+  }
+
+  if @meaning_on(label) is some(meaning) and meaning.rival is some(rival) {
     findings.push(:ambiguous_label(figure, label.number, meaning.name, rival))
   }
 
   findings
+}
+
+// The description decides what a number means, so a wrong label on one sheet doesn't hold up the
+// others. Labels are only compared with each other where it's silent, or where its text agrees
+// with them, since that only gives a name's last word.
+fn NumberIndex.meaning_on(self, label: Label) -> Meaning? {
+  if @mentioned.get(label.number) is some(in_text) {
+    if label.part is some(name) and not names_agree(in_text.name, name) {
+      return Meaning { name: in_text.name, rival: name }
+    }
+
+    if in_text.rival is not none { return in_text }
+  }
+
+  known = @described.get(label.number) else @labeled.get(label.number) else return none
+  if label.part is some(name) { known.also_named(name) } else { known }
 }
 
 fn drawn_numbers(set: DrawingSet) -> Set<Number> {

@@ -1,3 +1,4 @@
+import ./description { Description }
 import ./samples { figure, invisible_chars, label, sheet }
 
 fn named(number: Number, part: Name) -> Label { Label { ..label(number, 60), part } }
@@ -11,7 +12,10 @@ fn set_of(parts: [(Number, Name)], labels: [Label]) -> DrawingSet {
 }
 
 fn messages(parts: [(Number, Name)], labels: [Label]) -> List<Text> {
-  set = set_of(parts, labels)
+  messages_on(set_of(parts, labels))
+}
+
+fn messages_on(set: DrawingSet) -> List<Text> {
   index = NumberIndex(set)
   findings = set.sheets.flat_map(checked => index.check_sheet(checked)) + check_description(set)
   findings.map(finding => "{finding}")
@@ -116,4 +120,58 @@ test "the numbers pass just when the spec's three rules hold" (
   })
 
   expect messages(parts, labels).is_empty() == is_right
+}
+
+fn by_text(text: Str, labels: [Label], parts: [(Number, Name)] = []) -> List<Text> {
+  messages_on(DrawingSet { ..set_of(parts, labels), description: Description(text) })
+}
+
+fn names_both(in_figure: Int, name: Str, rival: Str) -> Text {
+  "number 12 in figure {in_figure} names both \"{name}\" and \"{rival}\""
+}
+
+test "a number is described by a text just if it's mentioned as a part" {
+  expect by_text("pins 12a-12c", [label("12b", 60)]) == []
+  expect by_text(each("", "FIG. 12", "claim 12", "pin 12a", "pins 10-14"), [label("12", 60)])
+    == ["number 12 in figure 1 isn't in the description"]
+}
+
+test "only the label that disagrees with the text is at fault" {
+  labels = [
+    named("12", "cam"),
+    named("12", "hand lever"),
+    named("12", "Hand Lever"),
+    label("12", 60),
+  ]
+  expect by_text("Levers 12; lever 12", labels) == [names_both(1, "Levers", "cam")]
+}
+
+test "the text's first rival holds up every sheet that shows its number" {
+  labels = [label("12", 60), named("12", "hand lever"), named("12", "lever"), named("12", "pin")]
+  expect by_text("lever 12; levers 12; arm 12; cam 12", labels) == [
+    names_both(1, "lever", "arm"),
+    names_both(2, "lever", "arm"),
+    names_both(3, "lever", "arm"),
+    names_both(4, "lever", "pin"),
+  ]
+}
+
+test "each name is compared with the first, and not with the one before" {
+  expect by_text("axes 12; axe 12; ax 12", [label("12", 60)]) == []
+  expect by_text("ax 12; axes 12; axe 12", [label("12", 60)]) == [names_both(1, "ax", "axe")]
+}
+
+test "labels that agree with the text but not with each other hold up every sheet" {
+  labels = [named("12", "cam"), named("12", "lever"), named("12", "levers"), label("12", 60)]
+  expect by_text("Lever 12", labels) == [
+    names_both(1, "Lever", "cam"),
+    names_both(2, "lever", "levers"),
+    names_both(3, "lever", "levers"),
+    names_both(4, "lever", "levers"),
+  ]
+}
+
+test "beside a text, a listed part's name still has to match in full" {
+  expect by_text("", [named("A", "Axis"), named("A", "long axis")], [("A", "axis")])
+    == [`number A in figure 2 names both "axis" and "long axis"`]
 }
