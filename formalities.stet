@@ -7,6 +7,7 @@ import ./src/drawings
 import ./src/findings { joined_findings }
 import ./src/geometry { Placement, as_drawn, has_length, line_bounds }
 import ./src/layout { check_layout, is_laid_out }
+import ./src/mentions { check_mentions }
 import ./src/numbers { NumberIndex, check_description }
 import ./src/office
 import ./src/output
@@ -52,6 +53,7 @@ pub type Rescale = scaling.Rescale
 pub type ScaleRange = scaling.ScaleRange
 pub type Percent = scaling.Percent
 pub type Finding = findings.Finding
+pub type TextFault = findings.TextFault
 pub type Rule = findings.Rule
 pub type Side = findings.Side
 pub type Subject = drawings.Subject
@@ -81,6 +83,10 @@ spec fn is_otherwise_correct(office: Office, set: DrawingSet, sheet: Sheet) -> B
 
 spec fn is_correct(office: Office, set: DrawingSet, sheet: Sheet) -> Bool {
   is_otherwise_correct(office, set, sheet) and is_laid_out(office, sheet, as_drawn())
+}
+
+spec fn description_matches(set: DrawingSet) -> Bool {
+  numbers.parts_match(set) and mentions.mentions_match(set)
 }
 
 // Each sheet deserves exactly one kind of verdict.
@@ -137,9 +143,9 @@ pub fn check(office: Office, set: DrawingSet) -> Report {
   claim every at, sheet in set.sheets { is_deserved(result.sheets[at].verdict, office, set, sheet) }
   claim every at, sheet in set.sheets { result.sheets[at].verdict.scales_truly(office, sheet) }
   claim every sheet in result.sheets { sheet.is_ready() == sheet.findings.is_empty() }
-  claim result.description.is_empty() == numbers.parts_match(set)
+  claim result.description.is_empty() == description_matches(set)
   claim result.is_ready()
-    == (numbers.parts_match(set) and set.sheets.all(sheet => is_correct(office, set, sheet)))
+    == (description_matches(set) and set.sheets.all(sheet => is_correct(office, set, sheet)))
 
   // What must never be sent to an office, however the definitions above change.
   claim every at, sheet in set.sheets {
@@ -200,7 +206,7 @@ pub fn check(office: Office, set: DrawingSet) -> Report {
   sheets = set.sheets.map(sheet => index.check_sheet(office, sheet))
   prove every at, sheet in set.sheets { is_deserved(sheets[at].verdict, office, set, sheet) }
   prove every at, sheet in set.sheets { sheets[at].is_ready() == is_correct(office, set, sheet) }
-  Report { office: office.name, sheets, description: check_description(set) }
+  Report { office: office.name, sheets, description: check_description(set) + check_mentions(set) }
 }
 
 proof fn lines_are_visible(office: Office, sheet: Sheet) {

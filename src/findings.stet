@@ -27,6 +27,12 @@ pub type Finding =
   | no_section_line(view: Number, cut: Cut)
   | section_of_itself(figure: Number)
   | repeated_section_line(Cut)
+  | in_text(line: Int, fault: TextFault)
+
+pub type TextFault =
+  | undrawn_figure(Number)
+  | undrawn_number(number: Number, part: Name)
+  | ambiguous_number(number: Number, part: Name, rival: Name)
 
 pub type Rule = paper | margins | lettering | pointers | numbers | figures | sections
 
@@ -48,6 +54,8 @@ pub fn Finding.rule(self) -> Rule {
       | :no_section_line(..)
       | :section_of_itself(..)
       | :repeated_section_line(..) => :sections
+    :in_text(_, :undrawn_figure(..)) => :figures
+    :in_text(_, :undrawn_number(..) | :ambiguous_number(..)) => :numbers
   }
 }
 
@@ -76,11 +84,10 @@ pub Finding is Shown {
         "{subject} has letters {in_mm(height)} high, and the minimum is {in_mm(minimum)}"
       :undescribed_number(figure, number) =>
         "number {number} in figure {figure} isn't in the description"
-      :undrawn_number(number, part) => "number {number} ({part}) isn't in any drawing"
+      :undrawn_number(number, part) => "{TextFault.undrawn_number(number, part)}"
       :ambiguous_label(figure, number, part, rival) =>
         "number {number} in figure {figure} names both \"{part}\" and \"{rival}\""
-      :ambiguous_number(number, part, rival) =>
-        "number {number} names both \"{part}\" and \"{rival}\""
+      :ambiguous_number(number, part, rival) => "{TextFault.ambiguous_number(number, part, rival)}"
       :no_pointer(figure, number) =>
         "label {number} in figure {figure} has no pointer line, and isn't underlined"
       :pointer_off_label(pointer) => "{pointer} doesn't start at its label"
@@ -97,6 +104,18 @@ pub Finding is Shown {
       :no_section_line(view, cut) => "figure {view} is taken along {cut}, which isn't drawn"
       :section_of_itself(figure) => "figure {figure} is given as a section of itself"
       :repeated_section_line(cut) => "{cut} is drawn more than once"
+      :in_text(line, fault) => "line {line}: {fault}"
+    }
+  }
+}
+
+pub TextFault is Shown {
+  fn text(self) -> Text {
+    match self {
+      :undrawn_figure(figure) => "figure {figure} isn't in any drawing"
+      :undrawn_number(number, part) => "number {number} ({part}) isn't in any drawing"
+      :ambiguous_number(number, part, rival) =>
+        "number {number} names both \"{part}\" and \"{rival}\""
     }
   }
 }

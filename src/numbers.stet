@@ -241,7 +241,7 @@ fn NumberIndex.meaning_on(self, label: Label) -> Meaning? {
   if label.part is some(name) { known.also_named(name) } else { known }
 }
 
-fn drawn_numbers(set: DrawingSet) -> Set<Number> {
+pub fn drawn_numbers(set: DrawingSet) -> Set<Number> {
   claim every number: Number { result.has(number) == is_drawn(set, number) }
 
   numbers = all_labels(set).map(label => label.number)

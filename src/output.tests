@@ -100,6 +100,8 @@ test "JSON files each kind of finding under its rule" {
     :undrawn_number("10", "arm"),
     :ambiguous_label("1", "10", "arm", "pin"),
     :ambiguous_number("10", "arm", "pin"),
+    :in_text(1, :undrawn_number("10", "arm")),
+    :in_text(1, :ambiguous_number("10", "arm", "pin")),
   ])
   expect are_under("figures", [
     :no_figure,
@@ -107,6 +109,7 @@ test "JSON files each kind of finding under its rule" {
     :no_caption("1"),
     :unwanted_caption("1"),
     :wrong_caption("1", "FIG. 2", "FIG. 1"),
+    :in_text(1, :undrawn_figure("1")),
   ])
   expect are_under("sections", [
     :no_section_view(cut),

@@ -80,6 +80,12 @@ pub fn number_form(word: Str) -> NumberForm? {
 
 pub fn has_number_form(word: Str) -> Bool { number_form(word) is not none }
 
+// Makes 2A into 2, and leaves a word that isn't a number as it is.
+pub fn without_letter(word: Str) -> Text {
+  form = number_form(word) else return word
+  "{form.stem}{form.primes}"
+}
+
 // Two words match if they have the same key, which ignores case except in a number.
 pub fn Word.key(self) -> Text {
   if has_number_form(@text) { @text } else { unicode.name_key(@text) }
