@@ -7,7 +7,7 @@ import ./src/drawings
 import ./src/findings { joined_findings }
 import ./src/geometry { Placement, as_drawn, has_length, line_bounds }
 import ./src/layout { check_layout, is_laid_out }
-import ./src/mentions { check_mentions }
+import ./src/mentions { MentionedFigures, check_mentions }
 import ./src/numbers { NumberIndex, check_description }
 import ./src/office
 import ./src/output
@@ -79,6 +79,7 @@ spec fn is_otherwise_correct(office: Office, set: DrawingSet, sheet: Sheet) -> B
     and numbers.labels_match(set, sheet)
     and captions.figures_are_named(office, set, sheet)
     and sections.sections_match(set, sheet)
+    and mentions.figures_are_mentioned(set, sheet)
 }
 
 spec fn is_correct(office: Office, set: DrawingSet, sheet: Sheet) -> Bool {
@@ -201,6 +202,7 @@ pub fn check(office: Office, set: DrawingSet) -> Report {
     numbers: NumberIndex(set),
     figures: FigureIndex(set),
     sections: SectionIndex(set),
+    mentioned: MentionedFigures(set),
   }
 
   sheets = set.sheets.map(sheet => index.check_sheet(office, sheet))
@@ -226,10 +228,15 @@ proof fn boxes_hold_letters(office: Office, sheet: Sheet) {
 }
 
 // What the check of one sheet needs to know about the whole set.
-type SetIndex { numbers: NumberIndex, figures: FigureIndex, sections: SectionIndex }
+type SetIndex {
+  numbers: NumberIndex,
+  figures: FigureIndex,
+  sections: SectionIndex,
+  mentioned: MentionedFigures,
+}
 
 spec fn SetIndex.is_of(self, set: DrawingSet) -> Bool {
-  @numbers.is_of(set) and @figures.is_of(set) and @sections.is_of(set)
+  @numbers.is_of(set) and @figures.is_of(set) and @sections.is_of(set) and @mentioned.is_of(set)
 }
 
 fn SetIndex.check_sheet(self, office: Office, sheet: Sheet) -> SheetReport {
@@ -244,6 +251,7 @@ fn SetIndex.check_sheet(self, office: Office, sheet: Sheet) -> SheetReport {
     + @numbers.check_sheet(sheet)
     + @figures.check_sheet(office, sheet)
     + @sections.check_sheet(sheet)
+    + @mentioned.check_sheet(sheet)
   proof joined_findings(of_layout, of_content)
   findings = of_layout + of_content
 

@@ -4,7 +4,7 @@ import ./drawings { DrawingSet, Figure, Number, Sheet, as_printed }
 import ./findings { Finding, none_depends_on_scale }
 import ./office { Office }
 
-spec fn figure_count(set: DrawingSet) -> Int { set.sheets.sum(sheet => sheet.figures.size) }
+pub spec fn figure_count(set: DrawingSet) -> Int { set.sheets.sum(sheet => sheet.figures.size) }
 
 spec fn times_numbered(sheets: [Sheet], number: Number) -> Int {
   sheets.sum(sheet => sheet.figures.count(figure => figure.number == number))

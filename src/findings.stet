@@ -27,6 +27,7 @@ pub type Finding =
   | no_section_line(view: Number, cut: Cut)
   | section_of_itself(figure: Number)
   | repeated_section_line(Cut)
+  | unmentioned_figure(Number)
   | in_text(line: Int, fault: TextFault)
 
 pub type TextFault =
@@ -49,7 +50,8 @@ pub fn Finding.rule(self) -> Rule {
       | :repeated_figure(..)
       | :no_caption(..)
       | :unwanted_caption(..)
-      | :wrong_caption(..) => :figures
+      | :wrong_caption(..)
+      | :unmentioned_figure(..) => :figures
     :no_section_view(..)
       | :no_section_line(..)
       | :section_of_itself(..)
@@ -104,6 +106,7 @@ pub Finding is Shown {
       :no_section_line(view, cut) => "figure {view} is taken along {cut}, which isn't drawn"
       :section_of_itself(figure) => "figure {figure} is given as a section of itself"
       :repeated_section_line(cut) => "{cut} is drawn more than once"
+      :unmentioned_figure(figure) => "figure {figure} isn't in the description"
       :in_text(line, fault) => "line {line}: {fault}"
     }
   }

@@ -1,7 +1,9 @@
-// Checks that what the description's text mentions is drawn, and keeps its name.
+// Checks that what the description's text mentions is drawn and keeps its name, and that it
+// mentions each figure.
+import ./captions { figure_count }
 import ./description { Mention }
-import ./drawings { DrawingSet, Number }
-import ./findings { Finding, TextFault }
+import ./drawings { DrawingSet, Number, Sheet }
+import ./findings { Finding, TextFault, none_depends_on_scale }
 import ./numbers {
   Meaning, are_read_from, drawn_numbers, is_drawn, keeps_its_name, meanings_in_text,
 }
@@ -72,4 +74,46 @@ fn MentionIndex.faults_at(self, mention: Mention) -> List<TextFault> {
   }
 
   faults
+}
+
+spec fn mentions_figure(set: DrawingSet, number: Number) -> Bool {
+  any mention in set.mentions() { mention.topic is :figure and mention.number == number }
+}
+
+spec fn needs_mentions(set: DrawingSet) -> Bool {
+  set.description is not none and figure_count(set) != 1
+}
+
+pub spec fn figures_are_mentioned(set: DrawingSet, sheet: Sheet) -> Bool {
+  if needs_mentions(set) {
+    every figure in sheet.figures { mentions_figure(set, figure.number) }
+  }
+}
+
+// The figures that the text mentions, and whether every figure has to be one of them.
+pub type MentionedFigures { numbers: Set<Number>, are_needed: Bool }
+
+pub spec fn MentionedFigures.is_of(self, set: DrawingSet) -> Bool {
+  @are_needed == needs_mentions(set)
+    and every number: Number { @numbers.has(number) == mentions_figure(set, number) }
+}
+
+pub fn MentionedFigures.new(set: DrawingSet) -> MentionedFigures {
+  claim result.is_of(set)
+
+  of_figures = set.mentions().filter(mention => mention.topic is :figure)
+  MentionedFigures {
+    numbers: Set.of(of_figures.map(mention => Number(mention.number))),
+    are_needed: set.description is not none and set.sheets.sum(sheet => sheet.figures.size) != 1,
+  }
+}
+
+pub fn MentionedFigures.check_sheet(self, sheet: Sheet) -> List<Finding> {
+  claim none_depends_on_scale(result)
+  claim every set: DrawingSet {
+    if @is_of(set) { result.is_empty() == figures_are_mentioned(set, sheet) }
+  }
+
+  unmentioned = sheet.figures.filter(figure => @are_needed and not @numbers.has(figure.number))
+  unmentioned.map(figure => Finding.unmentioned_figure(figure.number))
 }

@@ -44,3 +44,22 @@ test "a figure draws no other number" {
   expect messages(set_of("FIG. {mentioned}", [drawn]))
     == ["line 1: figure {mentioned} isn't in any drawing"]
 }
+
+fn on_sheet(set: DrawingSet) -> List<Text> {
+  MentionedFigures(set).check_sheet(set.sheets[0]).map(finding => "{finding}")
+}
+
+test "each figure has to be mentioned as a figure, by its whole number" {
+  expect on_sheet(set_of("FIGS. 1-3 and 4A show pin 5", ["5", "2", "2A", "4"])) == [
+    "figure 5 isn't in the description",
+    "figure 2A isn't in the description",
+    "figure 4 isn't in the description",
+  ]
+}
+
+test "a set's only figure needs no mention, and nor does any without a text" {
+  var lone = set_of("", ["1"])
+  lone.sheets.push(sheet([]))
+  expect on_sheet(lone) == []
+  expect on_sheet(DrawingSet { ..set_of("", ["1", "2"]), description: none }) == []
+}
