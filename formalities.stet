@@ -61,7 +61,12 @@ pub type Subject = drawings.Subject
 pub data SheetReport { verdict: Verdict, findings: List<Finding> }
 
 // `sheets` is in the order that they were supplied. `description` has the faults of no one sheet.
-pub data Report { office: Name, sheets: List<SheetReport>, description: List<Finding> }
+pub data Report {
+  office: Name,
+  sheets: List<SheetReport>,
+  description: List<Finding>,
+  skipped: List<Skipped>? = none,  // This is none if the set has no text.
+}
 
 pub fn SheetReport.is_ready(self) -> Bool { @verdict is :ready }
 
@@ -145,6 +150,7 @@ pub fn check(office: Office, set: DrawingSet) -> Report {
   claim every at, sheet in set.sheets { result.sheets[at].verdict.scales_truly(office, sheet) }
   claim every sheet in result.sheets { sheet.is_ready() == sheet.findings.is_empty() }
   claim result.description.is_empty() == description_matches(set)
+  claim result.skipped == set.description?.skipped
   claim result.is_ready()
     == (description_matches(set) and set.sheets.all(sheet => is_correct(office, set, sheet)))
 
@@ -208,7 +214,12 @@ pub fn check(office: Office, set: DrawingSet) -> Report {
   sheets = set.sheets.map(sheet => index.check_sheet(office, sheet))
   prove every at, sheet in set.sheets { is_deserved(sheets[at].verdict, office, set, sheet) }
   prove every at, sheet in set.sheets { sheets[at].is_ready() == is_correct(office, set, sheet) }
-  Report { office: office.name, sheets, description: check_description(set) + check_mentions(set) }
+  Report {
+    office: office.name,
+    sheets,
+    description: check_description(set) + check_mentions(set),
+    skipped: set.description?.skipped,
+  }
 }
 
 proof fn lines_are_visible(office: Office, sheet: Sheet) {

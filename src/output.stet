@@ -1,6 +1,7 @@
 // Writes out a report, as text for people or as JSON for other programs.
 import json { Json }
 import printf
+import ./description { Skipped }
 import ./findings { Finding, in_mm }
 import ../formalities { Report, SheetReport }
 import ./geometry { Point }
@@ -18,6 +19,10 @@ pub fn as_text(report: Report) -> Text {
   if not report.description.is_empty() {
     lines.push("Description: needs correction")
     lines += bullets(report.description)
+  }
+
+  if report.skipped is some(skipped) and not skipped.is_empty() {
+    lines.push("Skipped: " + skipped.map(each => "{each.word} (line {each.line})").join(", "))
   }
 
   lines.push("The set, for {report.office}: {status(report.is_ready())}")
@@ -77,6 +82,7 @@ data ReportJson is Json {
   ready: Bool,
   sheets: List<SheetJson>,
   description: List<FindingJson>,
+  skipped: List<Skipped>?,
 }
 
 pub fn as_json(report: Report) -> Text {
@@ -85,6 +91,7 @@ pub fn as_json(report: Report) -> Text {
     ready: report.is_ready(),
     sheets: List.filled_by(report.sheets.size, at => sheet_json(at + 1, report.sheets[at])),
     description: report.description.map(finding_json),
+    skipped: report.skipped,
   })
 
   json.pretty(written) + "\n"

@@ -128,3 +128,24 @@ test "JSON doesn't call a set ready when only its description is at fault" {
   ]
   expect as_json(formalities.check(sample_office(), set)) == json.pretty(expected.join("")) + "\n"
 }
+
+fn report_on_text(more: Str) -> Report {
+  description = formalities.Description("housing 10, lever 12{more}")
+  formalities.check(sample_office(), drawings.DrawingSet { ..sample_set(), parts: [], description })
+}
+
+test "skipped words are listed before the set's verdict, and hold nothing up" {
+  (sheet, set) = ("Sheet 1: ready", "The set, for Sample office: ready")
+  expect as_text(report_on_text("")).lines() == [sheet, set]
+  expect as_text(report_on_text(" of 2.5\nby 3")).lines()
+    == [sheet, "Skipped: 2.5 (line 1), 3 (line 2)", set]
+}
+
+test "with a text, JSON lists the skipped words, even if there are none" {
+  (more, skipped) = each(("", "[]"), ("\nof 3", `[{"word":"3","line":2}]`))
+  expected = [
+    `{"office":"Sample office","ready":true,"sheets":[{"sheet":1,"ready":true,"findings":[]}],`,
+    `"description":[],"skipped":`,
+  ]
+  expect as_json(report_on_text(more)) == json.pretty(expected.join("") + skipped + "}") + "\n"
+}
