@@ -89,9 +89,23 @@ internal fn DrawingSet.mentions(self) -> [Mention] {
   if @description is some(text) { text.mentions } else { [] }
 }
 
+// What the file holds when the description's text is given too.
+data SetBesideText is Json {
+  parts: List<Part> = [],
+  not_references: List<Name> = [],
+  sheets: List<Sheet>,
+} where not sheets.is_empty(), "needs at least one sheet"
+
 // Unknown fields are refused, since what's under a misspelled one would go unchecked.
-pub fn DrawingSet.from_json(source: [u8]) -> DrawingSet fails json.Error {
-  json.decode_strict<DrawingSet>(source)
+pub fn DrawingSet.from_json(source: [u8], description: Str? = none) -> DrawingSet fails json.Error {
+  text = description else return json.decode_strict<DrawingSet>(source)
+  SetBesideText { parts, not_references, sheets } = json.decode_strict<SetBesideText>(source)
+  if parts.find_where(part => has_number_form(part.number)) is some(at) {
+    reason: LogLine = "number {parts[at].number} is read from the text, so it can't be listed"
+    fail json.Error { path: "parts[{at}]", reason }.with_logged_path("parts[{at}]")
+  }
+
+  DrawingSet { parts, sheets, description: Description(text, not_references) }
 }
 
 // Says which thing on a sheet a finding is about.

@@ -127,3 +127,36 @@ test "everything on a sheet is a mark" {
     `the text "1/1"`,
   ]
 }
+
+fn refusal_with(fields: Str, text: Str?) -> Text {
+  sheets = `"sheets": [{"paper": {"width": 1, "height": 1}, "figures": []}]`
+  _ = DrawingSet.from_json("\{{fields}{sheets}}", text) catch e { return "{e}" }
+  "accepted"
+}
+
+const unknown_field = "line 1: the name at column 15 isn't allowed here"
+
+test "only a text lets parts be left out, or not_references be given" {
+  expect refusal_with("", "") == "accepted"
+  expect refusal_with("", none) == `"parts": is needed`
+
+  fields = `"parts": [], "not_references": ["type 316"],`
+  expect refusal_with(fields, "") == "accepted"
+  expect refusal_with(fields, none) == unknown_field
+}
+
+test "with a text, a file is read as strictly as without" {
+  expect refusal_with(`"not_references": [" "],`, "") == `"not_references[0]": can't be blank`
+  expect DrawingSet.from_json(`{"sheets": []}`, "") fails json.Error { .. }
+
+  unknown = `"parts": [], "description": null,`
+  expect refusal_with(unknown, "") == unknown_field
+  expect refusal_with(unknown, none) == unknown_field
+}
+
+test "a part that a text could mention can't be listed beside one, mentioned or not" {
+  parts = `"parts": [{"number": "A", "name": "axis"}, {"number": "S10a", "name": "step"}],`
+  expect refusal_with(parts, each("", "step S10a"))
+    == `"parts[1]": number S10a is read from the text, so it can't be listed`
+  expect refusal_with(parts.replace("S10a", each("010", "2.5", "12 bis")), "") == "accepted"
+}

@@ -1,5 +1,5 @@
 // These tests run the real main on a simulated machine.
-import formalities { Label, Lettering, Line, Part }
+import formalities { Label, Lettering, Line, Mm, Number, Part, Sheet }
 import json
 import server/scenarios { CommandResult, run_command, start_command, write_file }
 import ../samples { area, housing_set, line, office_json, sample_set }
@@ -221,5 +221,211 @@ test "stray lines are listed after bare labels, and before crossings" with scena
       "the pointer line of 12 in figure 1 doesn't lead to its figure",
       "the pointer line of 10 in figure 1 crosses the pointer line of 12 in figure 1",
     ])
+  })
+}
+
+// A sheet with one figure, whose labels are 10 mm apart.
+fn sheet_of(number: Number, labels: [Number] = []) -> Sheet {
+  var sheet = housing_set().sheets[0]
+  edit figure = sheet.figures[0]
+  figure.number = number
+  if edit figure.caption is some(caption) { caption.text = "FIG. {number}" }
+  figure.labels = List.filled_by(labels.size, at => {
+    y = Mm(60 + at * 10)
+    pointer = line([(37, y + 2), (70, y + 2)])
+    Label { number: labels[at], box: area(30, y, 37, y + 4), letter_height: 4, pointers: [pointer] }
+  })
+
+  sheet
+}
+
+fn latch_sheets() -> List<Sheet> { [sheet_of("1", ["10", "12"]), sheet_of("2", ["14"])] }
+
+const latch_text = """
+  [0001] FIGS. 1 and 2 show a housing 10.
+  [0002] A lever (12) rests on a spring 14.
+
+  """
+
+// The file has `fields` in place of its parts.
+fn run_with_text(
+  text: Str,
+  take sheets: List<Sheet> = latch_sheets(),
+  fields: Str = "",
+) -> CommandResult {
+  write_file("set", json.encode(DrawingSet { parts: [], sheets }).replace(`"parts":[],`, fields))
+  write_file("text", text)
+  run_command("office set --description text")
+}
+
+fn passed(lines: [Str]) -> CommandResult {
+  CommandResult { stdout: lines.join("\n") + "\nThe set, for Sample office: ready\n" }
+}
+
+fn held_up(lines: [Str]) -> CommandResult {
+  stdout = lines.join("\n") + "\nThe set, for Sample office: needs correction\n"
+  CommandResult { exit_code: 1, stdout }
+}
+
+const both_ready = "Sheet 1: ready\nSheet 2: ready"
+const no_rescale = "  Rescaling alone can't fix it."
+
+test "the description's text takes the place of its parts" with scenarios {
+  with_tool(() => {
+    expect run_with_text(latch_text) == passed([both_ready])
+    expect run_with_text(latch_text.replace("housing 10", "housing\n1\u{ad}0"))
+      == passed([both_ready])
+    expect run_command("office set") == refused(`set: "parts": is needed`)
+  })
+}
+
+test "what a text gains is found, at the first line that shows it" with scenarios {
+  more = """
+    FIG.3 shows washers 22, 24 on the levers 12.
+    Each washer 22 touches the arm 12 and the cam 12.
+    """
+  with_tool(() => {
+    expect run_with_text(latch_text + more) == held_up([
+      "Sheet 1: needs correction",
+      `  - number 12 in figure 1 names both "lever" and "arm"`,
+      no_rescale,
+      "Sheet 2: ready",
+      "Description: needs correction",
+      "  - line 3: figure 3 isn't in any drawing",
+      "  - line 3: number 22 (washers) isn't in any drawing",
+      "  - line 3: number 24 (washers) isn't in any drawing",
+      `  - line 4: number 12 names both "lever" and "arm"`,
+    ])
+  })
+}
+
+test "words that mention nothing are shown, and not_references adds to them" with scenarios {
+  more = """
+    It's 2.5 mm thick, and turns between 20 and 30 degrees at line 3-3.
+    1. The housing 10 of claim 2, of type 316 steel.
+    """
+  skipped = "Skipped: 2.5 (line 3), 20 (line 3), 30 (line 3), 3 (line 3), 3 (line 3), "
+    + "1 (line 4), 2 (line 4)"
+  with_tool(() => {
+    expect run_with_text(latch_text + more) == held_up([
+      both_ready,
+      "Description: needs correction",
+      "  - line 4: number 316 (type) isn't in any drawing",
+      skipped,
+    ])
+    expect run_with_text(latch_text + more, fields: `"not_references": ["Type 316"],`)
+      == passed([both_ready, "{skipped}, 316 (line 4)"])
+
+    report = json.parse(run_command("office set --description text --json").stdout)
+    first = report.at("skipped").item(0)
+    expect first.at("word").text() == "2.5" and first.at("line").int() == 3
+  })
+}
+
+test "ranges mention what's between their ends, and figure 2 isn't 2B" with scenarios {
+  sheets: List<Sheet> = [
+    sheet_of("1", ["10a", "10c"]),
+    sheet_of("2A", ["12", "16"]),
+    sheet_of("2B"),
+    sheet_of("4"),
+  ]
+  text = "Figures 1-4 and 2A show screws 10a-10c and pins 12 to 16."
+  with_tool(() => {
+    expect run_with_text(text, sheets) == held_up([
+      both_ready,
+      "Sheet 3: needs correction",
+      "  - figure 2B isn't in the description",
+      no_rescale,
+      "Sheet 4: ready",
+      "Description: needs correction",
+      "  - line 1: figure 3 isn't in any drawing",
+      "  - line 1: number 10b (screws) isn't in any drawing",
+    ])
+  })
+}
+
+fn beside_hand_lever(part: formalities.Name) -> CommandResult {
+  var sheets: List<Sheet> = [sheet_of("1", ["10", "12"]), sheet_of("2", ["14", "12"])]
+  sheets[0].figures[0].labels[1].part = "hand lever"
+  sheets[1].figures[0].labels[1].part = part
+  run_with_text(latch_text, sheets)
+}
+
+test "labels have to agree with the text, and then with each other" with scenarios {
+  with_tool(() => {
+    expect beside_hand_lever("Hand Lever") == passed([both_ready])
+    expect beside_hand_lever("cam") == held_up([
+      "Sheet 1: ready",
+      "Sheet 2: needs correction",
+      `  - number 12 in figure 2 names both "lever" and "cam"`,
+      no_rescale,
+    ])
+    expect beside_hand_lever("foot lever") == held_up([
+      "Sheet 1: needs correction",
+      `  - number 12 in figure 1 names both "hand lever" and "foot lever"`,
+      no_rescale,
+      "Sheet 2: needs correction",
+      `  - number 12 in figure 2 names both "hand lever" and "foot lever"`,
+      no_rescale,
+    ])
+  })
+}
+
+test "rescaling fixes small letters, unless their figure isn't mentioned" with scenarios {
+  var sheets = latch_sheets()
+  sheets[1].figures[0].labels[0].letter_height = 2.8
+  small = """
+    Sheet 1: ready
+    Sheet 2: needs correction
+      - label 14 in figure 2 has letters 2.8 mm high, and the minimum is 3.2 mm
+    """
+  with_tool(() => {
+    expect run_with_text(latch_text, sheets) == held_up([
+      small,
+      "  Rescaling alone fixes it, at any scale from 114.29% to 130.76%.",
+      "  Scale everything to 114.29%, and keep the top left corner at (30 mm, 50 mm).",
+    ])
+    expect run_with_text(latch_text.replace("FIGS. 1 and 2 show", "FIG. 1 shows"), sheets)
+      == held_up([small, "  - figure 2 isn't in the description", no_rescale])
+  })
+}
+
+test "a set's only figure needs no mention, but its numbers do" with scenarios {
+  sheets: List<Sheet> = [sheet_of("1", ["10"])]
+  text = "The figure shows an assembly 10. Two Assemblies 10 may be joined."
+  with_tool(() => {
+    expect run_with_text(text, sheets) == ready
+    expect run_with_text("", sheets)
+      == needs_editing(["number 10 in figure 1 isn't in the description"])
+  })
+}
+
+test "beside a text, parts is only for what the text can't mention" with scenarios {
+  sheets: List<Sheet> = [sheet_of("1", ["10", "12"]), sheet_of("2", ["14", "A"])]
+  axis = `"parts": [{"number": "A", "name": "axis"}],`
+  with_tool(() => {
+    expect run_with_text(latch_text, sheets) == held_up([
+      "Sheet 1: ready",
+      "Sheet 2: needs correction",
+      "  - number A in figure 2 isn't in the description",
+      no_rescale,
+    ])
+    expect run_with_text(latch_text, sheets, axis) == passed([both_ready])
+    expect run_with_text(latch_text, sheets, `"parts": [{"number": "10", "name": "housing"}],`)
+      == refused(`set: "parts[0]": number 10 is read from the text, so it can't be listed`)
+    expect run_with_text("pin 16 {latch_text}", fields: axis) == held_up([
+      both_ready,
+      "Description: needs correction",
+      "  - number A (axis) isn't in any drawing",
+      "  - line 1: number 16 (pin) isn't in any drawing",
+    ])
+  })
+}
+
+test "a text that's missing or isn't UTF-8 is refused" with scenarios {
+  with_tool(() => {
+    write_file("latin", [0xe9, 'c', 'r', 'o', 'u'])
+    expect run_command("office set --description x") == refused("x: no such file or folder")
+    expect run_command("office set --description latin") == refused("latin: it isn't UTF-8 text")
   })
 }
