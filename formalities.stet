@@ -202,6 +202,11 @@ pub fn check(office: Office, set: DrawingSet) -> Report {
         one.number != other.number or numbers.part_key(one.name) == numbers.part_key(other.name)
       }
     }
+  } by {
+    numbers.one_name_each(set)
+    prove if result.is_ready() {
+      numbers.parts_match(set) and set.sheets.all(sheet => numbers.labels_match(set, sheet))
+    }
   }
 
   index = SetIndex {

@@ -4,9 +4,7 @@ import ./captions { figure_count }
 import ./description { Mention }
 import ./drawings { DrawingSet, Number, Sheet }
 import ./findings { Finding, TextFault, none_depends_on_scale }
-import ./numbers {
-  Meaning, are_read_from, drawn_numbers, is_drawn, keeps_its_name, meanings_in_text,
-}
+import ./numbers { Meaning, are_read_from, drawn_numbers, first_name, is_drawn, meanings_in_text }
 import ./words { names_agree, without_letter }
 
 pub spec fn has_figure(set: DrawingSet, number: Text) -> Bool {
@@ -20,7 +18,9 @@ pub spec fn has_figure(set: DrawingSet, number: Text) -> Bool {
 spec fn is_borne_out(set: DrawingSet, mention: Mention) -> Bool {
   match mention.topic {
     :figure => has_figure(set, mention.number)
-    :part(_) => is_drawn(set, mention.number) and keeps_its_name(set.mentions(), mention.number)
+    :part(name) => is_drawn(set, mention.number)
+      and first_name(set.mentions(), mention.number) is some(first)
+      and names_agree(first, name)
   }
 }
 
@@ -40,8 +40,14 @@ pub fn check_mentions(set: DrawingSet) -> List<Finding> {
   }
 
   var seen = Set<TextFault>(), findings = List<Finding>()
-  for mention in set.mentions() {
-    for fault in index.faults_at(mention) {
+  for _at, mention in set.mentions() {
+    spec were_right = set.mentions()[.._at].all(done => is_borne_out(set, done))
+
+    invariant findings.is_empty() == were_right and findings.size == seen.size
+
+    for _count, fault in index.faults_at(mention) {
+      invariant findings.is_empty() == (were_right and _count == 0) and findings.size == seen.size
+
       if seen.add(fault) { findings.push(:in_text(mention.line, fault)) }
     }
   }
@@ -52,6 +58,12 @@ pub fn check_mentions(set: DrawingSet) -> List<Finding> {
 // The figures and the parts that are drawn, and what the text means by each part's number.
 type MentionIndex { figures: Set<Text>, parts: Set<Number>, meanings: Map<Number, Meaning> }
 
+spec fn MentionIndex.is_of(self, set: DrawingSet) -> Bool {
+  (every number: Text { @figures.has(number) == has_figure(set, number) })
+    and (every number: Number { @parts.has(number) == is_drawn(set, number) })
+    and are_read_from(@meanings, set.mentions())
+}
+
 fn drawn_figures(set: DrawingSet) -> Set<Text> {
   claim every number: Text { result.has(number) == has_figure(set, number) }
 
@@ -60,6 +72,12 @@ fn drawn_figures(set: DrawingSet) -> Set<Text> {
 }
 
 fn MentionIndex.faults_at(self, mention: Mention) -> List<TextFault> {
+  claim every set: DrawingSet {
+    if @is_of(set) and set.mentions().has(mention) {
+      result.is_empty() == is_borne_out(set, mention)
+    }
+  }
+
   number = mention.number
   var faults = List<TextFault>()
   match mention.topic {

@@ -39,7 +39,7 @@ pub spec fn first_name(mentions: [Mention], number: Number) -> Name? {
 }
 
 // Whether each name that the text gives this number agrees with the first.
-pub spec fn keeps_its_name(mentions: [Mention], number: Number) -> Bool {
+spec fn keeps_its_name(mentions: [Mention], number: Number) -> Bool {
   first = first_name(mentions, number) else return true
   every mention in mentions {
     if mention.number == number and mention.topic is :part(name) { names_agree(first, name) }
@@ -100,10 +100,39 @@ pub spec fn is_named(set: DrawingSet, naming: Part) -> Bool {
   set.parts.has(naming) or is_labeled(set, naming)
 }
 
-pub spec fn is_labeled(set: DrawingSet, naming: Part) -> Bool {
+spec fn is_labeled(set: DrawingSet, naming: Part) -> Bool {
   any sheet in set.sheets {
     any figure in sheet.figures {
       any label in figure.labels { label.number == naming.number and label.part == naming.name }
+    }
+  }
+}
+
+spec fn has_one_name_each(set: DrawingSet) -> Bool {
+  every one: Part {
+    every other: Part {
+      if is_named(set, one) and is_named(set, other) {
+        one.number != other.number or part_key(one.name) == part_key(other.name)
+      }
+    }
+  }
+}
+
+pub proof fn one_name_each(set: DrawingSet) {
+  claim if parts_match(set) and set.sheets.all(sheet => labels_match(set, sheet)) {
+    has_one_name_each(set)
+  }
+
+  namings_are_compared(set)
+}
+
+// A label's name is held to `parts`, or else to the other labels.
+proof fn namings_are_compared(set: DrawingSet) {
+  claim every naming: Part {
+    if set.sheets.all(sheet => labels_match(set, sheet)) and is_labeled(set, naming) {
+      only_names(set, naming.number, naming.name)
+        and (set.parts.any(part => part.number == naming.number)
+          or (is_upheld(set, naming) and labels_agree(set, naming.number)))
     }
   }
 }
@@ -182,14 +211,52 @@ pub spec fn NumberIndex.is_of(self, set: DrawingSet) -> Bool {
 pub fn NumberIndex.new(set: DrawingSet) -> NumberIndex {
   claim result.is_of(set)
 
-  named = all_labels(set).filter_map(label => Part { number: label.number, name: try label.part })
   mentioned = meanings_in_text(set.mentions())
-  upheld = named.filter(part => {
+  upheld = labeled_parts(set).filter(part => {
     in_text = mentioned.get(part.number) else return true
     names_agree(in_text.name, part.name)
   })
 
-  NumberIndex { described: meanings(set.parts), mentioned, labeled: meanings(upheld) }
+  labeled = meanings(upheld)
+  prove every part: Part { upheld.has(part) == is_upheld(set, part) }
+  prove every number: Number { has_rival(labeled, number) == not labels_agree(set, number) } by {
+    rival_among_labels(set, upheld, labeled, number)
+  }
+
+  NumberIndex { described: meanings(set.parts), mentioned, labeled }
+}
+
+proof fn rival_among_labels(
+  set: DrawingSet,
+  upheld: [Part],
+  found: Map<Number, Meaning>,
+  number: Number,
+) {
+  require every part: Part { upheld.has(part) == is_upheld(set, part) }
+  require every part in upheld { is_recorded(found, part) }
+  require if found.get(number) is some(meaning) { meaning.is_given_by(upheld, number) }
+  claim has_rival(found, number) == not labels_agree(set, number)
+
+  prove every part in upheld { is_upheld(set, part) }
+}
+
+fn labeled_parts(set: DrawingSet) -> List<Part> {
+  claim every part: Part { result.has(part) == is_labeled(set, part) }
+
+  labels = all_labels(set)
+  parts = labels.filter_map(label => Part { number: label.number, name: try label.part })
+  prove every part in parts { is_labeled(set, part) }
+  prove every sheet in set.sheets {
+    every figure in sheet.figures {
+      every label in figure.labels { labels.has(label) }
+    }
+  }
+
+  prove every label in labels {
+    if label.part is some(name) { parts.has(Part { number: label.number, name }) }
+  }
+
+  parts
 }
 
 fn all_labels(set: DrawingSet) -> List<Label> {
@@ -213,6 +280,14 @@ fn NumberIndex.check_label(self, figure: Number, label: Label) -> List<Finding> 
     if @is_of(set) { result.is_empty() == matches_description(set, label) }
   }
 
+  prove every set: DrawingSet {
+    if @is_of(set) {
+      not @described.has(label.number) or not @mentioned.has(label.number)
+    }
+  } by {
+    never_listed_and_mentioned(set)
+  }
+
   var findings = List<Finding>()
   if not @described.has(label.number) and not @mentioned.has(label.number) {
     findings.push(:undescribed_number(figure, label.number))
@@ -225,6 +300,10 @@ fn NumberIndex.check_label(self, figure: Number, label: Label) -> List<Finding> 
   findings
 }
 
+proof fn never_listed_and_mentioned(set: DrawingSet) {
+  claim every part in set.parts { first_name(set.mentions(), part.number) is none }
+}
+
 // The description decides what a number means, so a wrong label on one sheet doesn't hold up the
 // others. Labels are only compared with each other where it's silent, or where its text agrees
 // with them, since that only gives a name's last word.
@@ -234,7 +313,7 @@ fn NumberIndex.meaning_on(self, label: Label) -> Meaning? {
       return Meaning { name: in_text.name, rival: name }
     }
 
-    if in_text.rival is not none { return in_text }
+    if in_text.rival is not none or @labeled.get(label.number)?.rival is none { return in_text }
   }
 
   known = @described.get(label.number) else @labeled.get(label.number) else return none
