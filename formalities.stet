@@ -209,6 +209,12 @@ pub fn check(office: Office, set: DrawingSet) -> Report {
     }
   }
 
+  claim if result.is_ready() and set.description is some(text) {
+    every at, mention in text.mentions { mentions.can_be_followed(set, text, at, mention) }
+  } by {
+    mentions.text_can_be_followed(set)
+  }
+
   index = SetIndex {
     numbers: NumberIndex(set),
     figures: FigureIndex(set),

@@ -23,9 +23,20 @@ pub Description is Equal
 
 // No word is a number where it's in one of the phrases of `not_references`, such as "type 316".
 pub fn Description.new(text: Str, not_references: [Name] = []) -> Description {
+  claim every word in split_words(text) {
+    if word.has_digit() {
+      is_listed(word.text, word.line, result.mentions, result.skipped)
+    }
+  }
+
   var mentions = List<Mention>(), skipped = List<Skipped>()
   var spanned = SpannedFigures {}
-  for run in split_runs(split_words(text), not_references) {
+  runs = split_runs(split_words(text), not_references)
+  for _at, run in runs {
+    invariant every done in runs[.._at] {
+      every member in done.members { is_listed(member.word, member.line, mentions, skipped) }
+    }
+
     if run.topic() is some(topic) {
       mentions += run.mentions(topic, edit spanned)
     } else {
@@ -34,6 +45,11 @@ pub fn Description.new(text: Str, not_references: [Name] = []) -> Description {
   }
 
   Description { mentions, skipped }
+}
+
+spec fn is_listed(word: Text, line: Int, mentions: [Mention], skipped: [Skipped]) -> Bool {
+  mentions.any(each => each.number == word and each.line == line)
+    or skipped.any(each => each.word == word and each.line == line)
 }
 
 // Numbers that are joined, as in "screws 10a-10c and 12". Any other word with a digit is a run of
@@ -53,9 +69,13 @@ const skipped_leads: List<Text> = [
 ]
 
 fn split_runs(all: [Word], not_references: [Name]) -> List<Run> {
+  claim every word in all { is_in_run(word, result) }
+
   is_number = find_numbers(all, not_references)
   var runs = List<Run>(), previous: Size? = none
   for at, word in all {
+    invariant every done in all[..at] { is_in_run(done, runs) }
+
     if not word.has_digit() { continue }
     link = if previous is some(from) and is_number[from] and is_number[at] {
       link_after(all[from..at])
@@ -77,6 +97,14 @@ fn split_runs(all: [Word], not_references: [Name]) -> List<Run> {
   }
 
   runs
+}
+
+spec fn is_in_run(word: Word, runs: [Run]) -> Bool {
+  if word.has_digit() {
+    any run in runs {
+      run.members.any(each => each.word == word.text and each.line == word.line)
+    }
+  }
 }
 
 // Says of each word whether it's a number.
@@ -143,8 +171,12 @@ fn Run.names_section_lines(self) -> Bool {
 }
 
 fn Run.mentions(self, topic: Topic, edit spanned: SpannedFigures) -> List<Mention> {
+  claim every member in @members { is_listed(member.word, member.line, result, []) }
+
   var mentions = List<Mention>()
   for at, member in @members {
+    invariant every done in @members[..at] { is_listed(done.word, done.line, mentions, []) }
+
     line = member.line
     mentions.push(Mention { number: member.word, topic, line })
     if @members.get(at + 1) is some(end) and end.link == :range {

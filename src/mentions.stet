@@ -1,13 +1,13 @@
 // Checks that what the description's text mentions is drawn and keeps its name, and that it
 // mentions each figure.
 import ./captions { figure_count }
-import ./description { Mention }
+import ./description { Description, Mention }
 import ./drawings { DrawingSet, Number, Sheet }
 import ./findings { Finding, TextFault, none_depends_on_scale }
 import ./numbers { Meaning, are_read_from, drawn_numbers, first_name, is_drawn, meanings_in_text }
 import ./words { names_agree, without_letter }
 
-pub spec fn has_figure(set: DrawingSet, number: Text) -> Bool {
+spec fn has_figure(set: DrawingSet, number: Text) -> Bool {
   any sheet in set.sheets {
     any figure in sheet.figures {
       figure.number == number or without_letter(figure.number) == number
@@ -26,6 +26,38 @@ spec fn is_borne_out(set: DrawingSet, mention: Mention) -> Bool {
 
 pub spec fn mentions_match(set: DrawingSet) -> Bool {
   every mention in set.mentions() { is_borne_out(set, mention) }
+}
+
+// Whether the set draws what's mentioned here, and if this is a part's first mention, whether every
+// other agrees with it.
+pub spec fn can_be_followed(
+  set: DrawingSet,
+  text: Description,
+  at: Size,
+  mention: Mention,
+) -> Bool {
+  :part(name) = mention.topic else return has_figure(set, mention.number)
+  is_first = every before, other in text.mentions {
+    before >= at or not other.is_of_part(mention.number)
+  }
+
+  numbers.is_drawn(set, mention.number) and every other in text.mentions {
+    if is_first and other.number == mention.number and other.topic is :part(other_name) {
+      names_agree(name, other_name)
+    }
+  }
+}
+
+pub proof fn text_can_be_followed(set: DrawingSet) {
+  claim if mentions_match(set) and set.description is some(text) {
+    every at, mention in text.mentions { can_be_followed(set, text, at, mention) }
+  }
+
+  if mentions_match(set) and set.description is some(text) {
+    prove every at, mention in text.mentions { can_be_followed(set, text, at, mention) } by {
+      numbers.first_mention_names_it(text.mentions, at)
+    }
+  }
 }
 
 // Finds each fault once, at the first mention that shows it.

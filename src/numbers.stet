@@ -38,6 +38,18 @@ pub spec fn first_name(mentions: [Mention], number: Number) -> Name? {
   if last.number == number and last.topic is :part(name) { name } else { none }
 }
 
+pub proof fn first_mention_names_it(mentions: [Mention], at: Size) {
+  require at < mentions.size
+
+  spec number = mentions[at].number
+  claim if mentions[at].topic is :part(name)
+      and (every before, other in mentions { before >= at or not other.is_of_part(number) }) {
+    first_name(mentions, number) == name
+  }
+
+  if at < mentions.size - 1 { first_mention_names_it(mentions[..mentions.size - 1], at) }
+}
+
 // Whether each name that the text gives this number agrees with the first.
 spec fn keeps_its_name(mentions: [Mention], number: Number) -> Bool {
   first = first_name(mentions, number) else return true
