@@ -136,3 +136,11 @@ test "phrases may overlap, share a first word, end a run or hide a figure" {
   expect reading("bolts 10, M8 and 12", ["M8"]) == "bolts 10, (M8), (12)"
   expect reading("FIG. 7 of Smith", ["fig. 7 of Smith"]) == "(7)"
 }
+
+test "any text can be read, with any lead and any phrases" (
+  pieces: List<Text>,
+  phrases: List<Name>,
+) {
+  found = Description(pieces.join(" 12 "), phrases)
+  expect found.mentions.size + found.skipped.size >= pieces.size - 1
+}
