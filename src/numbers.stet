@@ -1,7 +1,7 @@
 // Cross-checks the reference numbers in the drawings with those in the description.
 import unicode
 import ./description { Mention }
-import ./drawings { DrawingSet, Label, Name, Number, Part, Sheet, as_printed }
+import ./drawings { DrawingSet, Figure, Label, Name, Number, Part, Sheet, as_printed }
 import ./findings { Finding, none_depends_on_scale }
 import ./words { names_agree }
 
@@ -96,9 +96,11 @@ pub spec fn matches_description(set: DrawingSet, label: Label) -> Bool {
 }
 
 pub spec fn labels_match(set: DrawingSet, sheet: Sheet) -> Bool {
-  every figure in sheet.figures {
-    every label in figure.labels { matches_description(set, label) }
-  }
+  every figure in sheet.figures { figure_matches(set, figure) }
+}
+
+spec fn figure_matches(set: DrawingSet, figure: Figure) -> Bool {
+  every label in figure.labels { matches_description(set, label) }
 }
 
 pub spec fn parts_match(set: DrawingSet) -> Bool {
@@ -281,9 +283,16 @@ pub fn NumberIndex.check_sheet(self, sheet: Sheet) -> List<Finding> {
     if @is_of(set) { result.is_empty() == labels_match(set, sheet) }
   }
 
-  sheet.figures.flat_map(
-    figure => figure.labels.flat_map(label => @check_label(figure.number, label))
-  )
+  sheet.figures.flat_map(figure => @check_figure(figure))
+}
+
+fn NumberIndex.check_figure(self, figure: Figure) -> List<Finding> {
+  claim none_depends_on_scale(result)
+  claim every set: DrawingSet {
+    if @is_of(set) { result.is_empty() == figure_matches(set, figure) }
+  }
+
+  figure.labels.flat_map(label => @check_label(figure.number, label))
 }
 
 fn NumberIndex.check_label(self, figure: Number, label: Label) -> List<Finding> {
