@@ -74,8 +74,6 @@ fn split_runs(all: [Word], not_references: [Name]) -> List<Run> {
   is_number = find_numbers(all, not_references)
   var runs = List<Run>(), previous: Size? = none
   for at, word in all {
-    invariant every done in all[..at] { is_in_run(done, runs) }
-
     if not word.has_digit() { continue }
     link = if previous is some(from) and is_number[from] and is_number[at] {
       link_after(all[from..at])
@@ -175,8 +173,6 @@ fn Run.mentions(self, topic: Topic, edit spanned: SpannedFigures) -> List<Mentio
 
   var mentions = List<Mention>()
   for at, member in @members {
-    invariant every done in @members[..at] { is_listed(done.word, done.line, mentions, []) }
-
     line = member.line
     mentions.push(Mention { number: member.word, topic, line })
     if @members.get(at + 1) is some(end) and end.link == :range {

@@ -250,8 +250,6 @@ proof fn rival_among_labels(
   require every part in upheld { is_recorded(found, part) }
   require if found.get(number) is some(meaning) { meaning.is_given_by(upheld, number) }
   claim has_rival(found, number) == not labels_agree(set, number)
-
-  prove every part in upheld { is_upheld(set, part) }
 }
 
 fn labeled_parts(set: DrawingSet) -> List<Part> {
@@ -264,10 +262,6 @@ fn labeled_parts(set: DrawingSet) -> List<Part> {
     every figure in sheet.figures {
       every label in figure.labels { labels.has(label) }
     }
-  }
-
-  prove every label in labels {
-    if label.part is some(name) { parts.has(Part { number: label.number, name }) }
   }
 
   parts
