@@ -1,13 +1,10 @@
 # Notes
 
 ## Open questions
-- **Is [12] a paragraph number?** It isn't taken for one, since it may be a part or a citation, and
-  so it's shown as skipped. A paragraph number has four digits or more, or starts with 0.
-- **Which runs are like "3-3"?** Those made only of ranges with equal ends, so "lines 3-3 and 4-4" is
-  skipped. "Line 3-3′" and "pins 12 and 3-3" are checked as parts, since a skipped part could be
-  missing from a ready set.
-- **May a file have `not_references` when there's no text?** It's still refused as an unknown field,
-  since answers without a text aren't to change.
+- **What's suggested when no whole percent fits?** If the range is 114.29% to 114.86%, then 115%
+  breaks the margins and 114% the lettering. Rule 4 forbids both, and rule 5 forbids saying that
+  rescaling can't fix it. So the suggestion isn't rounded there, and is 114.29%, which a copier that
+  only takes whole percents can't be set to.
 
 ## Rules that must always hold
 1. A set is never ready while a number in my description appears in no drawing.
@@ -25,6 +22,8 @@
 10. Every word with a digit in my text, paragraph numbers aside, is checked or shown as skipped.
 11. A set is never ready while a part or figure that my text mentions isn't drawn.
 12. A set is never ready while the text gives one number names that disagree with its first.
+13. The move that I'm given is the shortest one for the scale that I'm given.
+14. A sheet that only needs moving keeps its size.
 
 ## Other rules
 - Numbers of parts and figures, and names of section lines, are compared exactly: 12a isn't 12A.
@@ -57,8 +56,9 @@
 - A section line may have several views, but a figure can't have two lines of the same name.
 - Rescaling is one scale and one move for everything on a sheet, lettering included. The paper
   stays the same.
-- Scales go in steps of 0.01%. The suggestion is the scale nearest to 100%, with the shortest move.
-  Its "top left corner" is that of the box around everything on the sheet.
+- The ends of the range go in steps of 0.01%. The suggestion is the scale in it that's nearest to
+  100%, rounded away from 100% to a whole percent, unless that would leave the range. Its "top left
+  corner" is that of the box around everything on the sheet.
 - Input is refused, and not judged, if it has an unknown field, no sheet, a name with nothing
   visible, a box with no area, a line with no length, letters that don't fit their box, a length
   beyond a kilometer, or an office's paper that its own margins cover.
@@ -68,11 +68,16 @@
 With the description's text:
 - A line ends at LF, CR LF or CR. A mention's line is that of its number, and what's inside a range
   has the line of the range's first end.
+- A paragraph number has four digits or more, or starts with 0. So [12] isn't one, and is shown as
+  skipped.
 - A paragraph number is dropped wherever it stands, and never joins the words on either side of it.
 - A word's letters, accents and digits may be of any script. A number's are A to Z, a to z and 0 to
   9, so 12α and full-width １０ are skipped, and may be in `parts`.
 - A unit counts only if nothing but spaces parts it from the number. Spaces around a run's commas
   and dashes don't matter.
+- A run is like "3-3" only if it's made of ranges with equal ends. So "lines 3-3 and 4-4" is skipped,
+  but "line 3-3′" and "pins 12 and 3-3" are checked as parts.
+- Without a text, `not_references` is refused as an unknown field.
 - A phrase in `not_references` matches word for word, whatever spaces or signs are between the words.
   Its numbers match exactly, so "Type 316L" matches "type-316L", but not "type 316l". A blank phrase
   is refused.
