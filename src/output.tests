@@ -12,7 +12,7 @@ fn report_with(box: Area, letter_height: Length) -> Report {
 test "the advice says how to rescale, or why no scale fits" {
   expect advice(report_with(area(60, 50, 140, 140), 3).sheets[0].verdict) == [
     "Rescaling alone fixes it, at any scale from 106.67% to 170%.",
-    "Scale everything to 106.67%, and keep the top left corner at (40 mm, 50 mm).",
+    "Scale everything to 107%, and keep the top left corner at (40 mm, 50 mm).",
   ]
   expect advice(report_with(area(60, 50, 200, 140), 4).sheets[0].verdict) == [
     "Rescaling alone fixes it, at any scale from 80% to 106.25%.",

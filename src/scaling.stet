@@ -59,7 +59,20 @@ pub spec fn ScaleRange.is_exact(self, sheet: Sheet, usable: Rect, minimum: Lengt
     })
 }
 
-pub spec fn ScaleRange.is_nearest_full_size(self, scale: Percent) -> Bool {
+// It's the whole percent in the range that's nearest to 100%. If the range has none, it's the
+// nearest of any scale.
+pub spec fn ScaleRange.calls_for(self, scale: Percent) -> Bool {
+  (if is_whole(scale) { @smallest <= scale <= @largest } else { @is_nearest_full_size(scale) })
+    and every other: Percent {
+      if is_whole(other) and @smallest <= other <= @largest {
+        is_whole(scale) and (scale.units - 10_000).abs() <= (other.units - 10_000).abs()
+      }
+    }
+}
+
+spec fn is_whole(scale: Percent) -> Bool { scale.units % 100 == 0 }
+
+spec fn ScaleRange.is_nearest_full_size(self, scale: Percent) -> Bool {
   @smallest <= scale <= @largest
     and (scale <= 100 or scale == @smallest)
     and (scale >= 100 or scale == @largest)
@@ -81,7 +94,7 @@ pub spec fn is_corner_of(corner: Point, sheet: Sheet) -> Bool {
     })
 }
 
-// `rescale` is the smallest change that works, or none if the range is empty.
+// `rescale` is the change to suggest, or none if the range is empty.
 pub data Fit { range: ScaleRange, rescale: Rescale? }
 
 // The marks have to cover some area, as those of any figure do.
@@ -104,7 +117,7 @@ pub fn fit(marks: [Mark], usable: Rect, minimum: Length) -> Fit {
   }
 
   claim (result.rescale is none) == (result.range.smallest > result.range.largest)
-  claim if result.rescale is some(rescale) { result.range.is_nearest_full_size(rescale.scale) }
+  claim if result.rescale is some(rescale) { result.range.calls_for(rescale.scale) }
 
   extent = bounds(marks.map(mark => mark.box))
   smallest = smallest_scale(marks, minimum)
@@ -137,12 +150,25 @@ pub fn fit(marks: [Mark], usable: Rect, minimum: Length) -> Fit {
   prove all_within(marks, extent, as_drawn())
   range = ScaleRange { smallest, largest }
   if smallest > largest { return Fit { range, rescale: none } }
-  Fit { range, rescale: place(extent, usable, full_size.clamp(smallest, largest)) }
+  Fit { range, rescale: place(extent, usable, range.suggested_scale()) }
+}
+
+// Copiers take whole percents, so this rounds away from 100%. But a narrow range may have no whole
+// percent, and a scale outside it would break the margins or the lettering.
+fn ScaleRange.suggested_scale(self) -> Percent {
+  require @smallest <= @largest
+  claim @calls_for(result)
+
+  exact = full_size.clamp(@smallest, @largest)
+  whole = Percent(exact.to_int(if exact > full_size { :ceiling } else { :floor }))
+  if @smallest <= whole <= @largest { whole } else { exact }
 }
 
 // Moves the scaled drawing no further than it has to.
 fn place(extent: Rect, usable: Rect, scale: Percent) -> Rescale {
   require scale > 0
+  proved require extent.width().units * scale.units <= usable.width().units * 10_000
+  proved require extent.height().units * scale.units <= usable.height().units * 10_000
   claim result.scale == scale and extent.is_within(usable, result.placement())
   claim every other: Point {
     if extent.is_within(usable, Rescale { ..result, to: other }.placement()) {

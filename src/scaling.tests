@@ -5,19 +5,34 @@ fn fit_on_a4(box: Rect, letter_height: Length?) -> Fit {
   fit([Mark { subject: :artwork("1"), box, letter_height }], area(25, 25, 195, 287), 3.2)
 }
 
-test "small lettering is enlarged just enough, rounding up" {
+test "small lettering is enlarged just enough, rounding up to a whole percent" {
   corner = Point { x: 40, y: 50 }
   expect fit_on_a4(area(40, 50, 140, 150), 3) == Fit {
     range: ScaleRange { smallest: 106.67, largest: 170 },
-    rescale: Rescale { scale: 106.67, from: corner, to: corner },
+    rescale: Rescale { scale: 107, from: corner, to: corner },
   }
 }
 
-test "a wide or tall drawing is reduced just enough, rounding down" {
+test "a wide or tall drawing is reduced just enough, rounding down to a whole percent" {
   expect fit_on_a4(area(10, 50, 200, 150), 4).rescale
-    == Rescale { scale: 89.47, from: Point { x: 10, y: 50 }, to: Point { x: 25, y: 50 } }
+    == Rescale { scale: 89, from: Point { x: 10, y: 50 }, to: Point { x: 25, y: 50 } }
   expect fit_on_a4(area(40, 30, 140, 330), 4).rescale
-    == Rescale { scale: 87.33, from: Point { x: 40, y: 30 }, to: Point { x: 40, y: 25.01 } }
+    == Rescale { scale: 87, from: Point { x: 40, y: 30 }, to: Point { x: 40, y: 26 } }
+}
+
+test "the scale isn't rounded if that would take it out of its range" {
+  (smallest, largest, expected): (Percent, Percent, Percent) = each(
+    (114.29, 115, 115),
+    (114.29, 114.99, 114.29),
+    (94, 94.44, 94),
+    (94.01, 94.44, 94.44),
+    (100.01, 100.99, 100.01),
+    (99.01, 99.99, 99.99),
+    (99.99, 100.01, 100),
+    (0.01, 0.99, 0.99),
+  )
+
+  expect ScaleRange { smallest, largest }.suggested_scale() == expected
 }
 
 test "a drawing that's only misplaced keeps its size" {

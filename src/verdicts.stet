@@ -20,7 +20,7 @@ pub spec fn Verdict.scales_truly(self, office: Office, sheet: Sheet) -> Bool {
       and rescale.moves_least(sheet, usable)
       and scaling.is_corner_of(rescale.from, sheet)
       and range.is_exact(sheet, usable, minimum)
-      and range.is_nearest_full_size(rescale.scale)
+      and range.calls_for(rescale.scale)
     :no_scale_fits(range) => scaling.nothing_fits(sheet, usable, minimum)
       and range.is_exact(sheet, usable, minimum)
       and range.smallest > range.largest

@@ -31,6 +31,6 @@ END
 
 stet run src/main.stet > printed
 diff - printed <<'END'
-sheet 2: 114.29%
+sheet 2: 115.00%
 line 1: number 22 (washer) isn't in any drawing
 END

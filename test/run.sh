@@ -14,7 +14,7 @@ Sheet 2: needs correction
   - figure 2 reaches 5 mm into the right margin
   - label 14 in figure 2 has letters 2.8 mm high, and the minimum is 3.2 mm
   Rescaling alone fixes it, at any scale from 114.29% to 121.42%.
-  Scale everything to 114.29%, and move the top left corner from (60 mm, 50 mm) to (34.994 mm, 50 mm).
+  Scale everything to 115%, and move the top left corner from (60 mm, 50 mm) to (34 mm, 50 mm).
 Sheet 3: needs correction
   - the pointer line of 12 in figure 3 crosses the pointer line of 18 in figure 3
   - number 12 in figure 3 names both "lever" and "spring"

@@ -187,7 +187,7 @@ test "rescaling fixes small letters, unless their line is stray" with scenarios 
     Sheet 1: needs correction
       - {small}
       Rescaling alone fixes it, at any scale from 114.29% to 130.76%.
-      Scale everything to 114.29%, and keep the top left corner at (30 mm, 50 mm).
+      Scale everything to 115%, and keep the top left corner at (30 mm, 50 mm).
     The set, for Sample office: needs correction
 
     """
@@ -383,7 +383,7 @@ test "rescaling fixes small letters, unless their figure isn't mentioned" with s
     expect run_with_text(latch_text, sheets) == held_up([
       small,
       "  Rescaling alone fixes it, at any scale from 114.29% to 130.76%.",
-      "  Scale everything to 114.29%, and keep the top left corner at (30 mm, 50 mm).",
+      "  Scale everything to 115%, and keep the top left corner at (30 mm, 50 mm).",
     ])
     expect run_with_text(latch_text.replace("FIGS. 1 and 2 show", "FIG. 1 shows"), sheets)
       == held_up([small, "  - figure 2 isn't in the description", no_rescale])
