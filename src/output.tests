@@ -37,6 +37,22 @@ test "JSON has the findings, and a rescale only if one fixes the sheet" {
   expect stuck.contains(`"scale_range"`) and not stuck.contains(`"rescale"`)
 }
 
+const latch_json: Str = embed "../examples/latch.json"
+
+test "the library and JSON have the rounded scale and its move, beside the exact range" {
+  report = formalities.check(sample_office(), drawings.DrawingSet.from_json(latch_json))
+  expect report.sheets[1].verdict == :rescale(
+    Rescale { scale: 115, from: Point { x: 60, y: 50 }, to: Point { x: 34, y: 50 } },
+    ScaleRange { smallest: 114.29, largest: 121.42 },
+  )
+
+  expected = [
+    `"rescale":{"scale":115.00,"from":{"x":60.000,"y":50.000},"to":{"x":34.000,"y":50.000}},`,
+    `"scale_range":{"smallest":114.29,"largest":121.42}}`,
+  ]
+  expect as_json(report).words().list().join("").contains(expected.join(""))
+}
+
 test "each sheet's verdict is written in its own place, as text and as JSON" {
   range = ScaleRange { smallest: 120, largest: 90.5 }
   small = Finding.small_lettering(:caption("2"), 2.5, 3)

@@ -198,6 +198,80 @@ test "rescaling fixes small letters, unless their line is stray" with scenarios 
   })
 }
 
+// The two lines of advice for the housing's sheet, with these sizes for its label and its figure.
+fn advice_for(letter_height: Mm = 4, right: Mm = 160, bottom: Mm = 150) -> List<Text> {
+  var set = housing_set()
+  set.sheets[0].figures[0].box = area(60, 50, right, bottom)
+  set.sheets[0].figures[0].labels[0].letter_height = letter_height
+  run = run_with_line(line([(37, 62), (70, 62)]), set)
+  expect run.exit_code == 1
+  run.stdout.lines().last_items(3)[..2].map(each_line => Text(each_line.trim_start()))
+}
+
+test "an enlargement is rounded up, and the move is for the rounded scale" with scenarios {
+  with_tool(() => {
+    expect advice_for(letter_height: 2.8) == [
+      "Rescaling alone fixes it, at any scale from 114.29% to 130.76%.",
+      "Scale everything to 115%, and keep the top left corner at (30 mm, 50 mm).",
+    ]
+    expect advice_for(letter_height: 3, bottom: 280) == [
+      "Rescaling alone fixes it, at any scale from 106.67% to 113.91%.",
+      "Scale everything to 107%, and move the top left corner from (30 mm, 50 mm) to (30 mm, 40.9 mm).",
+    ]
+    expect advice_for(letter_height: 3.199) == [
+      "Rescaling alone fixes it, at any scale from 100.04% to 130.76%.",
+      "Scale everything to 101%, and keep the top left corner at (30 mm, 50 mm).",
+    ]
+  })
+}
+
+test "a reduction is rounded down, and the move is for the rounded scale" with scenarios {
+  with_tool(() => {
+    expect advice_for(right: 210) == [
+      "Rescaling alone fixes it, at any scale from 80% to 94.44%.",
+      "Scale everything to 94%, and move the top left corner from (30 mm, 50 mm) to (25.8 mm, 50 mm).",
+    ]
+    expect advice_for(right: 200.001) == [
+      "Rescaling alone fixes it, at any scale from 80% to 99.99%.",
+      "Scale everything to 99%, and move the top left corner from (30 mm, 50 mm) to (26.699 mm, 50 mm).",
+    ]
+  })
+}
+
+test "a scale that's already whole stays as it is" with scenarios {
+  with_tool(() => {
+    expect advice_for(letter_height: 2.56) == [
+      "Rescaling alone fixes it, at any scale from 125% to 130.76%.",
+      "Scale everything to 125%, and keep the top left corner at (30 mm, 50 mm).",
+    ]
+    expect advice_for(right: 230) == [
+      "Rescaling alone fixes it, at any scale from 80% to 85%.",
+      "Scale everything to 85%, and move the top left corner from (30 mm, 50 mm) to (25 mm, 50 mm).",
+    ]
+    expect advice_for(right: 198) == [
+      "Rescaling alone fixes it, at any scale from 80% to 101.19%.",
+      "Keep the size, and move the top left corner from (30 mm, 50 mm) to (27 mm, 50 mm).",
+    ]
+  })
+}
+
+test "a range with no whole percent gets an exact scale, and an empty one none" with scenarios {
+  with_tool(() => {
+    expect advice_for(letter_height: 2.8, right: 178) == [
+      "Rescaling alone fixes it, at any scale from 114.29% to 114.86%.",
+      "Scale everything to 114.29%, and move the top left corner from (30 mm, 50 mm) to (25.85 mm, 50 mm).",
+    ]
+    expect advice_for(letter_height: 3.4, right: 210) == [
+      "Rescaling alone fixes it, at any scale from 94.12% to 94.44%.",
+      "Scale everything to 94.44%, and move the top left corner from (30 mm, 50 mm) to (25.008 mm, 50 mm).",
+    ]
+    expect advice_for(letter_height: 2) == [
+      "Rescaling alone can't fix it.",
+      "The lettering needs at least 160%, and the margins allow at most 130.76%.",
+    ]
+  })
+}
+
 test "a stray line still counts for the margins" with scenarios {
   in_margin = "the pointer line of 10 in figure 1 reaches 5 mm into the left margin"
   with_tool(() => {
