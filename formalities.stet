@@ -143,6 +143,17 @@ spec fn could_hold(box: Rect, is_sideways: Bool, height: Length) -> Bool {
   foot - head >= height - 0.001
 }
 
+// Whether the sheet keeps its size if a move would do, and gets a whole percent if any would do.
+spec fn spares_work(verdict: Verdict, office: Office, sheet: Sheet) -> Bool {
+  :rescale(fix, _) = verdict else return true
+  every placement: Placement {
+    if is_laid_out(office, sheet, placement) {
+      (placement.scale != as_drawn().scale or fix.scale == 100)
+        and (placement.scale % 100 != 0 or fix.scale.units % 100 == 0)
+    }
+  }
+}
+
 pub fn check(office: Office, set: DrawingSet) -> Report {
   claim never panics except [prelude.Slice.sum]  // That would take more than 2^63 figures.
   claim result.sheets.size == set.sheets.size
@@ -188,6 +199,10 @@ pub fn check(office: Office, set: DrawingSet) -> Report {
     if result.sheets[at].is_ready() { has_boxes_for(sheet, office.min_letter_height) }
   } by {
     boxes_hold_letters(office, sheet)
+  }
+
+  claim every at, sheet in set.sheets { spares_work(result.sheets[at].verdict, office, sheet) } by {
+    true_scales_spare_work(result.sheets[at].verdict, office, sheet)
   }
 
   claim if result.is_ready() {
@@ -247,6 +262,21 @@ proof fn lines_are_followable(sheet: Sheet) {
 
 proof fn boxes_hold_letters(office: Office, sheet: Sheet) {
   claim if is_laid_out(office, sheet, as_drawn()) { has_boxes_for(sheet, office.min_letter_height) }
+}
+
+proof fn true_scales_spare_work(verdict: Verdict, office: Office, sheet: Sheet) {
+  claim if verdict.scales_truly(office, sheet) { spares_work(verdict, office, sheet) }
+
+  if verdict.scales_truly(office, sheet) and verdict is :rescale(fix, range) {
+    prove every placement: Placement {
+      if is_laid_out(office, sheet, placement) {
+        (placement.scale != as_drawn().scale or fix.scale == 100)
+          and (placement.scale % 100 != 0 or fix.scale.units % 100 == 0)
+      }
+    } by {
+      scaling.whole_scales_come_first(range, fix.scale, placement.scale)
+    }
+  }
 }
 
 // What the check of one sheet needs to know about the whole set.

@@ -70,6 +70,14 @@ pub spec fn ScaleRange.calls_for(self, scale: Percent) -> Bool {
     }
 }
 
+pub proof fn whole_scales_come_first(range: ScaleRange, scale: Percent, other: Scale) {
+  claim if range.calls_for(scale) and range.smallest.units <= other <= range.largest.units {
+    (other != 10_000 or scale == 100) and (other % 100 != 0 or is_whole(scale))
+  } by {
+    prove is_whole(Percent.units(other)) == (other % 100 == 0)
+  }
+}
+
 spec fn is_whole(scale: Percent) -> Bool { scale.units % 100 == 0 }
 
 spec fn ScaleRange.is_nearest_full_size(self, scale: Percent) -> Bool {
