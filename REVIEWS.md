@@ -76,3 +76,75 @@ These follow README.md and NOTES.md as they stand, but could hurt a user. I saw 
   line breaks in names. A link, pipes, the report as its own text, and a full disk.
 - Texts of up to 11 MB, and 40 curved lines of 1,000 pieces each: under 2 s.
 - The library, from another program.
+
+## 2027-01-08, of 0766ee2
+A second review, of what the first left out. One new bug, and the one above is still there. The
+cases are laid out as above.
+
+### Bug: if `--description` is given twice, the first text is dropped with no warning
+The only figure is 1, with label 10. The description is in two files: a.txt has `FIG. 2 shows a
+washer 22.`, and b.txt has `FIG. 1 shows a housing 10.`
+
+```
+formalities office.json set.json --description a.txt --description b.txt
+```
+
+- **The right answer** is to refuse the arguments, with exit 2, or else to say that figure 2 and
+  number 22 aren't drawn, as it does when the files are joined. By rules 10 and 11 in NOTES.md, no
+  word with a digit goes unseen, and a set is never ready while something in the text isn't drawn.
+- **The program** said that the set is ready, with exit 0, no "Skipped:" line and no message. It says
+  the same if a.txt doesn't exist.
+
+Many commands let the last option win, and README.md shows just one file. I count it because it ends
+in a false "ready". `--description a.txt b.txt` is refused.
+
+### For the owner to decide
+These follow the written rules, but could hurt a user. I saw each one.
+
+**Ready with no warning**
+- Labels 10 and 12 with their lines swapped, so that each line touches the other's label and is 8 mm
+  from its own. A reader would take each part for the other.
+- A label of figure 1 whose line ends inside figure 2, as at (168, 100) when figure 2 is in
+  (162, 50, 190, 150). So too an underlined label of figure 1 that sits on figure 2.
+- Beside the figure, a line that points away from it, or is 0.001 mm long.
+- A count or a measurement can hide an undescribed label. "A housing 10, which has 12 teeth" lets a
+  stray label 12 pass. README.md says that a count can be read as a part, but here nothing shows it.
+- Section line A-A with the letters "B" at its ends, and its view captioned "FIG. 2 SECTION C-C". Or
+  two figures that are each a section of the other.
+- Figure 1 captioned "FIG. 1 A" or "FIG. 1 FIG. 2". A caption that's listed under `texts` passes
+  where the office wants none.
+- "FIG. 2A is a detail of FIG. 2", with 2A drawn and no figure 2.
+- "Levers 12 and 12”", with only 12 drawn, and the same with ", ´ or ‘ as the prime. These are worth
+  settling with the first review's bug. "Lever 12-A" and "lever 12 a" are taken for 12 too, and
+  "lever ⑫" isn't seen at all.
+- "Tub 12" with "tubes 12", which passes as its plural.
+- One set on two sizes of paper, or whose only figures are 1 and 7.
+
+**Ready, with just a word on the "Skipped:" line**
+- "FIGS. 1‑3" with a non-breaking hyphen, when only figure 1 is drawn.
+- "A switch SW1 and a relay SW1", while `parts` calls SW1 a fuse.
+
+**Correct drawings that are held up**
+- "A toy figure 10" asks for figure 10, and leaves label 10 undescribed. Neither `parts` nor
+  `not_references` helps, so the text has to be reworded.
+- "Servers 10a-10n", where n means any number, asks for all fourteen.
+- "Screws 10 (10a, 10b)" names 10a "10", so a later "screw 10a" disagrees. So does "When Q1 is on"
+  after "transistor Q1", and "hous-" and "ing 10" on two lines, even with a soft hyphen.
+- "Spans 2½ inches" asks for a part 2, and "spans 1/2 inch" for a part 1.
+- A label's `part` of "housing (upper)" or "end of the lever" disagrees with "housing 10" or "an end
+  12 of the lever". In `parts`, "O-ring" isn't "O‑ring" with a non-breaking hyphen.
+- The captions "FIG. 1.", "FIG. 1: latch" and "PRIOR ART FIG. 1". With the prefix "FIG. ", the
+  caption that's advised has two spaces.
+
+### Also tried, with nothing wrong
+- Which findings a faulty sheet gets, against a model of my own, on 4,000 random sets with the
+  office's three switches varied. All 136,958 findings on 9,892 sheets matched, and the text, the JSON
+  and the exit code agreed. The model has no forks or text, and doesn't check the findings' order.
+- Every Unicode character before, inside and after a number, and 1,500 random texts with random
+  phrases and names: no panic.
+- Nulls, exponents, extra decimals, wrong types and a `description` field in the JSON. Other odd
+  arguments. A line, a label or a sheet given twice.
+- 5,000 sheets with 45,000 labels, 30,000 texts on a sheet, a fork of three lines of 10,000 points,
+  2,000 phrases against 1 MB of text, and a sequence listing of 100,000 lines: each under 2 s.
+- In the library, changing a set's text between checks, and saving and reading back an office and a
+  set with no text.
