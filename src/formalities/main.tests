@@ -503,3 +503,47 @@ test "a text that's missing or isn't UTF-8 is refused" with scenarios {
     expect run_command("office set --description latin") == refused("latin: it isn't UTF-8 text")
   })
 }
+
+fn run_with_labels(text: Str, labels: [Number]) -> CommandResult {
+  run_with_text(text, [sheet_of("1", labels)])
+}
+
+fn run_with_figures(text: Str, figures: [Number]) -> CommandResult {
+  run_with_text(text, figures.map(number => sheet_of(number)))
+}
+
+const one_ready = "Sheet 1: ready"
+const three_ready = "Sheet 1: ready\nSheet 2: ready\nSheet 3: ready"
+
+// The report on sheets that are ready, but lack what the text's first line mentions.
+fn lacking(sheets: Str, undrawn: [Str]) -> CommandResult {
+  findings = undrawn.map(each => "  - line 1: {each} isn't in any drawing")
+  held_up([sheets, "Description: needs correction", findings.join("\n")])
+}
+
+test "a short range of parts needs them all, and its run goes on" with scenarios {
+  text = "FIG. 1 shows screws 10a-c and 12."
+  with_tool(() => {
+    expect run_with_labels(text, ["10a"])
+      == lacking(one_ready, ["number 10b (screws)", "number 10c (screws)", "number 12 (screws)"])
+    expect run_with_labels(text, ["10a", "10b", "10c", "12"]) == ready
+  })
+}
+
+test "a short range of figures needs them all" with scenarios {
+  text = "FIGS. 1A–C show it."
+  with_tool(() => {
+    expect run_with_figures(text, ["1A", "1B", "1C"]) == passed([three_ready])
+    expect run_with_figures(text, ["1A", "1C"]) == lacking(both_ready, ["figure 1B"])
+  })
+}
+
+test "a letter asks for nothing if it ends no range, or one that's skipped" with scenarios {
+  with_tool(() => {
+    for written in ["10b-a", "10b-D", "10b - d"] {
+      expect run_with_labels("A screw {written} turns.", ["10b"]) == ready
+    }
+
+    expect run_with_labels("It bends at 10a-c.", []) == passed([one_ready, "Skipped: 10a (line 1)"])
+  })
+}
