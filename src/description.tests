@@ -144,3 +144,46 @@ test "any text can be read, with any lead and any phrases" (
   found = Description(pieces.join(" 12 "), phrases)
   expect found.mentions.size + found.skipped.size >= pieces.size - 1
 }
+
+// The tests below start from the numbers that a writer means, and write a text that says so.
+fn mentioned(text: Str) -> List<Text> { Description(text).mentions.map(each => Text(each.number)) }
+
+type Digits = Int where 1 <= it <= 99_999
+type Letter = u8 where 'a' <= it <= 'z'
+
+table Dash | sign: Str {
+  hyphen   | "-"
+  en_dash  | "–"
+  spaced   | " -\n"
+  to       | " to "
+  through  | " Through "
+}
+
+// Numbers that differ only in their letter, such as 10a′, 10b′ and 10c′.
+data Series { digits: Digits, ends: (Letter, Letter), has_capitals: Bool, is_primed: Bool }
+
+fn Series.numbers(self) -> List<Text> {
+  var numbers = List<Text>()
+  for letter in min(@ends.0, @ends.1)..=max(@ends.0, @ends.1) {
+    number = "{@digits}{Char(letter)}{if @is_primed { "′" } else { "" }}"
+    numbers.push(if @has_capitals { number.upper_ascii() } else { number })
+  }
+
+  numbers
+}
+
+test "a run of ranges mentions just the numbers that it stands for, in full or for short" (
+  ranges: List<(Series, Dash, Bool)>,
+) {
+  var meant = List<Text>(), written = List<Text>()
+  for (series, dash, prefers_short) in ranges {
+    numbers = series.numbers()
+    (first, last) = (numbers[0], numbers[numbers.size - 1])
+    is_short = prefers_short and dash is :hyphen | :en_dash
+    end = if is_short { last.trim_prefix("{series.digits}") } else { last[..] }
+    written.push(if first == last { first } else { "{first}{dash.sign}{end}" })
+    meant += numbers
+  }
+
+  expect mentioned(each("screws ", "FIGS. ") + written.join(", ")) == meant
+}

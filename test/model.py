@@ -4,6 +4,7 @@ import json
 import os
 import random
 import re
+import string
 import subprocess
 import tempfile
 
@@ -31,12 +32,26 @@ def inside(first, last, is_figure):
     return [stem + chr(code) + primes for code in range(ord(low) + 1, ord(high))]
 
 
+def spell_out(text, words):
+    """Returns what each word reads as, which is 10c for the c of 10a-c."""
+    full = {word: word[0] for word in words}
+    for one, other in zip(words, words[1:]):
+        start = NUMBER.fullmatch(full[one])
+        if start and start[2] and text[one.end() : other.start()] in ("-", "–"):
+            stem, letter, primes = start.groups()
+            alphabet = string.ascii_lowercase if letter.islower() else string.ascii_uppercase
+            if other[0] in [later + primes for later in alphabet.split(letter)[1]]:
+                full[other] = stem + other[0]
+    return full
+
+
 def read(text, phrases):
     """Returns each mention's (number, name, line), with no name for a figure, and what's skipped."""
     text = re.sub(r"\[\d{4}\]", " ", text.replace("\xad", ""))
     words = list(WORD.finditer(text))
     keys = [key(word[0]) for word in words]
-    numbers = [w for w in words if NUMBER.fullmatch(w[0]) and not UNIT.match(text, w.end())]
+    full = spell_out(text, words)
+    numbers = [w for w in words if NUMBER.fullmatch(full[w]) and not UNIT.match(text, w.end())]
     for phrase in phrases:
         wanted = [key(word) for word in WORD.findall(phrase)]
         for at in range(len(words)):
@@ -64,13 +79,14 @@ def read(text, phrases):
         if not joins(r"\.?[\s(]*" if keys[at] in ("fig", "figs") else r"[\s(]*", words[at], run[0]):
             continue
         pairs = zip(run[::2], run[1::2])
-        if len(run) % 2 == 0 and all(a[0] == b[0] and joins(RANGE, a, b) for a, b in pairs):
+        if len(run) % 2 == 0 and all(full[a] == full[b] and joins(RANGE, a, b) for a, b in pairs):
             continue
-        name = None if keys[at] in ("fig", "figs", "figure", "figures") else words[at][0]
+        name = None if keys[at] in ("fig", "figs", "figure", "figures") else full[words[at]]
         checked += run
         for one, other in zip(run, run[1:] + [None]):
-            more = inside(one[0], other[0], not name) if other and joins(RANGE, one, other) else []
-            mentions += [(number, name, line(one)) for number in [one[0]] + more]
+            is_range = other and joins(RANGE, one, other)
+            more = inside(full[one], full[other], not name) if is_range else []
+            mentions += [(number, name, line(one)) for number in [full[one]] + more]
 
     left = [word for word in words if re.search(r"\d", word[0]) and word not in checked]
     return mentions, [{"word": word[0], "line": line(word)} for word in left]
@@ -131,17 +147,22 @@ def sheet(figure, labels):
 
 LEADS = "arm |Arms (|body |bodies\n|écrou |FIG.|Figs. |figure |Figure. |of |The |arm, |type ||to "
 NUMERALS = "1 2 2 3 5 2A 2C 12 12 1\xad2 12a 12d 12a′ 12c′ 12’ S10 s10 012 2.5 10mm 123456 １２"
+SHORT_RANGES = "12a-c 2A–C 12a′-c′ S1a-b-d 12a-m 12b-a 12b-b 12a-C 12a′-c 12a-c′ 12a--c 12-c 12a-cd"
 JOINERS = ", |,| and |, or | AND\n|-|-| – | to | through | | (|/|, to |[0002] "
 ENDS = ". |.\n|) | |; |%| °| mm | M. | m's | steel |\n[0012] "
-PHRASES = ["Type 12", "2 steel", "arm S10", "1-2"]
+PHRASES = ["Type 12", "2 steel", "arm S10", "1-2", "c steel", "12a-c", "arm 12a", "2C"]
+
+
+def random_number(rng):
+    return rng.choice(rng.choice([NUMERALS] * 4 + [SHORT_RANGES]).split())
 
 
 def random_text(rng):
     text = rng.choice(["", "FIGS. 1-3 and 2A show arms 12 and a body 2.\n"])
     for _ in range(rng.choice([0, 1, 2, 20])):
-        text += rng.choice(LEADS.split("|")) + rng.choice(NUMERALS.split())
+        text += rng.choice(LEADS.split("|")) + random_number(rng)
         for _ in range(rng.randrange(4)):
-            text += rng.choice(JOINERS.split("|")) + rng.choice(NUMERALS.split())
+            text += rng.choice(JOINERS.split("|")) + random_number(rng)
         text += rng.choice(ENDS.split("|"))
     return text
 
