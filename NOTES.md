@@ -83,6 +83,8 @@ With the description's text:
   is refused.
 - A range of letters needs both in one case, and keeps its primes: 12a′-12c′ includes 12b′. Any other
   range that doesn't fill in, such as 12-12c, mentions just its ends.
+- A short range's end may start another, as in 10a-c-e. If that end is before a unit or in a phrase
+  of `not_references`, there's no range, and the end isn't shown as skipped, since it has no digit.
 - A figure also draws its number without the last letter, so 2a draws 2, and 2A′ draws 2′.
 - A label is compared with the text's first name for its number, and gets at most one finding about
   names. That's for its own disagreement, or else the text's rival, or else the other labels.

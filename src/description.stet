@@ -34,13 +34,16 @@ pub fn Description.new(text: Str, not_references: [Name] = []) -> Description {
   runs = split_runs(split_words(text), not_references)
   for _at, run in runs {
     invariant every done in runs[.._at] {
-      every member in done.members { is_listed(member.word, member.line, mentions, skipped) }
+      every member in done.members {
+        member.is_spelled_out or is_listed(member.word, member.line, mentions, skipped)
+      }
     }
 
     if run.topic() is some(topic) {
       mentions += run.mentions(topic, edit spanned)
     } else {
-      skipped += run.members.map(each => Skipped { word: each.word, line: each.line })
+      written = run.members.filter(each => not each.is_spelled_out)
+      skipped += written.map(each => Skipped { word: each.word, line: each.line })
     }
   }
 
@@ -56,8 +59,8 @@ spec fn is_listed(word: Text, line: Int, mentions: [Mention], skipped: [Skipped]
 // its own that has no lead, so that it's skipped.
 type Run { lead: Word?, members: List<Member> }
 
-// `link` joins it to the member before.
-type Member { word: Text, line: Int, link: Link? }
+// `link` joins it to the member before. The end of 10a-c is spelled out, so its word is 10c.
+type Member { word: Text, line: Int, is_spelled_out: Bool, link: Link? }
 type Link = list | range
 
 const unit_words: List<Text> = ["mm", "cm", "m", "inch", "inches", "degrees", "percent"]
@@ -68,10 +71,16 @@ const skipped_leads: List<Text> = [
   "in", "is", "least", "of", "or", "than", "the", "to",
 ]
 
-fn split_runs(all: [Word], not_references: [Name]) -> List<Run> {
-  claim every word in all { is_in_run(word, result) }
+fn split_runs(take all: List<Word>, not_references: [Name]) -> List<Run> {
+  claim every word in old all { is_in_run(word, result) }
 
-  is_number = find_numbers(all, not_references)
+  // Phrases go by the words as they were written, so they have to be found first.
+  is_in_phrase = find_phrases(all, not_references)
+  is_spelled_out = spell_out_ranges(edit all)
+  is_number = List.filled_by(all.size, at => {
+    has_number_form(all[at].text) and not has_unit(all, at) and not is_in_phrase[at]
+  })
+
   var runs = List<Run>(), previous: Size? = none
   for at, word in all {
     if not word.has_digit() { continue }
@@ -81,7 +90,7 @@ fn split_runs(all: [Word], not_references: [Name]) -> List<Run> {
       none
     }
 
-    member = Member { word: word.text, line: word.line, link }
+    member = Member { word: word.text, line: word.line, is_spelled_out: is_spelled_out[at], link }
     if link is not none and edit runs.last() is some(run) {
       run.members.push(member)
     } else {
@@ -100,15 +109,36 @@ fn split_runs(all: [Word], not_references: [Name]) -> List<Run> {
 spec fn is_in_run(word: Word, runs: [Run]) -> Bool {
   if word.has_digit() {
     any run in runs {
-      run.members.any(each => each.word == word.text and each.line == word.line)
+      run.members.any(
+        each => each.word == word.text and each.line == word.line and not each.is_spelled_out
+      )
     }
   }
 }
 
-// Says of each word whether it's a number.
-fn find_numbers(all: [Word], not_references: [Name]) -> List<Bool> {
-  var is_number =
-    List.filled_by(all.size, at => has_number_form(all[at].text) and not has_unit(all, at))
+// Makes each short range, such as 10a-c, into 10a-10c. Says of each word whether it was changed.
+fn spell_out_ranges(edit all: [Word]) -> List<Bool> {
+  claim result.size == all.size
+  claim every at, word in old all {
+    if word.has_digit() { all[at] == word and not result[at] }
+  }
+
+  var is_spelled_out = List.filled(all.size, false)
+  for at in 1..all.size {
+    if all[at - 1].after is not "-" | "–" or all[at].has_digit() { continue }
+    start = number_form(all[at - 1].text) else continue
+    end = "{start.stem}{all[at].text}"
+    if rising_letters(all[at - 1].text, end) is none { continue }
+    all[at].text = end
+    is_spelled_out[at] = true
+  }
+
+  is_spelled_out
+}
+
+// Says of each word whether it's in one of the phrases.
+fn find_phrases(all: [Word], not_references: [Name]) -> List<Bool> {
+  var is_in_phrase = List.filled(all.size, false)
   keys = all.map(word => word.key())
   phrases = not_references.map(phrase => split_words(phrase).map(word => word.key()))
   by_first_key = phrases.filter(phrase => not phrase.is_empty()).group_by(phrase => phrase[0])
@@ -116,11 +146,11 @@ fn find_numbers(all: [Word], not_references: [Name]) -> List<Bool> {
     candidates = by_first_key.get(key) else continue
     for phrase in candidates {
       if keys[start..].first_items(phrase.size) != phrase { continue }
-      for at in start..start + phrase.size { is_number[at] = false }
+      for at in start..start + phrase.size { is_in_phrase[at] = true }
     }
   }
 
-  is_number
+  is_in_phrase
 }
 
 fn has_unit(all: [Word], at: Size) -> Bool {
@@ -185,18 +215,21 @@ fn Run.mentions(self, topic: Topic, edit spanned: SpannedFigures) -> List<Mentio
   mentions
 }
 
+// The last letters of two numbers, if they differ only in those, and the second's is later.
+fn rising_letters(first: Str, last: Str) -> (u8, u8)? {
+  (from, to) = (try number_form(first), try number_form(last))
+  (low, high) = (try from.letter, try to.letter)
+  is_one_case = (low is 'a'..='z') == (high is 'a'..='z')
+  is_one_series = from.stem == to.stem and from.primes == to.primes and is_one_case
+  if is_one_series and low < high { (low, high) } else { none }
+}
+
 // What's between two numbers that differ only in their last letter, such as 12b in 12a-12c.
 fn letters_between(first: Str, last: Str) -> List<Text> {
   from = number_form(first) else return []
-  to = number_form(last) else return []
-  low = from.letter else return []
-  high = to.letter else return []
-  is_one_case = (low is 'a'..='z') == (high is 'a'..='z')
+  (low, high) = rising_letters(first, last) else return []
   var inside = List<Text>()
-  if from.stem == to.stem and from.primes == to.primes and is_one_case {
-    for letter in low + 1..high { inside.push("{from.stem}{Char(letter)}{from.primes}") }
-  }
-
+  for letter in low + 1..high { inside.push("{from.stem}{Char(letter)}{from.primes}") }
   inside
 }
 

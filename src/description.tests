@@ -118,6 +118,42 @@ expect reading("pins 12a, 12c") == "pins 12a, pins 12c"
 expect reading("FIGS. 2-4; FIGS. 1-6") == "#2, #3, #4, #1, #2, #4, #5, #6"
 expect Description("FIGS.\n1 to\n3").mentions.map(mention => mention.line) == [2, 2, 3]
 
+test "a short range reads as if its end were in full" {
+  expect reading("pins S10a′–c′, 12X-Y and 14")
+    == "pins S10a′, pins S10b′, pins S10c′, pins 12X, pins 12Y, pins 14"
+  expect reading("pins 10a-b-d") == "pins 10a, pins 10b, pins 10c, pins 10d"
+  expect reading("pins 10a-b to 10d") == "pins 10a, pins 10b, pins 10c, pins 10d"
+  expect reading("pins 10a-b 12") == "pins 10a, pins 10b, 10b 12"
+  expect reading("pin 10a-c mm") == "pin 10a"
+}
+
+test "nothing else is a short range" {
+  end = each(
+    "-a",
+    "-b",
+    "-D",
+    " -d",
+    "- d",
+    "-\nd",
+    "--d",
+    "—d",
+    " to d",
+    ", d",
+    "-d′",
+    "-de",
+    "-é",
+  )
+  expect reading("pin 10b{end} and 12") == "pin 10b, (12)"
+  expect reading("pin 10-c; pin 10a′-c; pin 10a′-c'") == "pin 10, pin 10a′, pin 10a′"
+}
+
+test "a short range is skipped, and matches a phrase, as it's written" {
+  expect reading("at 10a-c and 12") == "(10a), (12)"
+  expect reading("type 10a-c", [each("type 10a", "10a-c")]) == "(10a)"
+  expect reading("pin 10a-c clamp", ["C clamp"]) == "pin 10a"
+  expect reading("pins 10a-b", ["10b", "10a-10b"]) == "pins 10a, pins 10b"
+}
+
 test "a number is skipped just where it's in one of the phrases" {
   text = each("type 316", "TYPE\n(316)", "ty\u{ad}pe [0002] 316")
   expect reading("{text}; pin 316; subtype 316; type 3160", ["Type 316"])
