@@ -547,3 +547,32 @@ test "a letter asks for nothing if it ends no range, or one that's skipped" with
     expect run_with_labels("It bends at 10a-c.", []) == passed([one_ready, "Skipped: 10a (line 1)"])
   })
 }
+
+test "a number with a double or triple prime is a part of its own" with scenarios {
+  primed = "12" + each("\u{2033}", "‴", "\"", "”")
+  text = "FIG. 1 shows levers 12, 12′ and {primed}."
+  with_tool(() => {
+    expect run_with_labels(text, ["12", "12′"]) == lacking(one_ready, ["number {primed} (levers)"])
+    expect run_with_labels(text, ["12", "12′", primed]) == ready
+  })
+}
+
+test "a number with a double prime has its own name, and can't be in parts" with scenarios {
+  cam = "12\u{2033}"
+  text = "FIG. 1 shows a lever 12, an arm 12′ and a cam {cam}."
+  sheets: List<Sheet> = [sheet_of("1", ["12", "12′", cam])]
+  with_tool(() => {
+    expect run_with_text(text, sheets) == ready
+    expect run_with_text(text, sheets, `"parts": [{"number": "` + cam + `", "name": "cam"}],`)
+      == refused("set: \"parts[0]\": number {cam} is read from the text, so it can't be listed")
+  })
+}
+
+test "a double quote is a prime unless it closes a quotation" with scenarios {
+  with_tool(() => {
+    expect run_with_labels("The “lever 12” turns.", ["12"]) == ready
+    expect run_with_labels(`The "lever 12" turns.`, ["12"]) == ready
+    expect run_with_labels("The “lever 12” turns a cam 12”.", ["12"])
+      == lacking(one_ready, ["number 12” (cam)"])
+  })
+}
