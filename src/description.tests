@@ -223,3 +223,36 @@ test "a run of ranges mentions just the numbers that it stands for, in full or f
 
   expect mentioned(each("screws ", "FIGS. ") + written.join(", ")) == meant
 }
+
+table Prime        | sign: Str {
+  apostrophe       | "'"
+  curly_apostrophe | "’"
+  single           | "′"
+  double           | "\u{2033}"
+  triple           | "‴"
+  quote            | "\""
+  curly_quote      | "”"
+}
+
+table Quotes | opening: Str | closing: Str {
+  unquoted   | ""           | ""
+  straight   | "\""         | "\""
+  curly      | "“"          | "”"
+  mixed      | "“"          | "\""
+}
+
+test "a number is read with all of its primes, and none of the quotes around it" (
+  parts: List<(Digits, List<Prime>, Quotes)>,
+) {
+  space = each(" ", "\n")
+  var meant = List<Text>(), text = ""
+  for (digits, primes, quotes) in parts {
+    // A double quote inside a quotation would close it.
+    usable = primes.filter(prime => quotes is :unquoted or prime is not :quote | :curly_quote)
+    number = "{digits}" + usable.map(prime => prime.sign).join("")
+    text += "{quotes.opening}lever{space}{number}{quotes.closing}{space}"
+    meant.push(number)
+  }
+
+  expect mentioned(text) == meant
+}

@@ -9,9 +9,10 @@ import subprocess
 import tempfile
 
 OFFICE = os.path.abspath(os.path.join(os.path.dirname(__file__), "../examples/office.json"))
-WORD = re.compile(r"(?:[^\W_]|['’′]|(?<=\d)[.,](?=\d))+")
-NUMBER = re.compile(r"([A-Z]?[1-9][0-9]{0,4})([A-Za-z]?)(['’′]*)")
-UNIT = re.compile(r"\s*(?:[%°]|(?:mm|cm|m|inch|inches|degrees|percent)(?![^\W_]|['’′]))", re.I)
+PRIME = "['’′″‴\"”]"
+WORD = re.compile(rf"(?:[^\W_]|{PRIME}|(?<=\d)[.,](?=\d))+")
+NUMBER = re.compile(rf"([A-Z]?[1-9][0-9]{{0,4}})([A-Za-z]?)({PRIME}*)")
+UNIT = re.compile(rf"\s*(?:[%°]|(?:mm|cm|m|inch|inches|degrees|percent)(?![^\W_]|{PRIME}))", re.I)
 RANGE = re.compile(r"\s*(?:-|–|to|through)\s*", re.I)
 LIST = re.compile(r"\s*(?:,|,?\s*(?:and|or))\s*", re.I)
 SKIPPED_LEADS = """a about an and approximately at between by claim claims from in is least of or
@@ -32,6 +33,17 @@ def inside(first, last, is_figure):
     return [stem + chr(code) + primes for code in range(ord(low) + 1, ord(high))]
 
 
+def mask_quotes(text):
+    """Makes each double quote that isn't a prime into “, which no word holds."""
+    for quote in re.finditer('["”]', text):
+        before = text[: quote.start()]
+        touching = [word[0] for word in WORD.finditer(before) if word.end() == len(before)]
+        closes = re.search(r'["“”][^\W_][^"“”]*\Z', before)
+        if closes or not any(re.search(r"\d", word) for word in touching):
+            text = before + "“" + text[quote.end() :]
+    return text
+
+
 def spell_out(text, words):
     """Returns what each word reads as, which is 10c for the c of 10a-c."""
     full = {word: word[0] for word in words}
@@ -47,13 +59,13 @@ def spell_out(text, words):
 
 def read(text, phrases):
     """Returns each mention's (number, name, line), with no name for a figure, and what's skipped."""
-    text = re.sub(r"\[\d{4}\]", " ", text.replace("\xad", ""))
+    text = mask_quotes(re.sub(r"\[\d{4}\]", " ", text.replace("\xad", "")))
     words = list(WORD.finditer(text))
     keys = [key(word[0]) for word in words]
     full = spell_out(text, words)
     numbers = [w for w in words if NUMBER.fullmatch(full[w]) and not UNIT.match(text, w.end())]
     for phrase in phrases:
-        wanted = [key(word) for word in WORD.findall(phrase)]
+        wanted = [key(word) for word in WORD.findall(mask_quotes(phrase))]
         for at in range(len(words)):
             if keys[at : at + len(wanted)] == wanted:
                 numbers = [w for w in numbers if w not in words[at : at + len(wanted)]]
@@ -148,22 +160,24 @@ def sheet(figure, labels):
 LEADS = "arm |Arms (|body |bodies\n|écrou |FIG.|Figs. |figure |Figure. |of |The |arm, |type ||to "
 NUMERALS = "1 2 2 3 5 2A 2C 12 12 1\xad2 12a 12d 12a′ 12c′ 12’ S10 s10 012 2.5 10mm 123456 １２"
 SHORT_RANGES = "12a-c 2A–C 12a′-c′ S1a-b-d 12a-m 12b-a 12b-b 12a-C 12a′-c 12a-c′ 12a--c 12-c 12a-cd"
+PRIMED = '12″ 12‴ 12" 12” 12′′ 12"" 12′” 12\xad" 2.5" 2"x3" 12a″-c″ 12a"-c" 12a”-12c”'
+QUOTES = ['"', "“", "”", '" ', "“(", '"\xad', '"\n', '"[0003]'] + [""] * 24
 JOINERS = ", |,| and |, or | AND\n|-|-| – | to | through | | (|/|, to |[0002] "
 ENDS = ". |.\n|) | |; |%| °| mm | M. | m's | steel |\n[0012] "
-PHRASES = ["Type 12", "2 steel", "arm S10", "1-2", "c steel", "12a-c", "arm 12a", "2C"]
+PHRASES = ["Type 12", "2 steel", "arm S10", "1-2", "c steel", "12a-c", "arm 12a", "2C", 'arm 12"']
 
 
 def random_number(rng):
-    return rng.choice(rng.choice([NUMERALS] * 4 + [SHORT_RANGES]).split())
+    return rng.choice(rng.choice([NUMERALS] * 6 + [SHORT_RANGES, PRIMED]).split())
 
 
 def random_text(rng):
     text = rng.choice(["", "FIGS. 1-3 and 2A show arms 12 and a body 2.\n"])
     for _ in range(rng.choice([0, 1, 2, 20])):
-        text += rng.choice(LEADS.split("|")) + random_number(rng)
+        text += rng.choice(QUOTES) + rng.choice(LEADS.split("|")) + random_number(rng)
         for _ in range(rng.randrange(4)):
             text += rng.choice(JOINERS.split("|")) + random_number(rng)
-        text += rng.choice(ENDS.split("|"))
+        text += rng.choice(QUOTES) + rng.choice(ENDS.split("|"))
     return text
 
 
