@@ -5,6 +5,9 @@
   breaks the margins and 114% the lettering. Rule 4 forbids both, and rule 5 forbids saying that
   rescaling can't fix it. So the suggestion isn't rounded there, and is 114.29%, which a copier that
   only takes whole percents can't be set to.
+- **Should 10a"-c" be a short range?** " and ” are only primes after a word with a digit, so the
+  end is a plain c, and its primes aren't the same. It mentions only 10a", and a set can be ready
+  without 10b" and 10c". 10a″-c″ and 10a"-10c" are ranges.
 
 ## Rules that must always hold
 1. A set is never ready while a number in my description appears in no drawing.
@@ -73,6 +76,8 @@ With the description's text:
 - A paragraph number is dropped wherever it stands, and never joins the words on either side of it.
 - A word's letters, accents and digits may be of any script. A number's are A to Z, a to z and 0 to
   9, so 12α and full-width １０ are skipped, and may be in `parts`.
+- A quotation stays open across lines and paragraphs. A phrase in `not_references` is read by itself,
+  so the " of `pipe 12"` is a prime there, whatever the text has.
 - A unit counts only if nothing but spaces parts it from the number. Spaces around a run's commas
   and dashes don't matter.
 - A run is like "3-3" only if it's made of ranges with equal ends. So "lines 3-3 and 4-4" is skipped,

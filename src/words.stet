@@ -6,11 +6,13 @@ import ./drawings { as_printed }
 pub data Word { text: Text, line: Int, after: Text = "" }
 
 pub fn split_words(text: Str) -> List<Word> {
-  var words = List<Word>()
+  var words = List<Word>(), quotes = QuoteContext {}
   for index, line in as_printed(text).replace("\r\n", "\n").replace("\r", "\n").lines() {
     chars = "{without_paragraph_numbers(line)} ".char_list()
     for at, char in chars {
-      if not is_in_word(chars, at) {
+      is_inside = is_in_word(chars, at, quotes)
+      quotes.advance(chars, at, is_inside)
+      if not is_inside {
         if edit words.last() is some(last) { last.after.push_char(char) }
       } else if edit words.last() is some(last) and last.after.is_empty() {
         last.text.push_char(char)
@@ -45,10 +47,25 @@ fn is_paragraph_number(inside: Str) -> Bool {
   inside.bytes.all(byte => byte.is_digit()) and (inside.size >= 4 or inside.starts_with("0"))
 }
 
-fn is_in_word(chars: [Char], at: Size) -> Bool {
+// What the text so far says about a double quote that comes next.
+type QuoteContext { word_has_digit: Bool = false, is_quotation_open: Bool = false }
+
+fn QuoteContext.advance(edit self, chars: [Char], at: Size, is_inside_word: Bool) {
+  @word_has_digit = is_inside_word and (@word_has_digit or unicode.is_digit(chars[at]))
+  if chars[at] is '"' | '“' | '”' {
+    @is_quotation_open =
+      chars.get(at + 1) is some(next) and (unicode.is_letter(next) or unicode.is_digit(next))
+  }
+}
+
+fn is_in_word(chars: [Char], at: Size, quotes: QuoteContext) -> Bool {
   require at < chars.size
 
   char = chars[at]
+  if char is '"' | '”' {
+    return quotes.word_has_digit and not quotes.is_quotation_open
+  }
+
   if char is '.' | ',' {
     return 0 < at < chars.size - 1
       and unicode.is_digit(chars[at - 1])
@@ -59,7 +76,7 @@ fn is_in_word(chars: [Char], at: Size) -> Bool {
 }
 
 fn is_accent(char: Char) -> Bool { unicode.category(char) is :nonspacing_mark | :spacing_mark }
-fn is_prime(char: Char) -> Bool { char is '\'' | '’' | '′' }
+fn is_prime(char: Char) -> Bool { char is '\'' | '’' | '′' | '\u{2033}' | '‴' | '"' | '”' }
 
 pub fn Word.has_digit(self) -> Bool { @text.char_list().any(unicode.is_digit) }
 

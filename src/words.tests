@@ -19,6 +19,22 @@ test "any other point or comma parts two words" {
   expect texts("FIG.3,a 4.b 5, 6..7.\n8") == ["FIG", "3", "a", "4", "b", "5", "6", "7", "8"]
 }
 
+test "a double quote is only a prime straight after a word with a digit" {
+  expect texts(`12" 12a′” 2.5"" 2"x`) == [`12"`, "12a′”", `2.5""`, `2"x`]
+  expect texts("arm\" 12 \" 12)” 12“ 12\n” 12[0002]”") == ["arm", "12", "12", "12", "12", "12"]
+}
+
+test "a quotation is open if a letter or a digit follows the last double quote" {
+  quote = each(`"`, "“", "”")
+  for start in ["a", "É", "3", "\u{ad}a", "a.\n\n[0002]"] {
+    expect texts("{quote}{start} 12” 14”").last_items(2) == ["12", "14”"]
+  }
+
+  for start in [" a", "(a", "′a", "\na", "[0002]a", "a”", "a “b”"] {
+    expect texts("{quote}{start} 12”").last() == "12”"
+  }
+}
+
 test "an invisible character parts nothing, and any space parts two words" {
   for char in invisible_chars() {
     expect texts("{char}[00{char}01] a{char}rm 1{char}0 2{char}.5") == ["arm", "10", "2.5"]

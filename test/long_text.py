@@ -34,4 +34,5 @@ with tempfile.TemporaryDirectory() as scratch:
     check(scratch, "one run", "pins " + ", ".join(numbers), 99_999, 0)
     check(scratch, "the widest ranges", "FIGS. 1-99999 " * 10_000, 99_999, 0)
     check(scratch, "one word", "1." * 1_000_000, 0, 1)
+    check(scratch, "double quotes", "a" * 1_000_000 + "1" + '"' * 1_000_000, 0, 1)
     check(scratch, "brackets", "pin " + "[(" * 1_000_000 + "12", 0, 1)

@@ -564,7 +564,7 @@ test "a number with a double prime has its own name, and can't be in parts" with
   with_tool(() => {
     expect run_with_text(text, sheets) == ready
     expect run_with_text(text, sheets, `"parts": [{"number": "` + cam + `", "name": "cam"}],`)
-      == refused("set: \"parts[0]\": number {cam} is read from the text, so it can't be listed")
+      == refused("set: \"parts[0]\": number \"{cam}\" is read from the text, so it can't be listed")
   })
 }
 
