@@ -576,3 +576,30 @@ test "a double quote is a prime unless it closes a quotation" with scenarios {
       == lacking(one_ready, ["number 12” (cam)"])
   })
 }
+
+// Labels 10 and 12 are 6 mm apart, at heights 60 to 64 and 70 to 74.
+fn run_with_neighbors(take of_10: Line, take of_12: Line) -> CommandResult {
+  var sheet = sheet_of("1", ["10", "12"])
+  sheet.figures[0].labels[0].pointers = [of_10]
+  sheet.figures[0].labels[1].pointers = [of_12]
+  run_on(json.encode(DrawingSet { ..sample_set(), sheets: [sheet] }))
+}
+
+test "neither of two swapped lines starts at its label" with scenarios {
+  (first, last) = each((37, 70), (38, 70), (70, 37), (70, 38))
+  (upper, lower) =
+    (line([(Mm(first), 62), (Mm(last), 62)]), line([(Mm(first), 72), (Mm(last), 72)]))
+  with_tool(() => {
+    expect run_with_neighbors(lower, upper)
+      == needs_editing([off_label, off_label.replace("10", "12")])
+  })
+}
+
+test "a line may start as near to another label as to its own, but no nearer" with scenarios {
+  own = line([(37, 72), (70, 72)])
+  with_tool(() => {
+    expect run_with_neighbors(line([(37, 67), (70, 67)]), own) == ready
+    expect run_with_neighbors(line([(42, 69), (70, 69)]), own) == ready
+    expect run_with_neighbors(line([(37, 67.001), (70, 67.001)]), own) == needs_editing([off_label])
+  })
+}
