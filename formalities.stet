@@ -125,6 +125,28 @@ spec fn has_followable_lines(figure: Figure) -> Bool {
   }
 }
 
+// Whether a reader can follow each pointer line back from its figure, and be led to no other label.
+spec fn has_unmistakable_lines(sheet: Sheet) -> Bool {
+  every figure in sheet.figures {
+    every label in figure.labels {
+      every line in label.pointers {
+        (first, last) = (line[0].box(), line[line.size - 1].box())
+        reach = label.letter_height * 2
+        (gap(last, figure.box) <= reach and belongs_to(first, label, sheet))
+          or (gap(first, figure.box) <= reach and belongs_to(last, label, sheet))
+      }
+    }
+  }
+}
+
+spec fn belongs_to(end: Rect, label: Label, sheet: Sheet) -> Bool {
+  gap(end, label.box) <= label.letter_height * 2 and every figure in sheet.figures {
+    every other in figure.labels {
+      label.box.contains(end) or gap(end, label.box) <= gap(end, other.box)
+    }
+  }
+}
+
 spec fn gap(a: Rect, b: Rect) -> Mm {
   max(max(a.left - b.right, b.left - a.right), max(a.top - b.bottom, b.top - a.bottom))
 }
@@ -196,6 +218,12 @@ pub fn check(office: Office, set: DrawingSet) -> Report {
   }
 
   claim every at, sheet in set.sheets {
+    if result.sheets[at].is_ready() { has_unmistakable_lines(sheet) }
+  } by {
+    lines_are_unmistakable(sheet)
+  }
+
+  claim every at, sheet in set.sheets {
     if result.sheets[at].is_ready() { has_boxes_for(sheet, office.min_letter_height) }
   } by {
     boxes_hold_letters(office, sheet)
@@ -258,6 +286,10 @@ proof fn lines_are_followable(sheet: Sheet) {
   claim if pointers.lines_link_labels(sheet) {
     every figure in sheet.figures { has_followable_lines(figure) }
   }
+}
+
+proof fn lines_are_unmistakable(sheet: Sheet) {
+  claim if pointers.lines_link_labels(sheet) { has_unmistakable_lines(sheet) }
 }
 
 proof fn boxes_hold_letters(office: Office, sheet: Sheet) {
