@@ -27,6 +27,7 @@
 12. A set is never ready while the text gives one number names that disagree with its first.
 13. The move that I'm given is the shortest one for the scale that I'm given.
 14. A sheet that only needs moving keeps its size.
+15. A sheet is never ready with a pointer line that starts nearer to another label than to its own.
 
 ## Other rules
 - Numbers of parts and figures, and names of section lines, are compared exactly: 12a isn't 12A.
@@ -48,6 +49,8 @@
   label, and otherwise "doesn't lead to its figure". These come in the order of the lines, after the
   sheet's labels with no line and before its crossings. Rescaling can't fix one, and the line still
   counts for margins, crossings and obscured lettering.
+- The label that's nearer to a line's start may be another figure's, be underlined, or have the same
+  number. A caption or another text doesn't count.
 - Pointer lines that only touch count as crossing. One line may cross itself, but a loop in the
   stretch that two forked lines share does count, since each then crosses the other.
 - One label's pointer lines may fork, if each is listed from the same first point. Once they've

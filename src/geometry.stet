@@ -88,16 +88,15 @@ internal spec fn Rect.reaches(self, point: Point, reach: Mm) -> Bool {
   }
 }
 
-// Whether the point is in the box, once that's grown by `reach` on each side. The grown box isn't
-// built, since its edges may be too far out for a Coordinate.
-internal fn Rect.is_near(self, point: Point, reach: Mm) -> Bool {
-  require reach >= 0
-  claim result == @reaches(point, reach)
+// How far the box has to grow on all four sides to reach the point.
+internal fn Rect.distance_to(self, point: Point) -> Mm {
+  claim every reach: Mm { (result <= reach) == @reaches(point, reach) }
 
   spec nearest = Point { x: point.x.clamp(@left, @right), y: point.y.clamp(@top, @bottom) }
   prove @contains(nearest.box())
-  max(@left - point.x, point.x - @right) <= reach
-    and max(@top - point.y, point.y - @bottom) <= reach
+  across = max(@left - point.x, point.x - @right)
+  down = max(@top - point.y, point.y - @bottom)
+  max(max(across, down), 0)
 }
 
 // In ten-thousandths, which are steps of 0.01%.

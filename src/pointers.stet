@@ -72,20 +72,27 @@ spec fn has_bare_label(sheet: Sheet) -> Bool {
 pub spec fn lines_link_labels(sheet: Sheet) -> Bool {
   every figure in sheet.figures {
     every label in figure.labels {
-      every line in label.pointers { links(line, label, figure) }
+      every line in label.pointers { links(line, label, figure, sheet) }
     }
   }
 }
 
-spec fn links(line: Line, label: Label, figure: Figure) -> Bool {
+spec fn links(line: Line, label: Label, figure: Figure, sheet: Sheet) -> Bool {
   (first, last) = (line[0], line[line.size - 1])
-  runs_between(first, last, label, figure) or runs_between(last, first, label, figure)
+  runs_between(first, last, label, figure, sheet) or runs_between(last, first, label, figure, sheet)
 }
 
-spec fn runs_between(start: Point, end: Point, label: Label, figure: Figure) -> Bool {
+spec fn runs_between(start: Point, end: Point, label: Label, figure: Figure, sheet: Sheet) -> Bool {
   label.box.reaches(start, label.letter_height * 2)
+    and not has_nearer_label(sheet, start, label.box)
     and figure.box.reaches(end, label.letter_height * 2)
     and not label.box.contains(end.box())
+}
+
+spec fn has_nearer_label(sheet: Sheet, point: Point, own: Rect) -> Bool {
+  any figure in sheet.figures {
+    any label in figure.labels { label.box.distance_to(point) < own.distance_to(point) }
+  }
 }
 
 spec fn has_obscured_lettering(sheet: Sheet) -> Bool {
@@ -143,32 +150,45 @@ fn stray_pointers(sheet: Sheet) -> List<Finding> {
   claim none_depends_on_scale(result)
   claim result.is_empty() == lines_link_labels(sheet)
 
-  sheet.figures.flat_map(figure => figure.labels.flat_map(label => strays_of(label, figure)))
+  sheet.figures.flat_map(figure => figure.labels.flat_map(label => strays_of(label, figure, sheet)))
 }
 
-fn strays_of(label: Label, figure: Figure) -> List<Finding> {
+fn strays_of(label: Label, figure: Figure, sheet: Sheet) -> List<Finding> {
   claim none_depends_on_scale(result)
-  claim result.is_empty() == every line in label.pointers { links(line, label, figure) }
+  claim result.is_empty() == every line in label.pointers { links(line, label, figure, sheet) }
 
-  label.pointers.filter_map(line => check_ends(line, label, figure))
+  label.pointers.filter_map(line => check_ends(line, label, figure, sheet))
 }
 
 // The gap that's allowed grows with the label's letters, so it's the same fault at any scale.
-fn check_ends(line: Line, label: Label, figure: Figure) -> Finding? {
-  claim (result is none) == links(line, label, figure)
+fn check_ends(line: Line, label: Label, figure: Figure, sheet: Sheet) -> Finding? {
+  claim (result is none) == links(line, label, figure, sheet)
 
   reach = label.letter_height * 2
   (first, last) = (line[0], line[line.size - 1])
   ways = [Segment { from: first, to: last }, Segment { from: last, to: first }]
-  from_label = ways.filter(way => label.box.is_near(way.from, reach))
+  from_label = ways.filter(
+    way => label.box.distance_to(way.from) <= reach and is_nearest(label.box, way.from, sheet)
+  )
   if from_label.is_empty() {
     return :pointer_off_label(:pointer(figure.number, label.number))
   }
 
   arrives = from_label.any(
-    way => figure.box.is_near(way.to, reach) and not label.box.contains(way.to.box())
+    way => figure.box.distance_to(way.to) <= reach and not label.box.contains(way.to.box())
   )
   if arrives { none } else { :pointer_off_figure(:pointer(figure.number, label.number)) }
+}
+
+fn is_nearest(own: Rect, point: Point, sheet: Sheet) -> Bool {
+  claim result == not has_nearer_label(sheet, point, own)
+
+  // Most lines touch their label, and then a crowded sheet needn't be searched.
+  distance = own.distance_to(point)
+  distance == 0
+    or sheet.figures.all(
+      figure => figure.labels.all(label => label.box.distance_to(point) >= distance)
+    )
 }
 
 // Every pair of these is compared, so one more stored field slows a crowded sheet noticeably.

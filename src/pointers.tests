@@ -213,6 +213,29 @@ test "no office allows a stray line, and it still obscures lettering" {
     == [off_label("10"), "the pointer line of 10 in figure 1 runs through the caption of figure 1"]
 }
 
+test "any label on the sheet can be nearer, but no other lettering" {
+  own = figure("1", [upper([line([(52, 62), (80, 62)])])])
+  box = area(50, 63, 58, 67)
+  rival = Label { number: each("10", "12"), box, letter_height: 4, is_underlined: true }
+  second = Figure { ..figure("2", [rival]), caption: none }
+  expect check_pointers(sample_office(), sheet([second, own]))
+    == [:pointer_off_label(:pointer("1", "10"))]
+
+  text = drawings.Lettering { text: "12", box, letter_height: 4 }
+  expect check_pointers(sample_office(), Sheet { ..sheet([own]), texts: [text] }) == []
+}
+
+test "a start on its own label's edge ties with one that's deep in another's box" {
+  labels = [upper([line([(44, 64), (80, 64)])]), label("12", 62)]
+  expect stray_pointers(sheet([figure("1", labels)])) == []
+}
+
+test "an end that's nearer to another label can still be the one at the figure" {
+  rival = Label { ..lower([]), box: area(50, 66, 58, 70), is_underlined: true }
+  expect messages([upper([line([(48, 62), (55, 65)])]), rival]) == []
+  expect messages([upper([line([(55, 57), (51, 65)])]), rival]) == [off_figure("10")]
+}
+
 test "a box may be grown past the largest coordinate" {
   huge = Label {
     number: "10",
@@ -237,7 +260,8 @@ fn points_around(box: Rect) -> List<Point> {
 
 test "a line between any two edges gets the finding that the rule gives it" {
   tried = Label { ..label("10", 60), letter_height: 3.5, is_sideways: each(false, true) }
-  artwork = figure("1")
+  artwork = figure("1", [tried])
+  alone = sheet([artwork])
   (near_label, near_figure) = (area(33, 53, 55, 71), area(53, 43, 147, 147))
   points = [tried.box, near_label, near_figure].flat_map(box => points_around(box))
   for a in points {
@@ -254,7 +278,7 @@ test "a line between any two edges gets the finding that the rule gives it" {
         :pointer_off_label(:pointer("1", "10"))
       }
 
-      expect check_ends([a, Point { x: 54, y: 62 }, b], tried, artwork) == expected
+      expect check_ends([a, Point { x: 54, y: 62 }, b], tried, artwork, alone) == expected
     }
   }
 }

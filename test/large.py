@@ -25,7 +25,8 @@ def label(number, position):
         "part": f"part {number}",
         "box": box(x, y, 8, 4),
         "letter_height": 4,
-        "pointers": [[{"x": x + 8, "y": y + 2}, {"x": x + 15, "y": y + 7}]],
+        # It stops short of its label, so every other label has to be measured too.
+        "pointers": [[{"x": x + 9, "y": y + 2}, {"x": x + 15, "y": y + 7}]],
     }
 
 
