@@ -2,6 +2,7 @@
 // and that nothing obscures the lettering.
 part proofs/pointers
 
+import ./box_index { BoxIndex }
 import ./drawings { Figure, Label, Sheet, Subject }
 import ./findings { Finding, none_depends_on_scale }
 import ./geometry { Line, Point, Rect, Segment, line_bounds, pieces, segments }
@@ -150,26 +151,44 @@ fn stray_pointers(sheet: Sheet) -> List<Finding> {
   claim none_depends_on_scale(result)
   claim result.is_empty() == lines_link_labels(sheet)
 
-  sheet.figures.flat_map(figure => figure.labels.flat_map(label => strays_of(label, figure, sheet)))
+  labels = BoxIndex(sheet.figures.flat_map(figure => figure.labels.map(label => label.box)))
+  prove are_labels_of(labels, sheet)
+  sheet.figures.flat_map(
+    figure => figure.labels.flat_map(label => strays_of(label, figure, labels))
+  )
 }
 
-fn strays_of(label: Label, figure: Figure, sheet: Sheet) -> List<Finding> {
-  claim none_depends_on_scale(result)
-  claim result.is_empty() == every line in label.pointers { links(line, label, figure, sheet) }
+spec fn are_labels_of(labels: BoxIndex, sheet: Sheet) -> Bool {
+  every box: Rect {
+    labels.has(box) == any figure in sheet.figures { figure.labels.any(label => label.box == box) }
+  }
+}
 
-  label.pointers.filter_map(line => check_ends(line, label, figure, sheet))
+fn strays_of(label: Label, figure: Figure, labels: BoxIndex) -> List<Finding> {
+  claim none_depends_on_scale(result)
+  claim every sheet: Sheet {
+    if are_labels_of(labels, sheet) {
+      result.is_empty() == every line in label.pointers { links(line, label, figure, sheet) }
+    }
+  }
+
+  label.pointers.filter_map(line => check_ends(line, label, figure, labels))
 }
 
 // The gap that's allowed grows with the label's letters, so it's the same fault at any scale.
-fn check_ends(line: Line, label: Label, figure: Figure, sheet: Sheet) -> Finding? {
-  claim (result is none) == links(line, label, figure, sheet)
+fn check_ends(line: Line, label: Label, figure: Figure, labels: BoxIndex) -> Finding? {
+  claim every sheet: Sheet {
+    if are_labels_of(labels, sheet) { (result is none) == links(line, label, figure, sheet) }
+  }
 
   reach = label.letter_height * 2
   (first, last) = (line[0], line[line.size - 1])
   ways = [Segment { from: first, to: last }, Segment { from: last, to: first }]
-  from_label = ways.filter(
-    way => label.box.distance_to(way.from) <= reach and is_nearest(label.box, way.from, sheet)
-  )
+  from_label = ways.filter(way => {
+    distance = label.box.distance_to(way.from)
+    distance <= reach and not labels.has_nearer(way.from, distance)
+  })
+
   if from_label.is_empty() {
     return :pointer_off_label(:pointer(figure.number, label.number))
   }
@@ -178,17 +197,6 @@ fn check_ends(line: Line, label: Label, figure: Figure, sheet: Sheet) -> Finding
     way => figure.box.distance_to(way.to) <= reach and not label.box.contains(way.to.box())
   )
   if arrives { none } else { :pointer_off_figure(:pointer(figure.number, label.number)) }
-}
-
-fn is_nearest(own: Rect, point: Point, sheet: Sheet) -> Bool {
-  claim result == not has_nearer_label(sheet, point, own)
-
-  // Most lines touch their label, and then a crowded sheet needn't be searched.
-  distance = own.distance_to(point)
-  distance == 0
-    or sheet.figures.all(
-      figure => figure.labels.all(label => label.box.distance_to(point) >= distance)
-    )
 }
 
 // Every pair of these is compared, so one more stored field slows a crowded sheet noticeably.

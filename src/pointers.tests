@@ -260,8 +260,8 @@ fn points_around(box: Rect) -> List<Point> {
 
 test "a line between any two edges gets the finding that the rule gives it" {
   tried = Label { ..label("10", 60), letter_height: 3.5, is_sideways: each(false, true) }
-  artwork = figure("1", [tried])
-  alone = sheet([artwork])
+  artwork = figure("1")
+  alone = BoxIndex([tried.box])
   (near_label, near_figure) = (area(33, 53, 55, 71), area(53, 43, 147, 147))
   points = [tried.box, near_label, near_figure].flat_map(box => points_around(box))
   for a in points {
