@@ -603,3 +603,21 @@ test "a line may start as near to another label as to its own, but no nearer" wi
     expect run_with_neighbors(line([(37, 67.001), (70, 67.001)]), own) == needs_editing([off_label])
   })
 }
+
+test "a range of figures may repeat its lead" with scenarios {
+  text = "FIG. 1 to FIG. 3 show it."
+  with_tool(() => {
+    expect run_with_figures(text, ["1", "2", "3"]) == passed([three_ready])
+    expect run_with_figures(text, ["1", "3"]) == lacking(both_ready, ["figure 2"])
+    expect run_with_figures("Figure 2A through Figure 2C show it.", ["2A", "2C"])
+      == lacking(both_ready, ["figure 2B"])
+  })
+}
+
+test "a repeated lead asks for no more in a list, in a falling range, or of parts" with scenarios {
+  with_tool(() => {
+    expect run_with_figures("FIG. 1 and FIG. 3 show it.", ["1", "3"]) == passed([both_ready])
+    expect run_with_figures("FIG. 3 to FIG. 1 show it.", ["1", "3"]) == passed([both_ready])
+    expect run_with_labels("It joins pin 12a to pin 12c.", ["12a", "12c"]) == ready
+  })
+}
