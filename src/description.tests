@@ -224,6 +224,22 @@ test "a run of ranges mentions just the numbers that it stands for, in full or f
   expect mentioned(each("screws ", "FIGS. ") + written.join(", ")) == meant
 }
 
+type FewFigures = Int where 1 <= it <= 30
+
+test "a range of figures mentions just those that it stands for, with one lead or with two" (
+  series: Series,
+  start: FewFigures,
+  count: FewFigures,
+  dash: Dash,
+) {
+  lead = each("FIG. ", "Figures ")
+  second_lead = each("", "FIG. ", "figs.", "Figure\n")
+  for meant in [series.numbers(), List.filled_by(count, at => "{start + at}")] {
+    if meant.size < 2 { continue }
+    expect mentioned("{lead}{meant[0]}{dash.sign}{second_lead}{meant[meant.size - 1]}") == meant
+  }
+}
+
 table Prime        | sign: Str {
   apostrophe       | "'"
   curly_apostrophe | "’"

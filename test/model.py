@@ -83,7 +83,7 @@ def read(text, phrases):
         else:
             runs.append([number])
 
-    mentions, checked = [], []
+    mentions, checked, last_figure = [], [], None
     for run in runs:
         at = words.index(run[0]) - 1
         if at < 0 or keys[at] in SKIPPED_LEADS:
@@ -95,6 +95,11 @@ def read(text, phrases):
             continue
         name = None if keys[at] in ("fig", "figs", "figure", "figures") else full[words[at]]
         checked += run
+        if not name:
+            if last_figure and joins(RANGE, last_figure, words[at]):
+                more = inside(full[last_figure], full[run[0]], True)
+                mentions += [(number, None, line(last_figure)) for number in more]
+            last_figure = run[-1]
         for one, other in zip(run, run[1:] + [None]):
             is_range = other and joins(RANGE, one, other)
             more = inside(full[one], full[other], not name) if is_range else []
@@ -164,6 +169,7 @@ PRIMED = '12″ 12‴ 12" 12” 12′′ 12"" 12′” 12\xad" 2.5" 2"x3" 12a″
 QUOTES = ['"', "“", "”", '" ', "“(", '"\xad', '"\n', '"[0003]'] + [""] * 24
 JOINERS = ", |,| and |, or | AND\n|-|-| – | to | through | | (|/|, to |[0002] "
 ENDS = ". |.\n|) | |; |%| °| mm | M. | m's | steel |\n[0012] "
+BETWEEN_RUNS = " to | to |\nThrough |-| – | to (|, to | and | mm to | to the |) to "
 PHRASES = ["Type 12", "2 steel", "arm S10", "1-2", "c steel", "12a-c", "arm 12a", "2C", 'arm 12"']
 
 
@@ -178,6 +184,10 @@ def random_text(rng):
         for _ in range(rng.randrange(4)):
             text += rng.choice(JOINERS.split("|")) + random_number(rng)
         text += rng.choice(QUOTES) + rng.choice(ENDS.split("|"))
+    for _ in range(rng.choice([0, 0, 6])):
+        text += rng.choice(["FIG. ", "FIG. ", "figures\n", "arm "])
+        text += rng.choice(["1", "3", "7", "7-7", "1, 5", "2A", "2A-B", "2F"])
+        text += rng.choice(BETWEEN_RUNS.split("|"))
     return text
 
 
