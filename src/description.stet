@@ -32,8 +32,8 @@ pub fn Description.new(text: Str, not_references: [Name] = []) -> Description {
   var mentions = List<Mention>(), skipped = List<Skipped>()
   var spanned = SpannedFigures {}
   runs = split_runs(split_words(text), not_references)
-  for _at, run in runs {
-    invariant every done in runs[.._at] {
+  for at, run in runs {
+    invariant every done in runs[..at] {
       every member in done.members {
         member.is_spelled_out or is_listed(member.word, member.line, mentions, skipped)
       }
@@ -41,6 +41,7 @@ pub fn Description.new(text: Str, not_references: [Name] = []) -> Description {
 
     if run.topic() is some(topic) {
       mentions += run.mentions(topic, edit spanned)
+      if runs.get(at + 1) is some(next) { mentions += run.figures_up_to(next, edit spanned) }
     } else {
       written = run.members.filter(each => not each.is_spelled_out)
       skipped += written.map(each => Skipped { word: each.word, line: each.line })
@@ -56,8 +57,8 @@ spec fn is_listed(word: Text, line: Int, mentions: [Mention], skipped: [Skipped]
 }
 
 // Numbers that are joined, as in "screws 10a-10c and 12". Any other word with a digit is a run of
-// its own that has no lead, so that it's skipped.
-type Run { lead: Word?, members: List<Member> }
+// its own that has no lead, so that it's skipped. `link` joins its lead to the run before.
+type Run { link: Link?, lead: Word?, members: List<Member> }
 
 // `link` joins it to the member before. The end of 10a-c is spelled out, so its word is 10c.
 type Member { word: Text, line: Int, is_spelled_out: Bool, link: Link? }
@@ -95,6 +96,7 @@ fn split_runs(take all: List<Word>, not_references: [Name]) -> List<Run> {
       run.members.push(member)
     } else {
       runs.push(Run {
+        link: if previous is some(from) { link_after(all[from..at - 1]) } else { none },
         lead: if is_number[at] { lead_in(all[..at]) } else { none },
         members: [member],
       })
@@ -160,7 +162,7 @@ fn has_unit(all: [Word], at: Size) -> Bool {
     or (signs.is_empty() and all.get(at + 1) is some(next) and unit_words.has(next.key()))
 }
 
-// Takes a number and the words that follow it, and says how they'd join it to another number.
+// Takes a number and the words that follow it, and says how they'd join it to the next word.
 fn link_after(stretch: [Word]) -> Link? {
   match stretch {
     [number] => link_by(unicode.trim(number.after), "")
@@ -203,16 +205,31 @@ fn Run.mentions(self, topic: Topic, edit spanned: SpannedFigures) -> List<Mentio
 
   var mentions = List<Mention>()
   for at, member in @members {
-    line = member.line
-    mentions.push(Mention { number: member.word, topic, line })
+    mentions.push(Mention { number: member.word, topic, line: member.line })
     if @members.get(at + 1) is some(end) and end.link == :range {
-      var inside = letters_between(member.word, end.word)
-      if topic is :figure { inside += spanned.add_between(member.word, end.word) }
-      mentions += inside.map(number => Mention { number, topic, line })
+      mentions += mentions_between(member, end, topic, edit spanned)
     }
   }
 
   mentions
+}
+
+// What's between two runs of figures, as in "FIG. 1 to FIG. 3". Two runs of parts make no range,
+// since "joins pin 12a to pin 12c" says nothing of 12b.
+fn Run.figures_up_to(self, next: Run, edit spanned: SpannedFigures) -> List<Mention> {
+  if next.link != :range or @topic() != :figure or next.topic() != :figure { return [] }
+  mentions_between(@members[@members.size - 1], next.members[0], :figure, edit spanned)
+}
+
+fn mentions_between(
+  first: Member,
+  last: Member,
+  topic: Topic,
+  edit spanned: SpannedFigures,
+) -> List<Mention> {
+  var inside = letters_between(first.word, last.word)
+  if topic is :figure { inside += spanned.add_between(first.word, last.word) }
+  inside.map(number => Mention { number, topic, line: first.line })
 }
 
 // The last letters of two numbers, if they differ only in those, and the second's is later.

@@ -118,6 +118,19 @@ expect reading("pins 12a, 12c") == "pins 12a, pins 12c"
 expect reading("FIGS. 2-4; FIGS. 1-6") == "#2, #3, #4, #1, #2, #4, #5, #6"
 expect Description("FIGS.\n1 to\n3").mentions.map(mention => mention.line) == [2, 2, 3]
 
+test "a range between two runs of figures joins the last of one to the first of the next" {
+  expect reading("FIGS. 9 and 1 to FIGS. (3, 7–Figure 10") == "#9, #1, #2, #3, #7, #8, #9, #10"
+  expect reading("FIGS. 1A-B to FIG. 1D; FIG. 3-FIG. 3") == "#1A, #1B, #1C, #1D, #3, #3"
+  expect Description("FIG.\n1\nto\nFIG. 3").mentions.map(mention => mention.line) == [2, 2, 4]
+}
+
+test "nothing else makes a range of two runs" {
+  between = each(" ", ", ", " or ", ", to ", ") to ", " to (", " to the ", "--", "—", " - to ")
+  expect reading("FIG. 1{between}FIG. 3") == "#1, #3"
+  expect reading("FIG. 1a to pin 1c to FIG. 1e") == "#1a, pin 1c, #1e"
+  expect reading("FIG. 1 to FIG. 3-3 to FIG. 5 to FIG. 7", ["FIG. 7"]) == "#1, #5, (3), (3), (7)"
+}
+
 test "a short range reads as if its end were in full" {
   expect reading("pins S10a′–c′, 12X-Y and 14")
     == "pins S10a′, pins S10b′, pins S10c′, pins 12X, pins 12Y, pins 14"

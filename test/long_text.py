@@ -33,6 +33,8 @@ with tempfile.TemporaryDirectory() as scratch:
     check(scratch, "prose", "".join(line.format(number) for number in numbers), 100_000, 199_998)
     check(scratch, "one run", "pins " + ", ".join(numbers), 99_999, 0)
     check(scratch, "the widest ranges", "FIGS. 1-99999 " * 10_000, 99_999, 0)
+    check(scratch, "ranges of runs", "FIG. 1 to FIG. 99999 to " * 10_000, 99_999, 0)
+    check(scratch, "short ranges", "pins " + "10a-z, " * 100_000, 26, 0)
     check(scratch, "one word", "1." * 1_000_000, 0, 1)
     check(scratch, "double quotes", "a" * 1_000_000 + "1" + '"' * 1_000_000, 0, 1)
     check(scratch, "brackets", "pin " + "[(" * 1_000_000 + "12", 0, 1)
