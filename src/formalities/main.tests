@@ -621,3 +621,27 @@ test "a repeated lead asks for no more in a list, in a falling range, or of part
     expect run_with_labels("It joins pin 12a to pin 12c.", ["12a", "12c"]) == ready
   })
 }
+
+test "a second text is refused, however it's given" with scenarios {
+  options = each(
+    "--description a.txt --description b.txt",
+    "--description=a.txt --json --description=b.txt",
+    "--description b.txt --description b.txt",
+    "--description=missing --description b.txt",
+  )
+  with_tool(() => {
+    write_file("set", json.encode(DrawingSet { parts: [], sheets: [sheet_of("1", ["10"])] }))
+    write_file("a.txt", "FIG. 2 shows a washer 22.")
+    write_file("b.txt", "FIG. 1 shows a housing 10.")
+    expect run_command("office set --description b.txt") == ready
+    run = run_command("office set {options}")
+    expect run.exit_code == 2 and run.stdout == ""
+    expect run.stderr.contains("--description was given twice")
+  })
+}
+
+test "--json may be repeated, since that loses nothing" with scenarios {
+  with_tool(() => {
+    expect run_command("office set --json --json") == run_command("office set --json")
+  })
+}
