@@ -28,6 +28,7 @@
 13. The move that I'm given is the shortest one for the scale that I'm given.
 14. A sheet that only needs moving keeps its size.
 15. A sheet is never ready with a pointer line that starts nearer to another label than to its own.
+16. Every text that I give is checked, or else I'm refused.
 
 ## Other rules
 - Numbers of parts and figures, and names of section lines, are compared exactly: 12a isn't 12A.

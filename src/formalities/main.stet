@@ -18,7 +18,8 @@ Options is cli.Cli {
 }
 
 fn main() -> u8 {
-  options = cli.read<Options>("formalities") catch e { return cli.report(e) }
+  // A second text would replace the first, which would then go unchecked.
+  options = cli.read<Options>("formalities", reject_repeats: true) catch e { return cli.report(e) }
   (office_json, set_json, text) = (
     io.read(options.office.path()),
     io.read(options.drawings.path()),
