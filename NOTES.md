@@ -1,10 +1,6 @@
 # Notes
 
 ## Open questions
-- **What's suggested when no whole percent fits?** If the range is 114.29% to 114.86%, then 115%
-  breaks the margins and 114% the lettering. Rule 4 forbids both, and rule 5 forbids saying that
-  rescaling can't fix it. So the suggestion isn't rounded there, and is 114.29%, which a copier that
-  only takes whole percents can't be set to.
 - **Should 10a"-c" be a short range?** " and ” are only primes after a word with a digit, so the
   end is a plain c, and its primes aren't the same. It mentions only 10a", and a set can be ready
   without 10b" and 10c". 10a″-c″ and 10a"-10c" are ranges.
@@ -64,8 +60,8 @@
 - Rescaling is one scale and one move for everything on a sheet, lettering included. The paper
   stays the same.
 - The ends of the range go in steps of 0.01%. The suggestion is the scale in it that's nearest to
-  100%, rounded away from 100% to a whole percent, unless that would leave the range. Its "top left
-  corner" is that of the box around everything on the sheet.
+  100%, rounded away from 100% to a whole percent, or if no whole percent fits, the end of the range
+  that's nearer to 100%. Its "top left corner" is that of the box around everything on the sheet.
 - Input is refused, and not judged, if it has an unknown field, no sheet, a name with nothing
   visible, a box with no area, a line with no length, letters that don't fit their box, a length
   beyond a kilometer, or an office's paper that its own margins cover.
