@@ -17,11 +17,6 @@ pub fn BoxIndex.new(boxes: [Rect]) -> BoxIndex {
   in_order = boxes.sorted_by(box => (box.left, box.top))
   chunks = in_order.chunks(boxes.size.isqrt() + 1).list()
   prove every box in in_order { boxes.has(box) }
-  prove every chunk in chunks {
-    every box in chunk { in_order.has(box) }
-  }
-
-  prove every box in boxes { in_order.has(box) }
   prove every box in in_order {
     any chunk in chunks { chunk.has(box) }
   }

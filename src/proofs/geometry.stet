@@ -51,9 +51,9 @@ proof fn shared_point_straddles(u: Vector, v: Vector, w: Vector, at: Fractions) 
 
   shared_spans_touch(u.x, v.x, w.x, at)
   shared_spans_touch(u.y, v.y, w.y, at)
-  gap_crossed(u, v, w, at)
 
   // Each segment's distance from the other's line is like a third axis, where the point is at 0.
+  gap_crossed(u, v, w, at)
   shared_spans_touch(0, cross(u, v), cross(u, w), at)
   shared_spans_touch(cross(u, v), 0, cross(w, v), at)  // The same, for the other segment.
 }
