@@ -9,11 +9,44 @@ fn with_tool(scene: fn()) {
   scenarios.run(main, autostart: false, files: [("office", office_json), ("set", set_json)], scene)
 }
 
+// What a report says of one sheet. `advice` is its lines about rescaling.
+type Outcome = ready | needs_editing(List<Text>) | off_scale(fault: Text, advice: List<Text>)
+
+// All that the command gives back, with one outcome for each sheet.
+fn report(sheets: [Outcome], description: [Str] = [], skipped: Str? = none) -> CommandResult {
+  var lines = List<Text>()
+  for at, outcome in sheets {
+    lines.push("Sheet {at + 1}: {status(outcome is :ready)}")
+    lines += match outcome {
+      :ready => []
+      :needs_editing(faults) =>
+        faults.map(fault => "  - {fault}") + ["  Rescaling alone can't fix it."]
+      :off_scale(fault, advice) => ["  - {fault}"] + advice.map(each => "  {each}")
+    }
+  }
+
+  if not description.is_empty() { lines.push("Description: needs correction") }
+  lines += description.map(fault => "  - {fault}")
+  if skipped is some(words) { lines.push("Skipped: {words}") }
+  is_ready = description.is_empty() and sheets.all(outcome => outcome is :ready)
+  lines.push("The set, for Sample office: {status(is_ready)}\n")
+  CommandResult { exit_code: if is_ready { 0 } else { 1 }, stdout: lines.join("\n") }
+}
+
+fn status(is_ready: Bool) -> Str {
+  if is_ready { "ready" } else { "needs correction" }
+}
+
+fn refused(message: Str) -> CommandResult {
+  CommandResult { exit_code: 2, stderr: "formalities: {message}\n" }
+}
+
+fn oversized(place: Str) -> CommandResult {
+  refused("set: \"sheets[0].{place}\": has letters larger than its box")
+}
+
 test "a set that's ready exits with 0" with scenarios {
-  with_tool(() => {
-    expect run_command("office set")
-      == CommandResult { stdout: "Sheet 1: ready\nThe set, for Sample office: ready\n" }
-  })
+  with_tool(() => { expect run_command("office set") == report([:ready]) })
 }
 
 test "a set that needs correction exits with 1" with scenarios {
@@ -22,15 +55,12 @@ test "a set that needs correction exits with 1" with scenarios {
   set.sheets[0].figures[0].box = area(60, 50, 190, 140)
   with_tool(() => {
     write_file("set", json.encode(set))
-    expected = """
-      Sheet 1: needs correction
-        - the office doesn't accept paper of 200 mm by 297 mm
-        - figure 1 reaches 5 mm into the right margin
-        Rescaling alone can't fix it.
-      The set, for Sample office: needs correction
-
-      """
-    expect run_command("office set") == CommandResult { exit_code: 1, stdout: expected }
+    expect run_command("office set") == report([
+      :needs_editing([
+        "the office doesn't accept paper of 200 mm by 297 mm",
+        "figure 1 reaches 5 mm into the right margin",
+      ]),
+    ])
   })
 }
 
@@ -39,14 +69,8 @@ test "a number that's drawn nowhere holds up the set, but no sheet" with scenari
   set.parts.push(formalities.Part { number: "14", name: "spring" })
   with_tool(() => {
     write_file("set", json.encode(set))
-    expected = """
-      Sheet 1: ready
-      Description: needs correction
-        - number 14 (spring) isn't in any drawing
-      The set, for Sample office: needs correction
-
-      """
-    expect run_command("office set") == CommandResult { exit_code: 1, stdout: expected }
+    expect run_command("office set")
+      == report([:ready], ["number 14 (spring) isn't in any drawing"])
   })
 }
 
@@ -56,10 +80,6 @@ test "--json prints the report as JSON" with scenarios {
   with_tool(() => {
     expect run_command("office set --json") == CommandResult { stdout: expected + "\n" }
   })
-}
-
-fn refused(message: Str) -> CommandResult {
-  CommandResult { exit_code: 2, stderr: "formalities: {message}\n" }
 }
 
 test "a file that can't be used is named, and exits with 2" with scenarios {
@@ -92,12 +112,6 @@ fn run_on(set_json: Str) -> CommandResult {
   run_command("office set")
 }
 
-const ready = CommandResult { stdout: "Sheet 1: ready\nThe set, for Sample office: ready\n" }
-
-fn oversized(place: Str) -> CommandResult {
-  refused("set: \"sheets[0].{place}\": has letters larger than its box")
-}
-
 test "a height in points doesn't pass for millimeters in a wide box" with scenarios {
   in_points = json.encode(housing_set()).replace(
     `"right":120.000,"bottom":175.000},"letter_height":5.000`,
@@ -110,7 +124,8 @@ test "a height in points doesn't pass for millimeters in a wide box" with scenar
 test "letters may be a thousandth of a millimeter higher than their box" with scenarios {
   set_json = json.encode(housing_set())
   with_tool(() => {
-    expect run_on(set_json.replace(`"letter_height":4.000`, `"letter_height":4.001`)) == ready
+    expect run_on(set_json.replace(`"letter_height":4.000`, `"letter_height":4.001`))
+      == report([:ready])
     expect run_on(set_json.replace(`"letter_height":4.000`, `"letter_height":4.002`))
       == oversized("figures[0].labels[0]")
   })
@@ -133,15 +148,9 @@ test "sideways letters have to fit their box's width, and not its height" with s
   in_points = json.encode(turned).replace(`"letter_height":2.000`, `"letter_height":6`)
   with_tool(() => {
     expect run_on(with_text(text)) == oversized("texts[0]")
-    expect run_on(with_text(text + `,"is_sideways":true`)) == ready
+    expect run_on(with_text(text + `,"is_sideways":true`)) == report([:ready])
     expect run_on(in_points) == oversized("figures[0].caption")
   })
-}
-
-fn needs_editing(faults: [Str]) -> CommandResult {
-  listed = faults.map(fault => "  - {fault}\n").join("")
-  verdict = "  Rescaling alone can't fix it.\nThe set, for Sample office: needs correction\n"
-  CommandResult { exit_code: 1, stdout: "Sheet 1: needs correction\n{listed}{verdict}" }
 }
 
 const off_label = "the pointer line of 10 in figure 1 doesn't start at its label"
@@ -153,7 +162,7 @@ test "a label that's moved without its pointer line needs correction" with scena
   moved.box = area(30, 200, 37, 204)
   moved.is_underlined = each(false, true)
   with_tool(() => {
-    expect run_on(json.encode(set)) == needs_editing([off_label])
+    expect run_on(json.encode(set)) == report([:needs_editing([off_label])])
   })
 }
 
@@ -164,10 +173,10 @@ fn run_with_line(take pointer: Line, take set: DrawingSet = housing_set()) -> Co
 
 test "a line may stop two letter heights short of its label and its figure" with scenarios {
   with_tool(() => {
-    expect run_with_line(line([(45, 72), (52, 158)])) == ready
-    expect run_with_line(line([(52, 158), (45, 72)])) == ready
-    expect run_with_line(line([(45.001, 72), (52, 158)])) == needs_editing([off_label])
-    expect run_with_line(line([(45, 72), (52, 158.001)])) == needs_editing([off_figure])
+    expect run_with_line(line([(45, 72), (52, 158)])) == report([:ready])
+    expect run_with_line(line([(52, 158), (45, 72)])) == report([:ready])
+    expect run_with_line(line([(45.001, 72), (52, 158)])) == report([:needs_editing([off_label])])
+    expect run_with_line(line([(45, 72), (52, 158.001)])) == report([:needs_editing([off_figure])])
   })
 }
 
@@ -175,7 +184,8 @@ test "a line has to leave its label's box, even over the artwork" with scenarios
   var set = housing_set()
   set.sheets[0].figures[0].labels[0].box = area(100, 100, 107, 104)
   with_tool(() => {
-    expect run_with_line(line([(101, 102), (107, 102)]), set) == needs_editing([off_figure])
+    expect run_with_line(line([(101, 102), (107, 102)]), set)
+      == report([:needs_editing([off_figure])])
   })
 }
 
@@ -183,18 +193,14 @@ test "rescaling fixes small letters, unless their line is stray" with scenarios 
   var set = housing_set()
   set.sheets[0].figures[0].labels[0].letter_height = 2.8
   small = "label 10 in figure 1 has letters 2.8 mm high, and the minimum is 3.2 mm"
-  expected = """
-    Sheet 1: needs correction
-      - {small}
-      Rescaling alone fixes it, at any scale from 114.29% to 130.76%.
-      Scale everything to 115%, and keep the top left corner at (30 mm, 50 mm).
-    The set, for Sample office: needs correction
-
-    """
+  advice: List<Text> = [
+    "Rescaling alone fixes it, at any scale from 114.29% to 130.76%.",
+    "Scale everything to 115%, and keep the top left corner at (30 mm, 50 mm).",
+  ]
   with_tool(() => {
-    expect run_with_line(line([(42, 62), (70, 70)]), set)
-      == CommandResult { exit_code: 1, stdout: expected }
-    expect run_with_line(line([(43, 62), (70, 70)]), set) == needs_editing([small, off_label])
+    expect run_with_line(line([(42, 62), (70, 70)]), set) == report([:off_scale(small, advice)])
+    expect run_with_line(line([(43, 62), (70, 70)]), set)
+      == report([:needs_editing([small, off_label])])
   })
 }
 
@@ -275,7 +281,8 @@ test "a range with no whole percent gets an exact scale, and an empty one none" 
 test "a stray line still counts for the margins" with scenarios {
   in_margin = "the pointer line of 10 in figure 1 reaches 5 mm into the left margin"
   with_tool(() => {
-    expect run_with_line(line([(30, 62), (20, 62)])) == needs_editing([in_margin, off_figure])
+    expect run_with_line(line([(30, 62), (20, 62)]))
+      == report([:needs_editing([in_margin, off_figure])])
   })
 }
 
@@ -289,11 +296,13 @@ test "stray lines are listed after bare labels, and before crossings" with scena
   ]
 
   with_tool(() => {
-    expect run_with_line(line([(80, 60), (80, 120)]), set) == needs_editing([
-      "label 14 in figure 1 has no pointer line, and isn't underlined",
-      off_label,
-      "the pointer line of 12 in figure 1 doesn't lead to its figure",
-      "the pointer line of 10 in figure 1 crosses the pointer line of 12 in figure 1",
+    expect run_with_line(line([(80, 60), (80, 120)]), set) == report([
+      :needs_editing([
+        "label 14 in figure 1 has no pointer line, and isn't underlined",
+        off_label,
+        "the pointer line of 12 in figure 1 doesn't lead to its figure",
+        "the pointer line of 10 in figure 1 crosses the pointer line of 12 in figure 1",
+      ]),
     ])
   })
 }
@@ -332,23 +341,11 @@ fn run_with_text(
   run_command("office set --description text")
 }
 
-fn passed(lines: [Str]) -> CommandResult {
-  CommandResult { stdout: lines.join("\n") + "\nThe set, for Sample office: ready\n" }
-}
-
-fn held_up(lines: [Str]) -> CommandResult {
-  stdout = lines.join("\n") + "\nThe set, for Sample office: needs correction\n"
-  CommandResult { exit_code: 1, stdout }
-}
-
-const both_ready = "Sheet 1: ready\nSheet 2: ready"
-const no_rescale = "  Rescaling alone can't fix it."
-
 test "the description's text takes the place of its parts" with scenarios {
   with_tool(() => {
-    expect run_with_text(latch_text) == passed([both_ready])
+    expect run_with_text(latch_text) == report([:ready, :ready])
     expect run_with_text(latch_text.replace("housing 10", "housing\n1\u{ad}0"))
-      == passed([both_ready])
+      == report([:ready, :ready])
     expect run_command("office set") == refused(`set: "parts": is needed`)
   })
 }
@@ -359,17 +356,15 @@ test "what a text gains is found, at the first line that shows it" with scenario
     Each washer 22 touches the arm 12 and the cam 12.
     """
   with_tool(() => {
-    expect run_with_text(latch_text + more) == held_up([
-      "Sheet 1: needs correction",
-      `  - number 12 in figure 1 names both "lever" and "arm"`,
-      no_rescale,
-      "Sheet 2: ready",
-      "Description: needs correction",
-      "  - line 3: figure 3 isn't in any drawing",
-      "  - line 3: number 22 (washers) isn't in any drawing",
-      "  - line 3: number 24 (washers) isn't in any drawing",
-      `  - line 4: number 12 names both "lever" and "arm"`,
-    ])
+    expect run_with_text(latch_text + more) == report(
+      [:needs_editing([`number 12 in figure 1 names both "lever" and "arm"`]), :ready],
+      [
+        "line 3: figure 3 isn't in any drawing",
+        "line 3: number 22 (washers) isn't in any drawing",
+        "line 3: number 24 (washers) isn't in any drawing",
+        `line 4: number 12 names both "lever" and "arm"`,
+      ],
+    )
   })
 }
 
@@ -378,20 +373,15 @@ test "words that mention nothing are shown, and not_references adds to them" wit
     It's 2.5 mm thick, and turns between 20 and 30 degrees at line 3-3.
     1. The housing 10 of claim 2, of type 316 steel.
     """
-  skipped = "Skipped: 2.5 (line 3), 20 (line 3), 30 (line 3), 3 (line 3), 3 (line 3), "
-    + "1 (line 4), 2 (line 4)"
+  skipped = "2.5 (line 3), 20 (line 3), 30 (line 3), 3 (line 3), 3 (line 3), 1 (line 4), 2 (line 4)"
   with_tool(() => {
-    expect run_with_text(latch_text + more) == held_up([
-      both_ready,
-      "Description: needs correction",
-      "  - line 4: number 316 (type) isn't in any drawing",
-      skipped,
-    ])
+    expect run_with_text(latch_text + more)
+      == report([:ready, :ready], ["line 4: number 316 (type) isn't in any drawing"], skipped)
     expect run_with_text(latch_text + more, fields: `"not_references": ["Type 316"],`)
-      == passed([both_ready, "{skipped}, 316 (line 4)"])
+      == report([:ready, :ready], skipped: "{skipped}, 316 (line 4)")
 
-    report = json.parse(run_command("office set --description text --json").stdout)
-    first = report.at("skipped").item(0)
+    as_json = json.parse(run_command("office set --description text --json").stdout)
+    first = as_json.at("skipped").item(0)
     expect first.at("word").text() == "2.5" and first.at("line").int() == 3
   })
 }
@@ -405,16 +395,10 @@ test "ranges mention what's between their ends, and figure 2 isn't 2B" with scen
   ]
   text = "Figures 1-4 and 2A show screws 10a-10c and pins 12 to 16."
   with_tool(() => {
-    expect run_with_text(text, sheets) == held_up([
-      both_ready,
-      "Sheet 3: needs correction",
-      "  - figure 2B isn't in the description",
-      no_rescale,
-      "Sheet 4: ready",
-      "Description: needs correction",
-      "  - line 1: figure 3 isn't in any drawing",
-      "  - line 1: number 10b (screws) isn't in any drawing",
-    ])
+    expect run_with_text(text, sheets) == report(
+      [:ready, :ready, :needs_editing(["figure 2B isn't in the description"]), :ready],
+      ["line 1: figure 3 isn't in any drawing", "line 1: number 10b (screws) isn't in any drawing"],
+    )
   })
 }
 
@@ -427,20 +411,12 @@ fn beside_hand_lever(part: formalities.Name) -> CommandResult {
 
 test "labels have to agree with the text, and then with each other" with scenarios {
   with_tool(() => {
-    expect beside_hand_lever("Hand Lever") == passed([both_ready])
-    expect beside_hand_lever("cam") == held_up([
-      "Sheet 1: ready",
-      "Sheet 2: needs correction",
-      `  - number 12 in figure 2 names both "lever" and "cam"`,
-      no_rescale,
-    ])
-    expect beside_hand_lever("foot lever") == held_up([
-      "Sheet 1: needs correction",
-      `  - number 12 in figure 1 names both "hand lever" and "foot lever"`,
-      no_rescale,
-      "Sheet 2: needs correction",
-      `  - number 12 in figure 2 names both "hand lever" and "foot lever"`,
-      no_rescale,
+    expect beside_hand_lever("Hand Lever") == report([:ready, :ready])
+    expect beside_hand_lever("cam")
+      == report([:ready, :needs_editing([`number 12 in figure 2 names both "lever" and "cam"`])])
+    expect beside_hand_lever("foot lever") == report([
+      :needs_editing([`number 12 in figure 1 names both "hand lever" and "foot lever"`]),
+      :needs_editing([`number 12 in figure 2 names both "hand lever" and "foot lever"`]),
     ])
   })
 }
@@ -448,19 +424,15 @@ test "labels have to agree with the text, and then with each other" with scenari
 test "rescaling fixes small letters, unless their figure isn't mentioned" with scenarios {
   var sheets = latch_sheets()
   sheets[1].figures[0].labels[0].letter_height = 2.8
-  small = """
-    Sheet 1: ready
-    Sheet 2: needs correction
-      - label 14 in figure 2 has letters 2.8 mm high, and the minimum is 3.2 mm
-    """
+  small = "label 14 in figure 2 has letters 2.8 mm high, and the minimum is 3.2 mm"
+  advice: List<Text> = [
+    "Rescaling alone fixes it, at any scale from 114.29% to 130.76%.",
+    "Scale everything to 115%, and keep the top left corner at (30 mm, 50 mm).",
+  ]
   with_tool(() => {
-    expect run_with_text(latch_text, sheets) == held_up([
-      small,
-      "  Rescaling alone fixes it, at any scale from 114.29% to 130.76%.",
-      "  Scale everything to 115%, and keep the top left corner at (30 mm, 50 mm).",
-    ])
+    expect run_with_text(latch_text, sheets) == report([:ready, :off_scale(small, advice)])
     expect run_with_text(latch_text.replace("FIGS. 1 and 2 show", "FIG. 1 shows"), sheets)
-      == held_up([small, "  - figure 2 isn't in the description", no_rescale])
+      == report([:ready, :needs_editing([small, "figure 2 isn't in the description"])])
   })
 }
 
@@ -468,9 +440,9 @@ test "a set's only figure needs no mention, but its numbers do" with scenarios {
   sheets: List<Sheet> = [sheet_of("1", ["10"])]
   text = "The figure shows an assembly 10. Two Assemblies 10 may be joined."
   with_tool(() => {
-    expect run_with_text(text, sheets) == ready
+    expect run_with_text(text, sheets) == report([:ready])
     expect run_with_text("", sheets)
-      == needs_editing(["number 10 in figure 1 isn't in the description"])
+      == report([:needs_editing(["number 10 in figure 1 isn't in the description"])])
   })
 }
 
@@ -478,21 +450,15 @@ test "beside a text, parts is only for what the text can't mention" with scenari
   sheets: List<Sheet> = [sheet_of("1", ["10", "12"]), sheet_of("2", ["14", "A"])]
   axis = `"parts": [{"number": "A", "name": "axis"}],`
   with_tool(() => {
-    expect run_with_text(latch_text, sheets) == held_up([
-      "Sheet 1: ready",
-      "Sheet 2: needs correction",
-      "  - number A in figure 2 isn't in the description",
-      no_rescale,
-    ])
-    expect run_with_text(latch_text, sheets, axis) == passed([both_ready])
+    expect run_with_text(latch_text, sheets)
+      == report([:ready, :needs_editing(["number A in figure 2 isn't in the description"])])
+    expect run_with_text(latch_text, sheets, axis) == report([:ready, :ready])
     expect run_with_text(latch_text, sheets, `"parts": [{"number": "10", "name": "housing"}],`)
       == refused(`set: "parts[0]": number 10 is read from the text, so it can't be listed`)
-    expect run_with_text("pin 16 {latch_text}", fields: axis) == held_up([
-      both_ready,
-      "Description: needs correction",
-      "  - number A (axis) isn't in any drawing",
-      "  - line 1: number 16 (pin) isn't in any drawing",
-    ])
+    expect run_with_text("pin 16 {latch_text}", fields: axis) == report(
+      [:ready, :ready],
+      ["number A (axis) isn't in any drawing", "line 1: number 16 (pin) isn't in any drawing"],
+    )
   })
 }
 
@@ -512,39 +478,37 @@ fn run_with_figures(text: Str, figures: [Number]) -> CommandResult {
   run_with_text(text, figures.map(number => sheet_of(number)))
 }
 
-const one_ready = "Sheet 1: ready"
-const three_ready = "Sheet 1: ready\nSheet 2: ready\nSheet 3: ready"
-
-// The report on sheets that are ready, but lack what the text's first line mentions.
-fn lacking(sheets: Str, undrawn: [Str]) -> CommandResult {
-  findings = undrawn.map(each => "  - line 1: {each} isn't in any drawing")
-  held_up([sheets, "Description: needs correction", findings.join("\n")])
-}
-
 test "a short range of parts needs them all, and its run goes on" with scenarios {
   text = "FIG. 1 shows screws 10a-c and 12."
   with_tool(() => {
-    expect run_with_labels(text, ["10a"])
-      == lacking(one_ready, ["number 10b (screws)", "number 10c (screws)", "number 12 (screws)"])
-    expect run_with_labels(text, ["10a", "10b", "10c", "12"]) == ready
+    expect run_with_labels(text, ["10a"]) == report(
+      [:ready],
+      [
+        "line 1: number 10b (screws) isn't in any drawing",
+        "line 1: number 10c (screws) isn't in any drawing",
+        "line 1: number 12 (screws) isn't in any drawing",
+      ],
+    )
+    expect run_with_labels(text, ["10a", "10b", "10c", "12"]) == report([:ready])
   })
 }
 
 test "a short range of figures needs them all" with scenarios {
   text = "FIGS. 1A–C show it."
   with_tool(() => {
-    expect run_with_figures(text, ["1A", "1B", "1C"]) == passed([three_ready])
-    expect run_with_figures(text, ["1A", "1C"]) == lacking(both_ready, ["figure 1B"])
+    expect run_with_figures(text, ["1A", "1B", "1C"]) == report([:ready, :ready, :ready])
+    expect run_with_figures(text, ["1A", "1C"])
+      == report([:ready, :ready], ["line 1: figure 1B isn't in any drawing"])
   })
 }
 
 test "a letter asks for nothing if it ends no range, or one that's skipped" with scenarios {
   with_tool(() => {
     for written in ["10b-a", "10b-D", "10b - d"] {
-      expect run_with_labels("A screw {written} turns.", ["10b"]) == ready
+      expect run_with_labels("A screw {written} turns.", ["10b"]) == report([:ready])
     }
 
-    expect run_with_labels("It bends at 10a-c.", []) == passed([one_ready, "Skipped: 10a (line 1)"])
+    expect run_with_labels("It bends at 10a-c.", []) == report([:ready], skipped: "10a (line 1)")
   })
 }
 
@@ -552,8 +516,9 @@ test "a number with a double or triple prime is a part of its own" with scenario
   primed = "12" + each("\u{2033}", "‴", "\"", "”")
   text = "FIG. 1 shows levers 12, 12′ and {primed}."
   with_tool(() => {
-    expect run_with_labels(text, ["12", "12′"]) == lacking(one_ready, ["number {primed} (levers)"])
-    expect run_with_labels(text, ["12", "12′", primed]) == ready
+    expect run_with_labels(text, ["12", "12′"])
+      == report([:ready], ["line 1: number {primed} (levers) isn't in any drawing"])
+    expect run_with_labels(text, ["12", "12′", primed]) == report([:ready])
   })
 }
 
@@ -562,7 +527,7 @@ test "a number with a double prime has its own name, and can't be in parts" with
   text = "FIG. 1 shows a lever 12, an arm 12′ and a cam {cam}."
   sheets: List<Sheet> = [sheet_of("1", ["12", "12′", cam])]
   with_tool(() => {
-    expect run_with_text(text, sheets) == ready
+    expect run_with_text(text, sheets) == report([:ready])
     expect run_with_text(text, sheets, `"parts": [{"number": "` + cam + `", "name": "cam"}],`)
       == refused("set: \"parts[0]\": number \"{cam}\" is read from the text, so it can't be listed")
   })
@@ -570,10 +535,10 @@ test "a number with a double prime has its own name, and can't be in parts" with
 
 test "a double quote is a prime unless it closes a quotation" with scenarios {
   with_tool(() => {
-    expect run_with_labels("The “lever 12” turns.", ["12"]) == ready
-    expect run_with_labels(`The "lever 12" turns.`, ["12"]) == ready
+    expect run_with_labels("The “lever 12” turns.", ["12"]) == report([:ready])
+    expect run_with_labels(`The "lever 12" turns.`, ["12"]) == report([:ready])
     expect run_with_labels("The “lever 12” turns a cam 12”.", ["12"])
-      == lacking(one_ready, ["number 12” (cam)"])
+      == report([:ready], ["line 1: number 12” (cam) isn't in any drawing"])
   })
 }
 
@@ -591,34 +556,36 @@ test "neither of two swapped lines starts at its label" with scenarios {
     (line([(Mm(first), 62), (Mm(last), 62)]), line([(Mm(first), 72), (Mm(last), 72)]))
   with_tool(() => {
     expect run_with_neighbors(lower, upper)
-      == needs_editing([off_label, off_label.replace("10", "12")])
+      == report([:needs_editing([off_label, off_label.replace("10", "12")])])
   })
 }
 
 test "a line may start as near to another label as to its own, but no nearer" with scenarios {
   own = line([(37, 72), (70, 72)])
   with_tool(() => {
-    expect run_with_neighbors(line([(37, 67), (70, 67)]), own) == ready
-    expect run_with_neighbors(line([(42, 69), (70, 69)]), own) == ready
-    expect run_with_neighbors(line([(37, 67.001), (70, 67.001)]), own) == needs_editing([off_label])
+    expect run_with_neighbors(line([(37, 67), (70, 67)]), own) == report([:ready])
+    expect run_with_neighbors(line([(42, 69), (70, 69)]), own) == report([:ready])
+    expect run_with_neighbors(line([(37, 67.001), (70, 67.001)]), own)
+      == report([:needs_editing([off_label])])
   })
 }
 
 test "a range of figures may repeat its lead" with scenarios {
   text = "FIG. 1 to FIG. 3 show it."
   with_tool(() => {
-    expect run_with_figures(text, ["1", "2", "3"]) == passed([three_ready])
-    expect run_with_figures(text, ["1", "3"]) == lacking(both_ready, ["figure 2"])
+    expect run_with_figures(text, ["1", "2", "3"]) == report([:ready, :ready, :ready])
+    expect run_with_figures(text, ["1", "3"])
+      == report([:ready, :ready], ["line 1: figure 2 isn't in any drawing"])
     expect run_with_figures("Figure 2A through Figure 2C show it.", ["2A", "2C"])
-      == lacking(both_ready, ["figure 2B"])
+      == report([:ready, :ready], ["line 1: figure 2B isn't in any drawing"])
   })
 }
 
 test "a repeated lead asks for no more in a list, in a falling range, or of parts" with scenarios {
   with_tool(() => {
-    expect run_with_figures("FIG. 1 and FIG. 3 show it.", ["1", "3"]) == passed([both_ready])
-    expect run_with_figures("FIG. 3 to FIG. 1 show it.", ["1", "3"]) == passed([both_ready])
-    expect run_with_labels("It joins pin 12a to pin 12c.", ["12a", "12c"]) == ready
+    expect run_with_figures("FIG. 1 and FIG. 3 show it.", ["1", "3"]) == report([:ready, :ready])
+    expect run_with_figures("FIG. 3 to FIG. 1 show it.", ["1", "3"]) == report([:ready, :ready])
+    expect run_with_labels("It joins pin 12a to pin 12c.", ["12a", "12c"]) == report([:ready])
   })
 }
 
@@ -633,7 +600,7 @@ test "a second text is refused, however it's given" with scenarios {
     write_file("set", json.encode(DrawingSet { parts: [], sheets: [sheet_of("1", ["10"])] }))
     write_file("a.txt", "FIG. 2 shows a washer 22.")
     write_file("b.txt", "FIG. 1 shows a housing 10.")
-    expect run_command("office set --description b.txt") == ready
+    expect run_command("office set --description b.txt") == report([:ready])
     run = run_command("office set {options}")
     expect run.exit_code == 2 and run.stdout == ""
     expect run.stderr.contains("--description was given twice")
