@@ -20,7 +20,7 @@ test "rescaling isn't offered beside a fault that it wouldn't fix" {
   match each(Fault.all) {
     :paper => spoiled.paper.width = 30
     :blank => spoiled.figures = []
-    :crossing => only.labels[0].pointers = [line([(48, 62), (70, 100)])]
+    :crossing => only.labels[0].pointers = [line([(37, 62), (70, 100)])]
     :overlap => only.labels[0].box = only.labels[1].box
     :undescribed => only.labels[0].number = "99"
     :two_parts => only.labels[0].part = "lever"
@@ -74,7 +74,7 @@ fn rescaled(take changed: Sheet, by: Rescale) -> Sheet {
 test "following a suggestion makes the sheet ready, and no scale outside its range does" {
   var drawn = copy sample_set().sheets[0]
   drawn.figures[0].box =
-    area(Mm(each(-7, 25, 60)), Mm(each(3, 50)), Mm(each(140, 196, 250)), Mm(each(140, 301)))
+    area(Mm(each(-7, 25, 60)), Mm(each(3, 50)), Mm(each(130, 196, 240)), Mm(each(140, 301)))
   drawn.figures[0].labels[0].letter_height = Mm.units(each(1500, 2900, 3200, 4000))
   drawn.texts = [
     Lettering { text: "1/1", box: area(100, 20, 110, 25), letter_height: Mm(each(3, 5)) },
@@ -90,7 +90,7 @@ test "following a suggestion makes the sheet ready, and no scale outside its ran
 
   // If a scale fits anywhere, it fits in the top left corner.
   box = drawn.figures[0].box
-  from = Point { x: min(box.left, 40), y: min(box.top, 20) }
+  from = Point { x: min(box.left, 30), y: min(box.top, 20) }
   for scale in [range.smallest - 0.01, range.smallest, 100, range.largest, range.largest + 0.02] {
     tried = rescaled(drawn, Rescale { scale, from, to: Point { x: 25, y: 25 } })
     expect (verdict_on(tried) == :ready) == (range.smallest <= scale <= range.largest)
@@ -148,7 +148,7 @@ test "a line that's just near enough, or just too far, stays so at any scale" (
   shift: (i16, i16),
 ) {
   // These gaps are 20 or 30 mm, where 20 is allowed.
-  (start, end) = (Mm(each(0, 10)), Mm(each(160, 170)))
+  (start, end) = (Mm(each(0, 10)), Mm(each(180, 190)))
   var drawn = samples.sheet([samples.figure("1")])
   drawn.figures[0].caption = Lettering { text: "FIG. 1", box: box_at(15), letter_height: 10 }
   drawn.figures[0].labels.push(Label {
@@ -160,7 +160,7 @@ test "a line that's just near enough, or just too far, stays so at any scale" (
 
   expected: List<Finding> = if start == 10 {
     [:pointer_off_label(:pointer("1", "10"))]
-  } else if end == 170 {
+  } else if end == 190 {
     [:pointer_off_figure(:pointer("1", "10"))]
   } else {
     []
@@ -177,10 +177,10 @@ test "a fork survives a rounded rescale, if both lines list the point where they
 ) {
   var drawn = copy sample_set().sheets[0]
   drawn.figures[0].labels[0].pointers = [
-    line([(48, 62), (57, 63), (66, 64)]),
-    line([(48, 62), (57, 63), (70, 75)]),
+    line([(37, 62), (46, 63), (55, 64)]),
+    line([(37, 62), (46, 63), (59, 70)]),
   ]
-  corner = Point { x: 40, y: 50 }
+  corner = Point { x: 30, y: 50 }
   by = Rescale { scale: 10 + Percent.units(steps), from: corner, to: corner }
   expect other_faults(rescaled(drawn, by)) == []
 }
@@ -196,22 +196,22 @@ test "each kind of thing on a sheet can set the largest scale, and moves with th
   drawn.figures[0].section_lines = [SectionLine { name: "A-A", points: line([(70, 90), (99, 90)]) }]
 
   // This makes the drawing 200 mm wide, where there's room for 170.
-  far = Lettering { text: "FIG. 1", box: area(220, 100, 240, 105), letter_height: 5 }
+  far = Lettering { text: "FIG. 1", box: area(210, 100, 230, 105), letter_height: 5 }
   match each(Ink.all) {
     :caption => drawn.figures[0].caption = far
     :label => {
       drawn.figures[0].labels[0].box = far.box
-      drawn.figures[0].labels[0].pointers = [line([(220, 102), (130, 102)])]
+      drawn.figures[0].labels[0].pointers = [line([(210, 102), (130, 102)])]
     }
-    :pointer => drawn.figures[0].labels[0].pointers = [line([(48, 62), (240, 62), (80, 70)])]
-    :section_line => drawn.figures[0].section_lines[0].points = line([(70, 90), (240, 90)])
+    :pointer => drawn.figures[0].labels[0].pointers = [line([(37, 62), (230, 62), (80, 70)])]
+    :section_line => drawn.figures[0].section_lines[0].points = line([(70, 90), (230, 90)])
     :text => drawn.texts = [far]
   }
 
   :rescale(rescale, range) =
     check(sample_office(), set).sheets[0].verdict else panic("only its width is at fault")
   expect (range.smallest, range.largest) == (80, 85)
-  expect rescale == Rescale { scale: 85, from: Point { x: 40, y: 50 }, to: Point { x: 25, y: 50 } }
+  expect rescale == Rescale { scale: 85, from: Point { x: 30, y: 50 }, to: Point { x: 25, y: 50 } }
   set.sheets[0] = rescaled(set.sheets[0], rescale)
   expect check(sample_office(), set).is_ready()
 }

@@ -14,18 +14,18 @@ expect refusal(`"housing"`, `" "`) == "can't be blank"
 expect refusal(`"12"`, `"12 "`) == "can't begin or end with a space"
 expect refusal(`"12"`, `12`) == "must be a string"
 expect refusal(`"labels"`, `"lables"`) == "line 1: lables isn't allowed here. Did you mean labels?"
-expect refusal(`"right":140.000`, `"right":60`) == "needs a width and a height"
-expect refusal(`"right":140.000`, `"right":59`) == "needs left <= right and top <= bottom"
-expect refusal(`"right":140.000`, `"right":1000001`) == "must be -1000000 to 1000000"
+expect refusal(`"right":160.000`, `"right":60`) == "needs a width and a height"
+expect refusal(`"right":160.000`, `"right":59`) == "needs left <= right and top <= bottom"
+expect refusal(`"right":160.000`, `"right":1000001`) == "must be -1000000 to 1000000"
 
-expect refusal(`"right":140.000`, `"right":140.0001`)
+expect refusal(`"right":160.000`, `"right":160.0001`)
   == "must have at most 3 digits after the point"
 
-expect refusal(`"bottom":140.000`, `"bottom":50`) == "needs a width and a height"
-expect refusal(`{"x":48.000,"y":62.000},`, "") == "needs at least two points"
+expect refusal(`"bottom":150.000`, `"bottom":50`) == "needs a width and a height"
+expect refusal(`{"x":37.000,"y":62.000},`, "") == "needs at least two points"
 
 test "a dot isn't a pointer line" {
-  expect refusal(`{"x":80.000,"y":62.000}`, `{"x":48,"y":62}`) == "has no length"
+  expect refusal(`{"x":70.000,"y":62.000}`, `{"x":37,"y":62}`) == "has no length"
 }
 
 test "a zero-width space can't make 10 into a second number" {
@@ -55,7 +55,7 @@ test "a number may have letters and signs of any script" {
 }
 
 test "letters may be as high as a wide box is wide, but only if they're sideways" {
-  (height, width) = each((4, 8), (5, 20))
+  (height, width) = each((4, 7), (5, 20))
   given = ":{height}.000,\"is_sideways\":false"
   expect refusal(given, ":{width},\"is_sideways\":true") == "accepted"
   expect refusal(given, ":{width + 1},\"is_sideways\":true") == "has letters larger than its box"
@@ -64,8 +64,8 @@ test "letters may be as high as a wide box is wide, but only if they're sideways
 }
 
 test "upright lettering may have a tall, narrow box" {
-  expect refusal(`"right":48.000`, `"right":41`) == "accepted"
-  expect refusal(`"right":110.000`, `"right":91`) == "accepted"
+  expect refusal(`"right":37.000`, `"right":31`) == "accepted"
+  expect refusal(`"right":120.000`, `"right":101`) == "accepted"
 }
 
 data Letters is Json { box: Rect, letter_height: Mm, is_sideways: Bool = false }
@@ -81,8 +81,8 @@ fn letter_refusal(from: Mm, to: Mm, letter_height: Mm) -> Text {
   var set = sample_set()
   set.sheets[0].texts = [Lettering { text: "A", box: area(170, 60, 174, 64), letter_height: 4 }]
   sample = each(
-    Letters { box: area(40, 60, 48, 64), letter_height: 4 },
-    Letters { box: area(90, 145, 110, 150), letter_height: 5 },
+    Letters { box: area(30, 60, 37, 64), letter_height: 4 },
+    Letters { box: area(100, 170, 120, 175), letter_height: 5 },
     Letters { box: area(170, 60, 174, 64), letter_height: 4 },
   )
 

@@ -17,7 +17,7 @@ test "artwork may touch each margin, but not enter it" {
 
 test "a pointer line may not bend through a margin" {
   var bent = label("10", 60)
-  bent.pointers = [line([(40, 62), (20, 70), (80, 90)])]
+  bent.pointers = [line([(30, 62), (20, 70), (80, 90)])]
   expect messages(sheet([figure("1", [bent])]))
     == ["the pointer line of 10 in figure 1 reaches 5 mm into the left margin"]
 }

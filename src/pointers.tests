@@ -9,8 +9,8 @@ fn messages(take labels: List<Label>, office: Office = sample_office()) -> List<
 fn upper(take pointers: List<Line>) -> Label { Label { ..label("10", 60), pointers } }
 fn lower(take pointers: List<Line>) -> Label { Label { ..label("12", 80), pointers } }
 
-const falling = line([(48, 62), (88, 82)])
-const rising = line([(48, 82), (88, 62)])
+const falling = line([(37, 62), (77, 82)])
+const rising = line([(37, 82), (77, 62)])
 
 fn crossing(first: Number, second: Number) -> Text {
   "the pointer line of {first} in figure 1 crosses the pointer line of {second} in figure 1"
@@ -31,21 +31,21 @@ test "pointer lines may only cross if the office allows it" {
 }
 
 test "a touch is a crossing, and a near miss isn't" {
-  expect messages([upper([falling]), lower([line([(48, 82), (68, 72)])])]) == [crossing("10", "12")]
-  expect messages([upper([falling]), lower([line([(48, 82), (68, 72.001)])])]) == []
+  expect messages([upper([falling]), lower([line([(37, 82), (57, 72)])])]) == [crossing("10", "12")]
+  expect messages([upper([falling]), lower([line([(37, 82), (57, 72.001)])])]) == []
 }
 
 test "a bent line is followed, and a pair that crosses twice is reported once" {
-  expect messages([upper([falling]), lower([line([(48, 82), (100, 90), (100, 60)])])]) == []
-  expect messages([upper([falling]), lower([line([(48, 82), (60, 82), (65, 60), (70, 90)])])])
+  expect messages([upper([falling]), lower([line([(37, 82), (100, 90), (100, 60)])])]) == []
+  expect messages([upper([falling]), lower([line([(37, 82), (49, 82), (54, 60), (59, 90)])])])
     == [crossing("10", "12")]
 }
 
 test "a label's own lines may fan out or fork, but not cross" {
-  expect messages([upper([falling, line([(48, 62), (88, 62)])])]) == []
-  trunk = line([(48, 62), (60, 62), (80, 70)])
-  expect messages([upper([trunk, line([(48, 62), (60, 62), (80, 55)])])]) == []
-  expect messages([upper([trunk, line([(48, 62), (60, 62), (70, 55), (70, 90)])])])
+  expect messages([upper([falling, line([(37, 62), (88, 62)])])]) == []
+  trunk = line([(37, 62), (60, 62), (80, 70)])
+  expect messages([upper([trunk, line([(37, 62), (60, 62), (80, 55)])])]) == []
+  expect messages([upper([trunk, line([(37, 62), (60, 62), (70, 55), (70, 90)])])])
     == [crossing("10", "10")]
 }
 
@@ -55,20 +55,20 @@ fn forked(one: Line, other: Line) -> List<Text> {
 }
 
 test "a branch may not turn back across the stretch that it shared" {
-  trunk = line([(48, 62), (70, 62), (70, 70), (80, 70)])
-  expect forked(trunk, line([(48, 62), (70, 62), (70, 70), (60, 55)])) == [crossing("10", "10")]
-  expect forked(trunk, line([(48, 62), (70, 62), (70, 70), (60, 62.001)])) == []
+  trunk = line([(37, 62), (70, 62), (70, 70), (80, 70)])
+  expect forked(trunk, line([(37, 62), (70, 62), (70, 70), (60, 55)])) == [crossing("10", "10")]
+  expect forked(trunk, line([(37, 62), (70, 62), (70, 70), (60, 62.001)])) == []
 }
 
 test "a branch may leave from the middle of a straight line, but not come back to it" {
-  straight = line([(48, 62), (88, 62)])
-  expect forked(straight, line([(48, 62), (60, 62), (70, 70)])) == []
-  expect forked(straight, line([(48, 62), (48, 62), (55, 62), (60, 62), (70, 70)])) == []
-  expect forked(straight, line([(48, 62), (60, 62), (70, 70), (80, 62)])) == [crossing("10", "10")]
+  straight = line([(37, 62), (88, 62)])
+  expect forked(straight, line([(37, 62), (60, 62), (70, 70)])) == []
+  expect forked(straight, line([(37, 62), (37, 62), (55, 62), (60, 62), (70, 70)])) == []
+  expect forked(straight, line([(37, 62), (60, 62), (70, 70), (80, 62)])) == [crossing("10", "10")]
 }
 
 test "a branch has to be listed from the same first point" {
-  expect forked(line([(48, 62), (88, 62)]), line([(60, 62), (70, 70)]))
+  expect forked(line([(37, 62), (88, 62)]), line([(60, 62), (70, 70)]))
     == [off_label("10"), crossing("10", "10")]
 }
 
@@ -116,11 +116,11 @@ test "a label's lines cross just when two pens meet, other than while they first
 }
 
 test "a branch that goes back along the other line hasn't parted from it yet" {
-  expect forked(line([(48, 62), (88, 62)]), line([(48, 62), (70, 62), (60, 62), (60, 70)])) == []
+  expect forked(line([(37, 62), (88, 62)]), line([(37, 62), (70, 62), (60, 62), (60, 70)])) == []
 }
 
 test "a line may cross itself" {
-  expect messages([upper([line([(48, 62), (70, 62), (70, 70), (60, 55)])])]) == []
+  expect messages([upper([line([(37, 62), (70, 62), (70, 70), (60, 55)])])]) == []
 }
 
 type Row = Int where 0 <= it <= 5
@@ -141,7 +141,7 @@ test "each pair that crosses is named, and no other" (rows: [(Row, Row); 5]) {
 }
 
 test "lines of two labels may not set out together, even with the same number" {
-  twin = Label { ..lower([line([(48, 62), (88, 62)])]), number: "10" }
+  twin = Label { ..lower([line([(37, 62), (88, 62)])]), number: "10" }
   expect messages([upper([falling]), twin]) == [off_label("10"), crossing("10", "10")]
 }
 
@@ -165,11 +165,12 @@ test "labels may abut, but only overlap if the office allows it" {
 }
 
 test "a pointer line may begin inside its own label, but enter no other lettering" {
-  expect messages([upper([line([(44, 62), (80, 62)])])]) == []
-  expect messages([upper([line([(44, 64), (44, 100), (100, 147)])]), label("12", 80)]) == [
-    "the pointer line of 10 in figure 1 runs through the caption of figure 1",
-    "the pointer line of 10 in figure 1 runs through label 12 in figure 1",
-  ]
+  expect messages([upper([line([(34, 62), (80, 62)])])]) == []
+  expect messages([upper([line([(34, 64), (34, 100), (110, 172), (110, 150)])]), label("12", 80)])
+    == [
+      "the pointer line of 10 in figure 1 runs through the caption of figure 1",
+      "the pointer line of 10 in figure 1 runs through label 12 in figure 1",
+    ]
 }
 
 test "every bare label and every overlap is named" {
@@ -184,13 +185,13 @@ test "every bare label and every overlap is named" {
 }
 
 test "only a line's ends have to be near its label and its figure" {
-  expect messages([upper([line([(48, 62), (30, 30), (190, 30), (140, 62)])])]) == []
-  expect messages([upper([line([(30, 30), (48, 62), (80, 62)])])]) == [off_label("10")]
-  expect messages([upper([line([(48, 62), (80, 62), (190, 62)])])]) == [off_figure("10")]
+  expect messages([upper([line([(37, 62), (30, 30), (190, 30), (160, 62)])])]) == []
+  expect messages([upper([line([(30, 30), (37, 62), (80, 62)])])]) == [off_label("10")]
+  expect messages([upper([line([(37, 62), (80, 62), (190, 62)])])]) == [off_figure("10")]
 }
 
 test "a line has to lead to its own figure, and strays follow the whole sheet's bare labels" {
-  first = figure("1", [upper([line([(48, 62), (170, 62)])])])
+  first = figure("1", [upper([line([(37, 62), (170, 62)])])])
   labels = [label("12", 80), Label { ..label("14", 100), pointers: [] }]
   second = Figure { number: "2", box: area(160, 50, 190, 140), labels }
   expect check_pointers(sample_office(), sheet([first, second])) == [
@@ -201,7 +202,7 @@ test "a line has to lead to its own figure, and strays follow the whole sheet's 
 }
 
 test "no office allows a stray line, and it still obscures lettering" {
-  labels = [upper([line([(80, 147), (120, 147)])])]
+  labels = [upper([line([(90, 172), (130, 172)])])]
   lenient = Office {
     ..sample_office(),
     allows_crossing_pointers: true,
@@ -214,8 +215,8 @@ test "no office allows a stray line, and it still obscures lettering" {
 }
 
 test "any label on the sheet can be nearer, but no other lettering" {
-  own = figure("1", [upper([line([(52, 62), (80, 62)])])])
-  box = area(50, 63, 58, 67)
+  own = figure("1", [upper([line([(41, 62), (80, 62)])])])
+  box = area(39, 63, 46, 67)
   rival = Label { number: each("10", "12"), box, letter_height: 4, is_underlined: true }
   second = Figure { ..figure("2", [rival]), caption: none }
   expect check_pointers(sample_office(), sheet([second, own]))
@@ -226,14 +227,19 @@ test "any label on the sheet can be nearer, but no other lettering" {
 }
 
 test "a start on its own label's edge ties with one that's deep in another's box" {
-  labels = [upper([line([(44, 64), (80, 64)])]), label("12", 62)]
+  labels = [upper([line([(34, 64), (80, 64)])]), label("12", 62)]
   expect stray_pointers(sheet([figure("1", labels)])) == []
 }
 
+// A box for label 10 that's so close to the figure that a point can be near both.
+const beside_figure = area(40, 60, 48, 64)
+
 test "an end that's nearer to another label can still be the one at the figure" {
   rival = Label { ..lower([]), box: area(50, 66, 58, 70), is_underlined: true }
-  expect messages([upper([line([(48, 62), (55, 65)])]), rival]) == []
-  expect messages([upper([line([(55, 57), (51, 65)])]), rival]) == [off_figure("10")]
+  var own = Label { ..upper([line([(48, 62), (55, 65)])]), box: beside_figure }
+  expect messages([own, rival]) == []
+  own.pointers = [line([(55, 57), (51, 65)])]
+  expect messages([own, rival]) == [off_figure("10")]
 }
 
 test "a box may be grown past the largest coordinate" {
@@ -259,10 +265,16 @@ fn points_around(box: Rect) -> List<Point> {
 }
 
 test "a line between any two edges gets the finding that the rule gives it" {
-  tried = Label { ..label("10", 60), letter_height: 3.5, is_sideways: each(false, true) }
+  tried = Label {
+    ..label("10", 60),
+    box: beside_figure,
+    letter_height: 3.5,
+    is_sideways: each(false, true),
+  }
+
   artwork = figure("1")
   alone = BoxIndex([tried.box])
-  (near_label, near_figure) = (area(33, 53, 55, 71), area(53, 43, 147, 147))
+  (near_label, near_figure) = (area(33, 53, 55, 71), area(53, 43, 167, 157))
   points = [tried.box, near_label, near_figure].flat_map(box => points_around(box))
   for a in points {
     for b in points {

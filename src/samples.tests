@@ -1,7 +1,7 @@
 // Small, correct drawings for tests to spoil.
 import unicode
 import ./drawings { Area, DrawingSet, Figure, Label, Lettering, Number, Paper, Part, Sheet }
-import ./geometry { Coordinate, Line, Point, Rect }
+import ./geometry { Coordinate, Line, Mm, Point, Rect }
 import ./office { Office }
 
 pub const office_json: Str = embed "../examples/office.json"
@@ -22,40 +22,30 @@ pub fn line(points: [(Coordinate, Coordinate)]) -> Line { points.map(((x, y)) =>
 pub fn label(number: Number, y: Coordinate) -> Label {
   Label {
     number,
-    box: area(40, y, 48, y + 4),
+    box: area(30, y, 37, y + 4),
     letter_height: 4,
-    pointers: [line([(48, y + 2), (80, y + 2)])],
+    pointers: [line([(37, y + 2), (70, y + 2)])],
   }
 }
 
 pub fn figure(number: Number, take labels: List<Label> = []) -> Figure {
-  caption = Lettering { text: "FIG. {number}", box: area(90, 145, 110, 150), letter_height: 5 }
-  Figure { number, box: area(60, 50, 140, 140), caption, labels }
+  caption = Lettering { text: "FIG. {number}", box: area(100, 170, 120, 175), letter_height: 5 }
+  Figure { number, box: area(60, 50, 160, 150), caption, labels }
 }
 
 pub fn sheet(take figures: List<Figure>) -> Sheet { Sheet { paper: a4, figures } }
 
-// One sheet that's ready, whose marks cover x from 40 to 140 and y from 50 to 150.
+// A sheet with one figure, whose labels are at heights 60, 70 and so on. With any label, its marks
+// cover x from 30 to 160 and y from 50 to 175.
+pub fn sheet_of(number: Number, labels: [Number] = []) -> Sheet {
+  sheet([figure(number, List.filled_by(labels.size, at => label(labels[at], Mm(60 + at * 10))))])
+}
+
 pub fn sample_set() -> DrawingSet {
   DrawingSet {
     parts: [Part { number: "10", name: "housing" }, Part { number: "12", name: "lever" }],
-    sheets: [sheet([figure("1", [label("10", 60), label("12", 80)])])],
+    sheets: [sheet_of("1", ["10", "12"])],
   }
-}
-
-// One sheet that's ready, with a single label beside the artwork.
-pub fn housing_set() -> DrawingSet {
-  pointer = line([(37, 62), (70, 70)])
-  only = Figure {
-    number: "1",
-    box: area(60, 50, 160, 150),
-    caption: Lettering { text: "FIG. 1", box: area(100, 170, 120, 175), letter_height: 5 },
-    labels: [
-      Label { number: "10", box: area(30, 60, 37, 64), letter_height: 4, pointers: [pointer] },
-    ],
-  }
-
-  DrawingSet { parts: [Part { number: "10", name: "housing" }], sheets: [sheet([only])] }
 }
 
 // Each character that has a Unicode property, such as White_Space.

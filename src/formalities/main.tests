@@ -2,7 +2,7 @@
 import formalities { Label, Lettering, Line, Mm, Number, Part, Sheet }
 import json
 import server/scenarios { CommandResult, run_command, start_command, write_file }
-import ../samples { area, housing_set, line, office_json, sample_set }
+import ../samples { area, line, office_json, sample_set, sheet_of }
 
 fn with_tool(scene: fn()) {
   set_json = json.encode(sample_set())
@@ -107,13 +107,22 @@ test "a report that can't be written exits with 3" with scenarios {
   })
 }
 
+// The file for these sheets. It has `fields` in place of `parts`, or else lists every label's
+// number.
+fn file_of(sheets: [Sheet], fields: Str? = none) -> Text {
+  labels = sheets.flat_map(sheet => sheet.figures.flat_map(figure => figure.labels))
+  parts = labels.map(label => Part { number: label.number, name: "part {label.number}" })
+  given = fields else return json.encode(DrawingSet { parts, sheets })
+  json.encode(DrawingSet { parts: [], sheets }).replace(`"parts":[],`, given)
+}
+
 fn run_on(set_json: Str) -> CommandResult {
   write_file("set", set_json)
   run_command("office set")
 }
 
 test "a height in points doesn't pass for millimeters in a wide box" with scenarios {
-  in_points = json.encode(housing_set()).replace(
+  in_points = file_of([sheet_of("1", ["10"])]).replace(
     `"right":120.000,"bottom":175.000},"letter_height":5.000`,
     `"right":112,"bottom":172.1},"letter_height":6`,
   )
@@ -122,7 +131,7 @@ test "a height in points doesn't pass for millimeters in a wide box" with scenar
 }
 
 test "letters may be a thousandth of a millimeter higher than their box" with scenarios {
-  set_json = json.encode(housing_set())
+  set_json = file_of([sheet_of("1", ["10"])])
   with_tool(() => {
     expect run_on(set_json.replace(`"letter_height":4.000`, `"letter_height":4.001`))
       == report([:ready])
@@ -132,20 +141,20 @@ test "letters may be a thousandth of a millimeter higher than their box" with sc
 }
 
 fn with_text(fields: Str) -> Text {
-  json.encode(housing_set()).replace(`"texts":[]`, `"texts":[{` + fields + "}]")
+  file_of([sheet_of("1", ["10"])]).replace(`"texts":[]`, `"texts":[{` + fields + "}]")
 }
 
 test "sideways letters have to fit their box's width, and not its height" with scenarios {
   text = `"text":"A","box":{"left":170,"top":60,"right":174,"bottom":63},"letter_height":4`
-  var turned = housing_set()
-  turned.sheets[0].figures[0].caption = Lettering {
+  var turned = sheet_of("1", ["10"])
+  turned.figures[0].caption = Lettering {
     text: "FIG. 1",
     box: area(170, 90, 172.1, 102),
     letter_height: 2,
     is_sideways: true,
   }
 
-  in_points = json.encode(turned).replace(`"letter_height":2.000`, `"letter_height":6`)
+  in_points = file_of([turned]).replace(`"letter_height":2.000`, `"letter_height":6`)
   with_tool(() => {
     expect run_on(with_text(text)) == oversized("texts[0]")
     expect run_on(with_text(text + `,"is_sideways":true`)) == report([:ready])
@@ -157,18 +166,18 @@ const off_label = "the pointer line of 10 in figure 1 doesn't start at its label
 const off_figure = "the pointer line of 10 in figure 1 doesn't lead to its figure"
 
 test "a label that's moved without its pointer line needs correction" with scenarios {
-  var set = housing_set()
-  edit moved = set.sheets[0].figures[0].labels[0]
+  var sheet = sheet_of("1", ["10"])
+  edit moved = sheet.figures[0].labels[0]
   moved.box = area(30, 200, 37, 204)
   moved.is_underlined = each(false, true)
   with_tool(() => {
-    expect run_on(json.encode(set)) == report([:needs_editing([off_label])])
+    expect run_on(file_of([sheet])) == report([:needs_editing([off_label])])
   })
 }
 
-fn run_with_line(take pointer: Line, take set: DrawingSet = housing_set()) -> CommandResult {
-  set.sheets[0].figures[0].labels[0].pointers = [pointer]
-  run_on(json.encode(set))
+fn run_with_line(take pointer: Line, take sheet: Sheet = sheet_of("1", ["10"])) -> CommandResult {
+  sheet.figures[0].labels[0].pointers = [pointer]
+  run_on(file_of([sheet]))
 }
 
 test "a line may stop two letter heights short of its label and its figure" with scenarios {
@@ -181,35 +190,35 @@ test "a line may stop two letter heights short of its label and its figure" with
 }
 
 test "a line has to leave its label's box, even over the artwork" with scenarios {
-  var set = housing_set()
-  set.sheets[0].figures[0].labels[0].box = area(100, 100, 107, 104)
+  var sheet = sheet_of("1", ["10"])
+  sheet.figures[0].labels[0].box = area(100, 100, 107, 104)
   with_tool(() => {
-    expect run_with_line(line([(101, 102), (107, 102)]), set)
+    expect run_with_line(line([(101, 102), (107, 102)]), sheet)
       == report([:needs_editing([off_figure])])
   })
 }
 
 test "rescaling fixes small letters, unless their line is stray" with scenarios {
-  var set = housing_set()
-  set.sheets[0].figures[0].labels[0].letter_height = 2.8
+  var sheet = sheet_of("1", ["10"])
+  sheet.figures[0].labels[0].letter_height = 2.8
   small = "label 10 in figure 1 has letters 2.8 mm high, and the minimum is 3.2 mm"
   advice: List<Text> = [
     "Rescaling alone fixes it, at any scale from 114.29% to 130.76%.",
     "Scale everything to 115%, and keep the top left corner at (30 mm, 50 mm).",
   ]
   with_tool(() => {
-    expect run_with_line(line([(42, 62), (70, 70)]), set) == report([:off_scale(small, advice)])
-    expect run_with_line(line([(43, 62), (70, 70)]), set)
+    expect run_with_line(line([(42, 62), (70, 70)]), sheet) == report([:off_scale(small, advice)])
+    expect run_with_line(line([(43, 62), (70, 70)]), sheet)
       == report([:needs_editing([small, off_label])])
   })
 }
 
-// The two lines of advice for the housing's sheet, with these sizes for its label and its figure.
+// The two lines of advice for a sheet, with these sizes for its label and its figure.
 fn advice_for(letter_height: Mm = 4, right: Mm = 160, bottom: Mm = 150) -> List<Text> {
-  var set = housing_set()
-  set.sheets[0].figures[0].box = area(60, 50, right, bottom)
-  set.sheets[0].figures[0].labels[0].letter_height = letter_height
-  run = run_with_line(line([(37, 62), (70, 62)]), set)
+  var sheet = sheet_of("1", ["10"])
+  sheet.figures[0].box = area(60, 50, right, bottom)
+  sheet.figures[0].labels[0].letter_height = letter_height
+  run = run_with_line(line([(37, 62), (70, 62)]), sheet)
   expect run.exit_code == 1
   run.stdout.lines().last_items(3)[..2].map(each_line => Text(each_line.trim_start()))
 }
@@ -287,16 +296,15 @@ test "a stray line still counts for the margins" with scenarios {
 }
 
 test "stray lines are listed after bare labels, and before crossings" with scenarios {
-  var set = housing_set()
-  set.parts += [Part { number: "12", name: "lever" }, Part { number: "14", name: "spring" }]
+  var sheet = sheet_of("1", ["10"])
   fork: List<Line> = [line([(37, 92), (100, 92)]), line([(37, 92), (45, 110)])]
-  set.sheets[0].figures[0].labels += [
+  sheet.figures[0].labels += [
     Label { number: "12", box: area(30, 90, 37, 94), letter_height: 4, pointers: fork },
     Label { number: "14", box: area(30, 130, 37, 134), letter_height: 4 },
   ]
 
   with_tool(() => {
-    expect run_with_line(line([(80, 60), (80, 120)]), set) == report([
+    expect run_with_line(line([(80, 60), (80, 120)]), sheet) == report([
       :needs_editing([
         "label 14 in figure 1 has no pointer line, and isn't underlined",
         off_label,
@@ -305,21 +313,6 @@ test "stray lines are listed after bare labels, and before crossings" with scena
       ]),
     ])
   })
-}
-
-// A sheet with one figure, whose labels are 10 mm apart.
-fn sheet_of(number: Number, labels: [Number] = []) -> Sheet {
-  var sheet = housing_set().sheets[0]
-  edit figure = sheet.figures[0]
-  figure.number = number
-  if edit figure.caption is some(caption) { caption.text = "FIG. {number}" }
-  figure.labels = List.filled_by(labels.size, at => {
-    y = Mm(60 + at * 10)
-    pointer = line([(37, y + 2), (70, y + 2)])
-    Label { number: labels[at], box: area(30, y, 37, y + 4), letter_height: 4, pointers: [pointer] }
-  })
-
-  sheet
 }
 
 fn latch_sheets() -> List<Sheet> { [sheet_of("1", ["10", "12"]), sheet_of("2", ["14"])] }
@@ -336,7 +329,7 @@ fn run_with_text(
   take sheets: List<Sheet> = latch_sheets(),
   fields: Str = "",
 ) -> CommandResult {
-  write_file("set", json.encode(DrawingSet { parts: [], sheets }).replace(`"parts":[],`, fields))
+  write_file("set", file_of(sheets, fields))
   write_file("text", text)
   run_command("office set --description text")
 }
@@ -547,7 +540,7 @@ fn run_with_neighbors(take of_10: Line, take of_12: Line) -> CommandResult {
   var sheet = sheet_of("1", ["10", "12"])
   sheet.figures[0].labels[0].pointers = [of_10]
   sheet.figures[0].labels[1].pointers = [of_12]
-  run_on(json.encode(DrawingSet { ..sample_set(), sheets: [sheet] }))
+  run_on(file_of([sheet]))
 }
 
 test "neither of two swapped lines starts at its label" with scenarios {
