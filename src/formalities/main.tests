@@ -1,5 +1,5 @@
 // These tests run the real main on a simulated machine.
-import formalities { Label, Lettering, Line, Mm, Number, Part, Sheet }
+import formalities { Coordinate, Label, Lettering, Line, Mm, Number, Part, Sheet }
 import json
 import server/scenarios { CommandResult, run_command, start_command, write_file }
 import ../samples { area, line, office_json, sample_set, sheet_of }
@@ -8,6 +8,40 @@ fn with_tool(scene: fn()) {
   set_json = json.encode(sample_set())
   scenarios.run(main, autostart: false, files: [("office", office_json), ("set", set_json)], scene)
 }
+
+// The drawings' file for these sheets. It has `fields` in place of `parts`, or else it lists the
+// number of every label.
+fn file_of(sheets: [Sheet], fields: Str? = none) -> Text {
+  if fields is some(given) {
+    return json.encode(DrawingSet { parts: [], sheets }).replace(`"parts":[],`, given)
+  }
+
+  labels = sheets.flat_map(sheet => sheet.figures.flat_map(figure => figure.labels))
+  parts = labels.map(label => Part { number: label.number, name: "part {label.number}" })
+  json.encode(DrawingSet { parts, sheets })
+}
+
+fn run_on_json(drawings: Str, text: Str? = none) -> CommandResult {
+  write_file("set", drawings)
+  description = text else return run_command("office set")
+  write_file("text", description)
+  run_command("office set --description text")
+}
+
+// With a text, the file has no `parts`, unless `fields` gives them.
+fn run_on(sheets: [Sheet], text: Str? = none, fields: Str? = none) -> CommandResult {
+  run_on_json(file_of(sheets, if text is none { fields } else { fields else "" }), text)
+}
+
+// The sheet of figure 1, with this line for its first label.
+fn pointing(points: [(Coordinate, Coordinate)], labels: [Number] = ["10"]) -> Sheet {
+  var sheet = sheet_of("1", labels)
+  sheet.figures[0].labels[0].pointers = [line(points)]
+  sheet
+}
+
+// A sheet for each figure.
+fn unlabeled(figures: [Number]) -> List<Sheet> { figures.map(number => sheet_of(number)) }
 
 // What a report says of one sheet. `advice` is its lines about rescaling.
 type Outcome = ready | needs_editing(List<Text>) | off_scale(fault: Text, advice: List<Text>)
@@ -54,8 +88,7 @@ test "a set that needs correction exits with 1" with scenarios {
   set.sheets[0].paper.width = 200
   set.sheets[0].figures[0].box = area(60, 50, 190, 140)
   with_tool(() => {
-    write_file("set", json.encode(set))
-    expect run_command("office set") == report([
+    expect run_on_json(json.encode(set)) == report([
       :needs_editing([
         "the office doesn't accept paper of 200 mm by 297 mm",
         "figure 1 reaches 5 mm into the right margin",
@@ -68,8 +101,7 @@ test "a number that's drawn nowhere holds up the set, but no sheet" with scenari
   var set = sample_set()
   set.parts.push(formalities.Part { number: "14", name: "spring" })
   with_tool(() => {
-    write_file("set", json.encode(set))
-    expect run_command("office set")
+    expect run_on_json(json.encode(set))
       == report([:ready], ["number 14 (spring) isn't in any drawing"])
   })
 }
@@ -107,45 +139,30 @@ test "a report that can't be written exits with 3" with scenarios {
   })
 }
 
-// The file for these sheets. It has `fields` in place of `parts`, or else lists every label's
-// number.
-fn file_of(sheets: [Sheet], fields: Str? = none) -> Text {
-  labels = sheets.flat_map(sheet => sheet.figures.flat_map(figure => figure.labels))
-  parts = labels.map(label => Part { number: label.number, name: "part {label.number}" })
-  given = fields else return json.encode(DrawingSet { parts, sheets })
-  json.encode(DrawingSet { parts: [], sheets }).replace(`"parts":[],`, given)
-}
-
-fn run_on(set_json: Str) -> CommandResult {
-  write_file("set", set_json)
-  run_command("office set")
-}
-
 test "a height in points doesn't pass for millimeters in a wide box" with scenarios {
   in_points = file_of([sheet_of("1", ["10"])]).replace(
     `"right":120.000,"bottom":175.000},"letter_height":5.000`,
     `"right":112,"bottom":172.1},"letter_height":6`,
   )
 
-  with_tool(() => { expect run_on(in_points) == oversized("figures[0].caption") })
+  with_tool(() => {
+    expect run_on_json(in_points) == oversized("figures[0].caption")
+  })
 }
 
 test "letters may be a thousandth of a millimeter higher than their box" with scenarios {
   set_json = file_of([sheet_of("1", ["10"])])
   with_tool(() => {
-    expect run_on(set_json.replace(`"letter_height":4.000`, `"letter_height":4.001`))
+    expect run_on_json(set_json.replace(`"letter_height":4.000`, `"letter_height":4.001`))
       == report([:ready])
-    expect run_on(set_json.replace(`"letter_height":4.000`, `"letter_height":4.002`))
+    expect run_on_json(set_json.replace(`"letter_height":4.000`, `"letter_height":4.002`))
       == oversized("figures[0].labels[0]")
   })
 }
 
-fn with_text(fields: Str) -> Text {
-  file_of([sheet_of("1", ["10"])]).replace(`"texts":[]`, `"texts":[{` + fields + "}]")
-}
-
 test "sideways letters have to fit their box's width, and not its height" with scenarios {
-  text = `"text":"A","box":{"left":170,"top":60,"right":174,"bottom":63},"letter_height":4`
+  texts =
+    `"texts":[{"text":"A","box":{"left":170,"top":60,"right":174,"bottom":63},"letter_height":4`
   var turned = sheet_of("1", ["10"])
   turned.figures[0].caption = Lettering {
     text: "FIG. 1",
@@ -154,11 +171,13 @@ test "sideways letters have to fit their box's width, and not its height" with s
     is_sideways: true,
   }
 
+  plain = file_of([sheet_of("1", ["10"])])
   in_points = file_of([turned]).replace(`"letter_height":2.000`, `"letter_height":6`)
   with_tool(() => {
-    expect run_on(with_text(text)) == oversized("texts[0]")
-    expect run_on(with_text(text + `,"is_sideways":true`)) == report([:ready])
-    expect run_on(in_points) == oversized("figures[0].caption")
+    expect run_on_json(plain.replace(`"texts":[]`, texts + "}]")) == oversized("texts[0]")
+    expect run_on_json(plain.replace(`"texts":[]`, texts + `,"is_sideways":true}]`))
+      == report([:ready])
+    expect run_on_json(in_points) == oversized("figures[0].caption")
   })
 }
 
@@ -171,45 +190,39 @@ test "a label that's moved without its pointer line needs correction" with scena
   moved.box = area(30, 200, 37, 204)
   moved.is_underlined = each(false, true)
   with_tool(() => {
-    expect run_on(file_of([sheet])) == report([:needs_editing([off_label])])
+    expect run_on([sheet]) == report([:needs_editing([off_label])])
   })
-}
-
-fn run_with_line(take pointer: Line, take sheet: Sheet = sheet_of("1", ["10"])) -> CommandResult {
-  sheet.figures[0].labels[0].pointers = [pointer]
-  run_on(file_of([sheet]))
 }
 
 test "a line may stop two letter heights short of its label and its figure" with scenarios {
   with_tool(() => {
-    expect run_with_line(line([(45, 72), (52, 158)])) == report([:ready])
-    expect run_with_line(line([(52, 158), (45, 72)])) == report([:ready])
-    expect run_with_line(line([(45.001, 72), (52, 158)])) == report([:needs_editing([off_label])])
-    expect run_with_line(line([(45, 72), (52, 158.001)])) == report([:needs_editing([off_figure])])
+    expect run_on([pointing([(45, 72), (52, 158)])]) == report([:ready])
+    expect run_on([pointing([(52, 158), (45, 72)])]) == report([:ready])
+    expect run_on([pointing([(45.001, 72), (52, 158)])]) == report([:needs_editing([off_label])])
+    expect run_on([pointing([(45, 72), (52, 158.001)])]) == report([:needs_editing([off_figure])])
   })
 }
 
 test "a line has to leave its label's box, even over the artwork" with scenarios {
-  var sheet = sheet_of("1", ["10"])
+  var sheet = pointing([(101, 102), (107, 102)])
   sheet.figures[0].labels[0].box = area(100, 100, 107, 104)
   with_tool(() => {
-    expect run_with_line(line([(101, 102), (107, 102)]), sheet)
-      == report([:needs_editing([off_figure])])
+    expect run_on([sheet]) == report([:needs_editing([off_figure])])
   })
 }
 
 test "rescaling fixes small letters, unless their line is stray" with scenarios {
-  var sheet = sheet_of("1", ["10"])
-  sheet.figures[0].labels[0].letter_height = 2.8
+  var near = pointing([(42, 62), (70, 70)]), stray = pointing([(43, 62), (70, 70)])
+  near.figures[0].labels[0].letter_height = 2.8
+  stray.figures[0].labels[0].letter_height = 2.8
   small = "label 10 in figure 1 has letters 2.8 mm high, and the minimum is 3.2 mm"
   advice: List<Text> = [
     "Rescaling alone fixes it, at any scale from 114.29% to 130.76%.",
     "Scale everything to 115%, and keep the top left corner at (30 mm, 50 mm).",
   ]
   with_tool(() => {
-    expect run_with_line(line([(42, 62), (70, 70)]), sheet) == report([:off_scale(small, advice)])
-    expect run_with_line(line([(43, 62), (70, 70)]), sheet)
-      == report([:needs_editing([small, off_label])])
+    expect run_on([near]) == report([:off_scale(small, advice)])
+    expect run_on([stray]) == report([:needs_editing([small, off_label])])
   })
 }
 
@@ -218,7 +231,7 @@ fn advice_for(letter_height: Mm = 4, right: Mm = 160, bottom: Mm = 150) -> List<
   var sheet = sheet_of("1", ["10"])
   sheet.figures[0].box = area(60, 50, right, bottom)
   sheet.figures[0].labels[0].letter_height = letter_height
-  run = run_with_line(line([(37, 62), (70, 62)]), sheet)
+  run = run_on([sheet])
   expect run.exit_code == 1
   run.stdout.lines().last_items(3)[..2].map(each_line => Text(each_line.trim_start()))
 }
@@ -290,13 +303,13 @@ test "a range with no whole percent gets an exact scale, and an empty one none" 
 test "a stray line still counts for the margins" with scenarios {
   in_margin = "the pointer line of 10 in figure 1 reaches 5 mm into the left margin"
   with_tool(() => {
-    expect run_with_line(line([(30, 62), (20, 62)]))
+    expect run_on([pointing([(30, 62), (20, 62)])])
       == report([:needs_editing([in_margin, off_figure])])
   })
 }
 
 test "stray lines are listed after bare labels, and before crossings" with scenarios {
-  var sheet = sheet_of("1", ["10"])
+  var sheet = pointing([(80, 60), (80, 120)])
   fork: List<Line> = [line([(37, 92), (100, 92)]), line([(37, 92), (45, 110)])]
   sheet.figures[0].labels += [
     Label { number: "12", box: area(30, 90, 37, 94), letter_height: 4, pointers: fork },
@@ -304,7 +317,7 @@ test "stray lines are listed after bare labels, and before crossings" with scena
   ]
 
   with_tool(() => {
-    expect run_with_line(line([(80, 60), (80, 120)]), sheet) == report([
+    expect run_on([sheet]) == report([
       :needs_editing([
         "label 14 in figure 1 has no pointer line, and isn't underlined",
         off_label,
@@ -323,21 +336,10 @@ const latch_text = """
 
   """
 
-// The file has `fields` in place of its parts.
-fn run_with_text(
-  text: Str,
-  take sheets: List<Sheet> = latch_sheets(),
-  fields: Str = "",
-) -> CommandResult {
-  write_file("set", file_of(sheets, fields))
-  write_file("text", text)
-  run_command("office set --description text")
-}
-
 test "the description's text takes the place of its parts" with scenarios {
   with_tool(() => {
-    expect run_with_text(latch_text) == report([:ready, :ready])
-    expect run_with_text(latch_text.replace("housing 10", "housing\n1\u{ad}0"))
+    expect run_on(latch_sheets(), latch_text) == report([:ready, :ready])
+    expect run_on(latch_sheets(), latch_text.replace("housing 10", "housing\n1\u{ad}0"))
       == report([:ready, :ready])
     expect run_command("office set") == refused(`set: "parts": is needed`)
   })
@@ -349,7 +351,7 @@ test "what a text gains is found, at the first line that shows it" with scenario
     Each washer 22 touches the arm 12 and the cam 12.
     """
   with_tool(() => {
-    expect run_with_text(latch_text + more) == report(
+    expect run_on(latch_sheets(), latch_text + more) == report(
       [:needs_editing([`number 12 in figure 1 names both "lever" and "arm"`]), :ready],
       [
         "line 3: figure 3 isn't in any drawing",
@@ -368,9 +370,9 @@ test "words that mention nothing are shown, and not_references adds to them" wit
     """
   skipped = "2.5 (line 3), 20 (line 3), 30 (line 3), 3 (line 3), 3 (line 3), 1 (line 4), 2 (line 4)"
   with_tool(() => {
-    expect run_with_text(latch_text + more)
+    expect run_on(latch_sheets(), latch_text + more)
       == report([:ready, :ready], ["line 4: number 316 (type) isn't in any drawing"], skipped)
-    expect run_with_text(latch_text + more, fields: `"not_references": ["Type 316"],`)
+    expect run_on(latch_sheets(), latch_text + more, `"not_references": ["Type 316"],`)
       == report([:ready, :ready], skipped: "{skipped}, 316 (line 4)")
 
     as_json = json.parse(run_command("office set --description text --json").stdout)
@@ -388,7 +390,7 @@ test "ranges mention what's between their ends, and figure 2 isn't 2B" with scen
   ]
   text = "Figures 1-4 and 2A show screws 10a-10c and pins 12 to 16."
   with_tool(() => {
-    expect run_with_text(text, sheets) == report(
+    expect run_on(sheets, text) == report(
       [:ready, :ready, :needs_editing(["figure 2B isn't in the description"]), :ready],
       ["line 1: figure 3 isn't in any drawing", "line 1: number 10b (screws) isn't in any drawing"],
     )
@@ -399,7 +401,7 @@ fn beside_hand_lever(part: formalities.Name) -> CommandResult {
   var sheets: List<Sheet> = [sheet_of("1", ["10", "12"]), sheet_of("2", ["14", "12"])]
   sheets[0].figures[0].labels[1].part = "hand lever"
   sheets[1].figures[0].labels[1].part = part
-  run_with_text(latch_text, sheets)
+  run_on(sheets, latch_text)
 }
 
 test "labels have to agree with the text, and then with each other" with scenarios {
@@ -423,8 +425,8 @@ test "rescaling fixes small letters, unless their figure isn't mentioned" with s
     "Scale everything to 115%, and keep the top left corner at (30 mm, 50 mm).",
   ]
   with_tool(() => {
-    expect run_with_text(latch_text, sheets) == report([:ready, :off_scale(small, advice)])
-    expect run_with_text(latch_text.replace("FIGS. 1 and 2 show", "FIG. 1 shows"), sheets)
+    expect run_on(sheets, latch_text) == report([:ready, :off_scale(small, advice)])
+    expect run_on(sheets, latch_text.replace("FIGS. 1 and 2 show", "FIG. 1 shows"))
       == report([:ready, :needs_editing([small, "figure 2 isn't in the description"])])
   })
 }
@@ -433,8 +435,8 @@ test "a set's only figure needs no mention, but its numbers do" with scenarios {
   sheets: List<Sheet> = [sheet_of("1", ["10"])]
   text = "The figure shows an assembly 10. Two Assemblies 10 may be joined."
   with_tool(() => {
-    expect run_with_text(text, sheets) == report([:ready])
-    expect run_with_text("", sheets)
+    expect run_on(sheets, text) == report([:ready])
+    expect run_on(sheets, "")
       == report([:needs_editing(["number 10 in figure 1 isn't in the description"])])
   })
 }
@@ -443,12 +445,12 @@ test "beside a text, parts is only for what the text can't mention" with scenari
   sheets: List<Sheet> = [sheet_of("1", ["10", "12"]), sheet_of("2", ["14", "A"])]
   axis = `"parts": [{"number": "A", "name": "axis"}],`
   with_tool(() => {
-    expect run_with_text(latch_text, sheets)
+    expect run_on(sheets, latch_text)
       == report([:ready, :needs_editing(["number A in figure 2 isn't in the description"])])
-    expect run_with_text(latch_text, sheets, axis) == report([:ready, :ready])
-    expect run_with_text(latch_text, sheets, `"parts": [{"number": "10", "name": "housing"}],`)
+    expect run_on(sheets, latch_text, axis) == report([:ready, :ready])
+    expect run_on(sheets, latch_text, `"parts": [{"number": "10", "name": "housing"}],`)
       == refused(`set: "parts[0]": number 10 is read from the text, so it can't be listed`)
-    expect run_with_text("pin 16 {latch_text}", fields: axis) == report(
+    expect run_on(latch_sheets(), "pin 16 {latch_text}", axis) == report(
       [:ready, :ready],
       ["number A (axis) isn't in any drawing", "line 1: number 16 (pin) isn't in any drawing"],
     )
@@ -463,18 +465,10 @@ test "a text that's missing or isn't UTF-8 is refused" with scenarios {
   })
 }
 
-fn run_with_labels(text: Str, labels: [Number]) -> CommandResult {
-  run_with_text(text, [sheet_of("1", labels)])
-}
-
-fn run_with_figures(text: Str, figures: [Number]) -> CommandResult {
-  run_with_text(text, figures.map(number => sheet_of(number)))
-}
-
 test "a short range of parts needs them all, and its run goes on" with scenarios {
   text = "FIG. 1 shows screws 10a-c and 12."
   with_tool(() => {
-    expect run_with_labels(text, ["10a"]) == report(
+    expect run_on([sheet_of("1", ["10a"])], text) == report(
       [:ready],
       [
         "line 1: number 10b (screws) isn't in any drawing",
@@ -482,15 +476,15 @@ test "a short range of parts needs them all, and its run goes on" with scenarios
         "line 1: number 12 (screws) isn't in any drawing",
       ],
     )
-    expect run_with_labels(text, ["10a", "10b", "10c", "12"]) == report([:ready])
+    expect run_on([sheet_of("1", ["10a", "10b", "10c", "12"])], text) == report([:ready])
   })
 }
 
 test "a short range of figures needs them all" with scenarios {
   text = "FIGS. 1A–C show it."
   with_tool(() => {
-    expect run_with_figures(text, ["1A", "1B", "1C"]) == report([:ready, :ready, :ready])
-    expect run_with_figures(text, ["1A", "1C"])
+    expect run_on(unlabeled(["1A", "1B", "1C"]), text) == report([:ready, :ready, :ready])
+    expect run_on(unlabeled(["1A", "1C"]), text)
       == report([:ready, :ready], ["line 1: figure 1B isn't in any drawing"])
   })
 }
@@ -498,10 +492,11 @@ test "a short range of figures needs them all" with scenarios {
 test "a letter asks for nothing if it ends no range, or one that's skipped" with scenarios {
   with_tool(() => {
     for written in ["10b-a", "10b-D", "10b - d"] {
-      expect run_with_labels("A screw {written} turns.", ["10b"]) == report([:ready])
+      expect run_on([sheet_of("1", ["10b"])], "A screw {written} turns.") == report([:ready])
     }
 
-    expect run_with_labels("It bends at 10a-c.", []) == report([:ready], skipped: "10a (line 1)")
+    expect run_on([sheet_of("1")], "It bends at 10a-c.")
+      == report([:ready], skipped: "10a (line 1)")
   })
 }
 
@@ -509,9 +504,9 @@ test "a number with a double or triple prime is a part of its own" with scenario
   primed = "12" + each("\u{2033}", "‴", "\"", "”")
   text = "FIG. 1 shows levers 12, 12′ and {primed}."
   with_tool(() => {
-    expect run_with_labels(text, ["12", "12′"])
+    expect run_on([sheet_of("1", ["12", "12′"])], text)
       == report([:ready], ["line 1: number {primed} (levers) isn't in any drawing"])
-    expect run_with_labels(text, ["12", "12′", primed]) == report([:ready])
+    expect run_on([sheet_of("1", ["12", "12′", primed])], text) == report([:ready])
   })
 }
 
@@ -520,45 +515,36 @@ test "a number with a double prime has its own name, and can't be in parts" with
   text = "FIG. 1 shows a lever 12, an arm 12′ and a cam {cam}."
   sheets: List<Sheet> = [sheet_of("1", ["12", "12′", cam])]
   with_tool(() => {
-    expect run_with_text(text, sheets) == report([:ready])
-    expect run_with_text(text, sheets, `"parts": [{"number": "` + cam + `", "name": "cam"}],`)
+    expect run_on(sheets, text) == report([:ready])
+    expect run_on(sheets, text, `"parts": [{"number": "` + cam + `", "name": "cam"}],`)
       == refused("set: \"parts[0]\": number \"{cam}\" is read from the text, so it can't be listed")
   })
 }
 
 test "a double quote is a prime unless it closes a quotation" with scenarios {
   with_tool(() => {
-    expect run_with_labels("The “lever 12” turns.", ["12"]) == report([:ready])
-    expect run_with_labels(`The "lever 12" turns.`, ["12"]) == report([:ready])
-    expect run_with_labels("The “lever 12” turns a cam 12”.", ["12"])
+    expect run_on([sheet_of("1", ["12"])], "The “lever 12” turns.") == report([:ready])
+    expect run_on([sheet_of("1", ["12"])], `The "lever 12" turns.`) == report([:ready])
+    expect run_on([sheet_of("1", ["12"])], "The “lever 12” turns a cam 12”.")
       == report([:ready], ["line 1: number 12” (cam) isn't in any drawing"])
   })
 }
 
-// Labels 10 and 12 are 6 mm apart, at heights 60 to 64 and 70 to 74.
-fn run_with_neighbors(take of_10: Line, take of_12: Line) -> CommandResult {
-  var sheet = sheet_of("1", ["10", "12"])
-  sheet.figures[0].labels[0].pointers = [of_10]
-  sheet.figures[0].labels[1].pointers = [of_12]
-  run_on(file_of([sheet]))
-}
-
 test "neither of two swapped lines starts at its label" with scenarios {
   (first, last) = each((37, 70), (38, 70), (70, 37), (70, 38))
-  (upper, lower) =
-    (line([(Mm(first), 62), (Mm(last), 62)]), line([(Mm(first), 72), (Mm(last), 72)]))
+  var sheet = pointing([(Mm(first), 72), (Mm(last), 72)], ["10", "12"])
+  sheet.figures[0].labels[1].pointers = [line([(Mm(first), 62), (Mm(last), 62)])]
   with_tool(() => {
-    expect run_with_neighbors(lower, upper)
-      == report([:needs_editing([off_label, off_label.replace("10", "12")])])
+    expect run_on([sheet]) == report([:needs_editing([off_label, off_label.replace("10", "12")])])
   })
 }
 
 test "a line may start as near to another label as to its own, but no nearer" with scenarios {
-  own = line([(37, 72), (70, 72)])
+  both: List<Number> = ["10", "12"]  // They're at heights 60 to 64 and 70 to 74.
   with_tool(() => {
-    expect run_with_neighbors(line([(37, 67), (70, 67)]), own) == report([:ready])
-    expect run_with_neighbors(line([(42, 69), (70, 69)]), own) == report([:ready])
-    expect run_with_neighbors(line([(37, 67.001), (70, 67.001)]), own)
+    expect run_on([pointing([(37, 67), (70, 67)], both)]) == report([:ready])
+    expect run_on([pointing([(42, 69), (70, 69)], both)]) == report([:ready])
+    expect run_on([pointing([(37, 67.001), (70, 67.001)], both)])
       == report([:needs_editing([off_label])])
   })
 }
@@ -566,19 +552,20 @@ test "a line may start as near to another label as to its own, but no nearer" wi
 test "a range of figures may repeat its lead" with scenarios {
   text = "FIG. 1 to FIG. 3 show it."
   with_tool(() => {
-    expect run_with_figures(text, ["1", "2", "3"]) == report([:ready, :ready, :ready])
-    expect run_with_figures(text, ["1", "3"])
+    expect run_on(unlabeled(["1", "2", "3"]), text) == report([:ready, :ready, :ready])
+    expect run_on(unlabeled(["1", "3"]), text)
       == report([:ready, :ready], ["line 1: figure 2 isn't in any drawing"])
-    expect run_with_figures("Figure 2A through Figure 2C show it.", ["2A", "2C"])
+    expect run_on(unlabeled(["2A", "2C"]), "Figure 2A through Figure 2C show it.")
       == report([:ready, :ready], ["line 1: figure 2B isn't in any drawing"])
   })
 }
 
 test "a repeated lead asks for no more in a list, in a falling range, or of parts" with scenarios {
   with_tool(() => {
-    expect run_with_figures("FIG. 1 and FIG. 3 show it.", ["1", "3"]) == report([:ready, :ready])
-    expect run_with_figures("FIG. 3 to FIG. 1 show it.", ["1", "3"]) == report([:ready, :ready])
-    expect run_with_labels("It joins pin 12a to pin 12c.", ["12a", "12c"]) == report([:ready])
+    expect run_on(unlabeled(["1", "3"]), "FIG. 1 and FIG. 3 show it.") == report([:ready, :ready])
+    expect run_on(unlabeled(["1", "3"]), "FIG. 3 to FIG. 1 show it.") == report([:ready, :ready])
+    expect run_on([sheet_of("1", ["12a", "12c"])], "It joins pin 12a to pin 12c.")
+      == report([:ready])
   })
 }
 
@@ -590,7 +577,7 @@ test "a second text is refused, however it's given" with scenarios {
     "--description=missing --description b.txt",
   )
   with_tool(() => {
-    write_file("set", json.encode(DrawingSet { parts: [], sheets: [sheet_of("1", ["10"])] }))
+    write_file("set", file_of([sheet_of("1", ["10"])], `"parts":[],`))
     write_file("a.txt", "FIG. 2 shows a washer 22.")
     write_file("b.txt", "FIG. 1 shows a housing 10.")
     expect run_command("office set --description b.txt") == report([:ready])
