@@ -4,9 +4,32 @@ import json
 import server/scenarios { CommandResult, run_command, start_command, write_file }
 import ../samples { area, line, office_json, sample_set, sheet_of }
 
-fn with_tool(scene: fn()) {
-  set_json = json.encode(sample_set())
-  scenarios.run(main, autostart: false, files: [("office", office_json), ("set", set_json)], scene)
+// Helpers: what the command is given
+
+fn latch_sheets() -> List<Sheet> { [sheet_of("1", ["10", "12"]), sheet_of("2", ["14"])] }
+
+const latch_text = """
+  [0001] FIGS. 1 and 2 show a housing 10.
+  [0002] A lever (12) rests on a spring 14.
+
+  """
+
+// The sheet of figure 1, with this line for its first label.
+fn pointing(points: [(Coordinate, Coordinate)], labels: [Number] = ["10"]) -> Sheet {
+  var sheet = sheet_of("1", labels)
+  sheet.figures[0].labels[0].pointers = [line(points)]
+  sheet
+}
+
+// A sheet for each figure.
+fn unlabeled(figures: [Number]) -> List<Sheet> { figures.map(number => sheet_of(number)) }
+
+// The latch's sheets, where label 12 names a hand lever in figure 1, and this part in figure 2.
+fn beside_hand_lever(part: formalities.Name) -> List<Sheet> {
+  var sheets: List<Sheet> = [sheet_of("1", ["10", "12"]), sheet_of("2", ["14", "12"])]
+  sheets[0].figures[0].labels[1].part = "hand lever"
+  sheets[1].figures[0].labels[1].part = part
+  sheets
 }
 
 // The drawings' file for these sheets. It has `fields` in place of `parts`, or else it lists the
@@ -21,6 +44,13 @@ fn file_of(sheets: [Sheet], fields: Str? = none) -> Text {
   json.encode(DrawingSet { parts, sheets })
 }
 
+// Helpers: running it
+
+fn with_tool(scene: fn()) {
+  set_json = json.encode(sample_set())
+  scenarios.run(main, autostart: false, files: [("office", office_json), ("set", set_json)], scene)
+}
+
 fn run_on_json(drawings: Str, text: Str? = none) -> CommandResult {
   write_file("set", drawings)
   description = text else return run_command("office set")
@@ -33,15 +63,17 @@ fn run_on(sheets: [Sheet], text: Str? = none, fields: Str? = none) -> CommandRes
   run_on_json(file_of(sheets, if text is none { fields } else { fields else "" }), text)
 }
 
-// The sheet of figure 1, with this line for its first label.
-fn pointing(points: [(Coordinate, Coordinate)], labels: [Number] = ["10"]) -> Sheet {
-  var sheet = sheet_of("1", labels)
-  sheet.figures[0].labels[0].pointers = [line(points)]
-  sheet
+// The two lines of advice for a sheet, with these sizes for its label and its figure.
+fn advice_for(letter_height: Mm = 4, right: Mm = 160, bottom: Mm = 150) -> List<Text> {
+  var sheet = sheet_of("1", ["10"])
+  sheet.figures[0].box = area(60, 50, right, bottom)
+  sheet.figures[0].labels[0].letter_height = letter_height
+  run = run_on([sheet])
+  expect run.exit_code == 1
+  run.stdout.lines().last_items(3)[..2].map(each_line => Text(each_line.trim_start()))
 }
 
-// A sheet for each figure.
-fn unlabeled(figures: [Number]) -> List<Sheet> { figures.map(number => sheet_of(number)) }
+// Helpers: what it gives back
 
 // What a report says of one sheet. `advice` is its lines about rescaling.
 type Outcome = ready | needs_editing(List<Text>) | off_scale(fault: Text, advice: List<Text>)
@@ -79,6 +111,11 @@ fn oversized(place: Str) -> CommandResult {
   refused("set: \"sheets[0].{place}\": has letters larger than its box")
 }
 
+const off_label = "the pointer line of 10 in figure 1 doesn't start at its label"
+const off_figure = "the pointer line of 10 in figure 1 doesn't lead to its figure"
+
+// Options, files and exit codes
+
 test "a set that's ready exits with 0" with scenarios {
   with_tool(() => { expect run_command("office set") == report([:ready]) })
 }
@@ -97,20 +134,35 @@ test "a set that needs correction exits with 1" with scenarios {
   })
 }
 
-test "a number that's drawn nowhere holds up the set, but no sheet" with scenarios {
-  var set = sample_set()
-  set.parts.push(formalities.Part { number: "14", name: "spring" })
-  with_tool(() => {
-    expect run_on_json(json.encode(set))
-      == report([:ready], ["number 14 (spring) isn't in any drawing"])
-  })
-}
-
 test "--json prints the report as JSON" with scenarios {
   sheets = `"sheets":[{"sheet":1,"ready":true,"findings":[]}]`
   expected = json.pretty(`{"office":"Sample office","ready":true,` + sheets + `,"description":[]}`)
   with_tool(() => {
     expect run_command("office set --json") == CommandResult { stdout: expected + "\n" }
+  })
+}
+
+test "--json may be repeated, since that loses nothing" with scenarios {
+  with_tool(() => {
+    expect run_command("office set --json --json") == run_command("office set --json")
+  })
+}
+
+test "a second text is refused, however it's given" with scenarios {
+  options = each(
+    "--description a.txt --description b.txt",
+    "--description=a.txt --json --description=b.txt",
+    "--description b.txt --description b.txt",
+    "--description=missing --description b.txt",
+  )
+  with_tool(() => {
+    write_file("set", file_of([sheet_of("1", ["10"])], `"parts":[],`))
+    write_file("a.txt", "FIG. 2 shows a washer 22.")
+    write_file("b.txt", "FIG. 1 shows a housing 10.")
+    expect run_command("office set --description b.txt") == report([:ready])
+    run = run_command("office set {options}")
+    expect run.exit_code == 2 and run.stdout == ""
+    expect run.stderr.contains("--description was given twice")
   })
 }
 
@@ -121,6 +173,14 @@ test "a file that can't be used is named, and exits with 2" with scenarios {
     expect run_command("office bare") == refused(`bare: "parts": is needed`)
     expect run_command("bare set") == refused(`bare: "name": is needed`)
     expect run_command("office").exit_code == 2
+  })
+}
+
+test "a text that's missing or isn't UTF-8 is refused" with scenarios {
+  with_tool(() => {
+    write_file("latin", [0xe9, 'c', 'r', 'o', 'u'])
+    expect run_command("office set --description x") == refused("x: no such file or folder")
+    expect run_command("office set --description latin") == refused("latin: it isn't UTF-8 text")
   })
 }
 
@@ -138,6 +198,8 @@ test "a report that can't be written exits with 3" with scenarios {
     expect process.wait_for_exit(1m) == 3
   })
 }
+
+// Lettering
 
 test "a height in points doesn't pass for millimeters in a wide box" with scenarios {
   in_points = file_of([sheet_of("1", ["10"])]).replace(
@@ -181,8 +243,7 @@ test "sideways letters have to fit their box's width, and not its height" with s
   })
 }
 
-const off_label = "the pointer line of 10 in figure 1 doesn't start at its label"
-const off_figure = "the pointer line of 10 in figure 1 doesn't lead to its figure"
+// Pointer lines
 
 test "a label that's moved without its pointer line needs correction" with scenarios {
   var sheet = sheet_of("1", ["10"])
@@ -211,30 +272,54 @@ test "a line has to leave its label's box, even over the artwork" with scenarios
   })
 }
 
-test "rescaling fixes small letters, unless their line is stray" with scenarios {
-  var near = pointing([(42, 62), (70, 70)]), stray = pointing([(43, 62), (70, 70)])
-  near.figures[0].labels[0].letter_height = 2.8
-  stray.figures[0].labels[0].letter_height = 2.8
-  small = "label 10 in figure 1 has letters 2.8 mm high, and the minimum is 3.2 mm"
-  advice: List<Text> = [
-    "Rescaling alone fixes it, at any scale from 114.29% to 130.76%.",
-    "Scale everything to 115%, and keep the top left corner at (30 mm, 50 mm).",
-  ]
+test "neither of two swapped lines starts at its label" with scenarios {
+  (first, last) = each((37, 70), (38, 70), (70, 37), (70, 38))
+  var sheet = pointing([(Mm(first), 72), (Mm(last), 72)], ["10", "12"])
+  sheet.figures[0].labels[1].pointers = [line([(Mm(first), 62), (Mm(last), 62)])]
   with_tool(() => {
-    expect run_on([near]) == report([:off_scale(small, advice)])
-    expect run_on([stray]) == report([:needs_editing([small, off_label])])
+    expect run_on([sheet]) == report([:needs_editing([off_label, off_label.replace("10", "12")])])
   })
 }
 
-// The two lines of advice for a sheet, with these sizes for its label and its figure.
-fn advice_for(letter_height: Mm = 4, right: Mm = 160, bottom: Mm = 150) -> List<Text> {
-  var sheet = sheet_of("1", ["10"])
-  sheet.figures[0].box = area(60, 50, right, bottom)
-  sheet.figures[0].labels[0].letter_height = letter_height
-  run = run_on([sheet])
-  expect run.exit_code == 1
-  run.stdout.lines().last_items(3)[..2].map(each_line => Text(each_line.trim_start()))
+test "a line may start as near to another label as to its own, but no nearer" with scenarios {
+  both: List<Number> = ["10", "12"]  // They're at heights 60 to 64 and 70 to 74.
+  with_tool(() => {
+    expect run_on([pointing([(37, 67), (70, 67)], both)]) == report([:ready])
+    expect run_on([pointing([(42, 69), (70, 69)], both)]) == report([:ready])
+    expect run_on([pointing([(37, 67.001), (70, 67.001)], both)])
+      == report([:needs_editing([off_label])])
+  })
 }
+
+test "a stray line still counts for the margins" with scenarios {
+  in_margin = "the pointer line of 10 in figure 1 reaches 5 mm into the left margin"
+  with_tool(() => {
+    expect run_on([pointing([(30, 62), (20, 62)])])
+      == report([:needs_editing([in_margin, off_figure])])
+  })
+}
+
+test "stray lines are listed after bare labels, and before crossings" with scenarios {
+  var sheet = pointing([(80, 60), (80, 120)])
+  fork: List<Line> = [line([(37, 92), (100, 92)]), line([(37, 92), (45, 110)])]
+  sheet.figures[0].labels += [
+    Label { number: "12", box: area(30, 90, 37, 94), letter_height: 4, pointers: fork },
+    Label { number: "14", box: area(30, 130, 37, 134), letter_height: 4 },
+  ]
+
+  with_tool(() => {
+    expect run_on([sheet]) == report([
+      :needs_editing([
+        "label 14 in figure 1 has no pointer line, and isn't underlined",
+        off_label,
+        "the pointer line of 12 in figure 1 doesn't lead to its figure",
+        "the pointer line of 10 in figure 1 crosses the pointer line of 12 in figure 1",
+      ]),
+    ])
+  })
+}
+
+// Rescaling
 
 test "an enlargement is rounded up, and the move is for the rounded scale" with scenarios {
   with_tool(() => {
@@ -300,41 +385,46 @@ test "a range with no whole percent gets an exact scale, and an empty one none" 
   })
 }
 
-test "a stray line still counts for the margins" with scenarios {
-  in_margin = "the pointer line of 10 in figure 1 reaches 5 mm into the left margin"
-  with_tool(() => {
-    expect run_on([pointing([(30, 62), (20, 62)])])
-      == report([:needs_editing([in_margin, off_figure])])
-  })
-}
-
-test "stray lines are listed after bare labels, and before crossings" with scenarios {
-  var sheet = pointing([(80, 60), (80, 120)])
-  fork: List<Line> = [line([(37, 92), (100, 92)]), line([(37, 92), (45, 110)])]
-  sheet.figures[0].labels += [
-    Label { number: "12", box: area(30, 90, 37, 94), letter_height: 4, pointers: fork },
-    Label { number: "14", box: area(30, 130, 37, 134), letter_height: 4 },
+test "rescaling fixes small letters, unless their line is stray" with scenarios {
+  var near = pointing([(42, 62), (70, 70)]), stray = pointing([(43, 62), (70, 70)])
+  near.figures[0].labels[0].letter_height = 2.8
+  stray.figures[0].labels[0].letter_height = 2.8
+  small = "label 10 in figure 1 has letters 2.8 mm high, and the minimum is 3.2 mm"
+  advice: List<Text> = [
+    "Rescaling alone fixes it, at any scale from 114.29% to 130.76%.",
+    "Scale everything to 115%, and keep the top left corner at (30 mm, 50 mm).",
   ]
-
   with_tool(() => {
-    expect run_on([sheet]) == report([
-      :needs_editing([
-        "label 14 in figure 1 has no pointer line, and isn't underlined",
-        off_label,
-        "the pointer line of 12 in figure 1 doesn't lead to its figure",
-        "the pointer line of 10 in figure 1 crosses the pointer line of 12 in figure 1",
-      ]),
-    ])
+    expect run_on([near]) == report([:off_scale(small, advice)])
+    expect run_on([stray]) == report([:needs_editing([small, off_label])])
   })
 }
 
-fn latch_sheets() -> List<Sheet> { [sheet_of("1", ["10", "12"]), sheet_of("2", ["14"])] }
+test "rescaling fixes small letters, unless their figure isn't mentioned" with scenarios {
+  var sheets = latch_sheets()
+  sheets[1].figures[0].labels[0].letter_height = 2.8
+  small = "label 14 in figure 2 has letters 2.8 mm high, and the minimum is 3.2 mm"
+  advice: List<Text> = [
+    "Rescaling alone fixes it, at any scale from 114.29% to 130.76%.",
+    "Scale everything to 115%, and keep the top left corner at (30 mm, 50 mm).",
+  ]
+  with_tool(() => {
+    expect run_on(sheets, latch_text) == report([:ready, :off_scale(small, advice)])
+    expect run_on(sheets, latch_text.replace("FIGS. 1 and 2 show", "FIG. 1 shows"))
+      == report([:ready, :needs_editing([small, "figure 2 isn't in the description"])])
+  })
+}
 
-const latch_text = """
-  [0001] FIGS. 1 and 2 show a housing 10.
-  [0002] A lever (12) rests on a spring 14.
+// Numbers and names
 
-  """
+test "a number that's drawn nowhere holds up the set, but no sheet" with scenarios {
+  var set = sample_set()
+  set.parts.push(formalities.Part { number: "14", name: "spring" })
+  with_tool(() => {
+    expect run_on_json(json.encode(set))
+      == report([:ready], ["number 14 (spring) isn't in any drawing"])
+  })
+}
 
 test "the description's text takes the place of its parts" with scenarios {
   with_tool(() => {
@@ -381,56 +471,6 @@ test "words that mention nothing are shown, and not_references adds to them" wit
   })
 }
 
-test "ranges mention what's between their ends, and figure 2 isn't 2B" with scenarios {
-  sheets: List<Sheet> = [
-    sheet_of("1", ["10a", "10c"]),
-    sheet_of("2A", ["12", "16"]),
-    sheet_of("2B"),
-    sheet_of("4"),
-  ]
-  text = "Figures 1-4 and 2A show screws 10a-10c and pins 12 to 16."
-  with_tool(() => {
-    expect run_on(sheets, text) == report(
-      [:ready, :ready, :needs_editing(["figure 2B isn't in the description"]), :ready],
-      ["line 1: figure 3 isn't in any drawing", "line 1: number 10b (screws) isn't in any drawing"],
-    )
-  })
-}
-
-fn beside_hand_lever(part: formalities.Name) -> CommandResult {
-  var sheets: List<Sheet> = [sheet_of("1", ["10", "12"]), sheet_of("2", ["14", "12"])]
-  sheets[0].figures[0].labels[1].part = "hand lever"
-  sheets[1].figures[0].labels[1].part = part
-  run_on(sheets, latch_text)
-}
-
-test "labels have to agree with the text, and then with each other" with scenarios {
-  with_tool(() => {
-    expect beside_hand_lever("Hand Lever") == report([:ready, :ready])
-    expect beside_hand_lever("cam")
-      == report([:ready, :needs_editing([`number 12 in figure 2 names both "lever" and "cam"`])])
-    expect beside_hand_lever("foot lever") == report([
-      :needs_editing([`number 12 in figure 1 names both "hand lever" and "foot lever"`]),
-      :needs_editing([`number 12 in figure 2 names both "hand lever" and "foot lever"`]),
-    ])
-  })
-}
-
-test "rescaling fixes small letters, unless their figure isn't mentioned" with scenarios {
-  var sheets = latch_sheets()
-  sheets[1].figures[0].labels[0].letter_height = 2.8
-  small = "label 14 in figure 2 has letters 2.8 mm high, and the minimum is 3.2 mm"
-  advice: List<Text> = [
-    "Rescaling alone fixes it, at any scale from 114.29% to 130.76%.",
-    "Scale everything to 115%, and keep the top left corner at (30 mm, 50 mm).",
-  ]
-  with_tool(() => {
-    expect run_on(sheets, latch_text) == report([:ready, :off_scale(small, advice)])
-    expect run_on(sheets, latch_text.replace("FIGS. 1 and 2 show", "FIG. 1 shows"))
-      == report([:ready, :needs_editing([small, "figure 2 isn't in the description"])])
-  })
-}
-
 test "a set's only figure needs no mention, but its numbers do" with scenarios {
   sheets: List<Sheet> = [sheet_of("1", ["10"])]
   text = "The figure shows an assembly 10. Two Assemblies 10 may be joined."
@@ -457,11 +497,33 @@ test "beside a text, parts is only for what the text can't mention" with scenari
   })
 }
 
-test "a text that's missing or isn't UTF-8 is refused" with scenarios {
+test "labels have to agree with the text, and then with each other" with scenarios {
   with_tool(() => {
-    write_file("latin", [0xe9, 'c', 'r', 'o', 'u'])
-    expect run_command("office set --description x") == refused("x: no such file or folder")
-    expect run_command("office set --description latin") == refused("latin: it isn't UTF-8 text")
+    expect run_on(beside_hand_lever("Hand Lever"), latch_text) == report([:ready, :ready])
+    expect run_on(beside_hand_lever("cam"), latch_text)
+      == report([:ready, :needs_editing([`number 12 in figure 2 names both "lever" and "cam"`])])
+    expect run_on(beside_hand_lever("foot lever"), latch_text) == report([
+      :needs_editing([`number 12 in figure 1 names both "hand lever" and "foot lever"`]),
+      :needs_editing([`number 12 in figure 2 names both "hand lever" and "foot lever"`]),
+    ])
+  })
+}
+
+// Ranges in a text
+
+test "ranges mention what's between their ends, and figure 2 isn't 2B" with scenarios {
+  sheets: List<Sheet> = [
+    sheet_of("1", ["10a", "10c"]),
+    sheet_of("2A", ["12", "16"]),
+    sheet_of("2B"),
+    sheet_of("4"),
+  ]
+  text = "Figures 1-4 and 2A show screws 10a-10c and pins 12 to 16."
+  with_tool(() => {
+    expect run_on(sheets, text) == report(
+      [:ready, :ready, :needs_editing(["figure 2B isn't in the description"]), :ready],
+      ["line 1: figure 3 isn't in any drawing", "line 1: number 10b (screws) isn't in any drawing"],
+    )
   })
 }
 
@@ -500,6 +562,28 @@ test "a letter asks for nothing if it ends no range, or one that's skipped" with
   })
 }
 
+test "a range of figures may repeat its lead" with scenarios {
+  text = "FIG. 1 to FIG. 3 show it."
+  with_tool(() => {
+    expect run_on(unlabeled(["1", "2", "3"]), text) == report([:ready, :ready, :ready])
+    expect run_on(unlabeled(["1", "3"]), text)
+      == report([:ready, :ready], ["line 1: figure 2 isn't in any drawing"])
+    expect run_on(unlabeled(["2A", "2C"]), "Figure 2A through Figure 2C show it.")
+      == report([:ready, :ready], ["line 1: figure 2B isn't in any drawing"])
+  })
+}
+
+test "a repeated lead asks for no more in a list, in a falling range, or of parts" with scenarios {
+  with_tool(() => {
+    expect run_on(unlabeled(["1", "3"]), "FIG. 1 and FIG. 3 show it.") == report([:ready, :ready])
+    expect run_on(unlabeled(["1", "3"]), "FIG. 3 to FIG. 1 show it.") == report([:ready, :ready])
+    expect run_on([sheet_of("1", ["12a", "12c"])], "It joins pin 12a to pin 12c.")
+      == report([:ready])
+  })
+}
+
+// Primes in a text
+
 test "a number with a double or triple prime is a part of its own" with scenarios {
   primed = "12" + each("\u{2033}", "‴", "\"", "”")
   text = "FIG. 1 shows levers 12, 12′ and {primed}."
@@ -527,68 +611,5 @@ test "a double quote is a prime unless it closes a quotation" with scenarios {
     expect run_on([sheet_of("1", ["12"])], `The "lever 12" turns.`) == report([:ready])
     expect run_on([sheet_of("1", ["12"])], "The “lever 12” turns a cam 12”.")
       == report([:ready], ["line 1: number 12” (cam) isn't in any drawing"])
-  })
-}
-
-test "neither of two swapped lines starts at its label" with scenarios {
-  (first, last) = each((37, 70), (38, 70), (70, 37), (70, 38))
-  var sheet = pointing([(Mm(first), 72), (Mm(last), 72)], ["10", "12"])
-  sheet.figures[0].labels[1].pointers = [line([(Mm(first), 62), (Mm(last), 62)])]
-  with_tool(() => {
-    expect run_on([sheet]) == report([:needs_editing([off_label, off_label.replace("10", "12")])])
-  })
-}
-
-test "a line may start as near to another label as to its own, but no nearer" with scenarios {
-  both: List<Number> = ["10", "12"]  // They're at heights 60 to 64 and 70 to 74.
-  with_tool(() => {
-    expect run_on([pointing([(37, 67), (70, 67)], both)]) == report([:ready])
-    expect run_on([pointing([(42, 69), (70, 69)], both)]) == report([:ready])
-    expect run_on([pointing([(37, 67.001), (70, 67.001)], both)])
-      == report([:needs_editing([off_label])])
-  })
-}
-
-test "a range of figures may repeat its lead" with scenarios {
-  text = "FIG. 1 to FIG. 3 show it."
-  with_tool(() => {
-    expect run_on(unlabeled(["1", "2", "3"]), text) == report([:ready, :ready, :ready])
-    expect run_on(unlabeled(["1", "3"]), text)
-      == report([:ready, :ready], ["line 1: figure 2 isn't in any drawing"])
-    expect run_on(unlabeled(["2A", "2C"]), "Figure 2A through Figure 2C show it.")
-      == report([:ready, :ready], ["line 1: figure 2B isn't in any drawing"])
-  })
-}
-
-test "a repeated lead asks for no more in a list, in a falling range, or of parts" with scenarios {
-  with_tool(() => {
-    expect run_on(unlabeled(["1", "3"]), "FIG. 1 and FIG. 3 show it.") == report([:ready, :ready])
-    expect run_on(unlabeled(["1", "3"]), "FIG. 3 to FIG. 1 show it.") == report([:ready, :ready])
-    expect run_on([sheet_of("1", ["12a", "12c"])], "It joins pin 12a to pin 12c.")
-      == report([:ready])
-  })
-}
-
-test "a second text is refused, however it's given" with scenarios {
-  options = each(
-    "--description a.txt --description b.txt",
-    "--description=a.txt --json --description=b.txt",
-    "--description b.txt --description b.txt",
-    "--description=missing --description b.txt",
-  )
-  with_tool(() => {
-    write_file("set", file_of([sheet_of("1", ["10"])], `"parts":[],`))
-    write_file("a.txt", "FIG. 2 shows a washer 22.")
-    write_file("b.txt", "FIG. 1 shows a housing 10.")
-    expect run_command("office set --description b.txt") == report([:ready])
-    run = run_command("office set {options}")
-    expect run.exit_code == 2 and run.stdout == ""
-    expect run.stderr.contains("--description was given twice")
-  })
-}
-
-test "--json may be repeated, since that loses nothing" with scenarios {
-  with_tool(() => {
-    expect run_command("office set --json --json") == run_command("office set --json")
   })
 }
