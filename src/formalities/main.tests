@@ -1,5 +1,5 @@
 // These tests run the real main on a simulated machine.
-import formalities { Coordinate, Label, Lettering, Line, Mm, Number, Part, Sheet }
+import formalities { Coordinate, Cut, Label, Lettering, Line, Mm, Number, Paper, Part, Sheet }
 import json
 import server/scenarios { CommandResult, run_command, start_command, write_file }
 import ../samples { area, line, office_json, sample_set, sheet_of }
@@ -199,6 +199,33 @@ test "a report that can't be written exits with 3" with scenarios {
   })
 }
 
+test "a sheet's findings come in one order, and JSON gives each its rule" with scenarios {
+  var sheets: List<Sheet> = [sheet_of("1"), sheet_of("2", ["10"])]
+  edit view = sheets[1].figures[0]
+  if edit view.caption is some(caption) { caption.text = "FIG. 3" }
+  view.section_of = Cut { figure: "1", line: "A-A" }
+  view.labels[0].letter_height = 3
+  view.labels[0].pointers = []
+  faults: List<Text> = [
+    "label 10 in figure 2 has letters 3 mm high, and the minimum is 3.2 mm",
+    "label 10 in figure 2 has no pointer line, and isn't underlined",
+    "number 10 in figure 2 isn't in the description",
+    `figure 2 is captioned "FIG. 3", and should be "FIG. 2"`,
+    "figure 2 is taken along section line A-A of figure 1, which isn't drawn",
+    "figure 2 isn't in the description",
+  ]
+
+  with_tool(() => {
+    expect run_on(sheets, "FIG. 1 shows it.") == report([:ready, :needs_editing(faults)])
+
+    as_json = json.parse(run_command("office set --description text --json").stdout)
+    findings = as_json.at("sheets").item(1).at("findings")
+    for at, rule in ["lettering", "pointers", "numbers", "figures", "sections", "figures"] {
+      expect findings.item(at).at("rule").text() == rule
+    }
+  })
+}
+
 // Lettering
 
 test "a height in points doesn't pass for millimeters in a wide box" with scenarios {
@@ -240,6 +267,25 @@ test "sideways letters have to fit their box's width, and not its height" with s
     expect run_on_json(plain.replace(`"texts":[]`, texts + `,"is_sideways":true}]`))
       == report([:ready])
     expect run_on_json(in_points) == oversized("figures[0].caption")
+  })
+}
+
+test "a line only runs through a label whose box isn't the same as its own label's" with scenarios {
+  var same = pointing([(33, 61), (70, 61)], ["10", "12"])
+  same.figures[0].labels[1].box = area(30, 60, 37, 64)
+  same.figures[0].labels[1].pointers = [line([(33, 63), (70, 63)])]
+  var wider = copy same
+  wider.figures[0].labels[1].box = area(30, 60, 38, 64)
+  overlap = "label 10 in figure 1 overlaps label 12 in figure 1"
+  with_tool(() => {
+    expect run_on([same]) == report([:needs_editing([overlap])])
+    expect run_on([wider]) == report([
+      :needs_editing([
+        overlap,
+        "the pointer line of 12 in figure 1 runs through label 10 in figure 1",
+        "the pointer line of 10 in figure 1 runs through label 12 in figure 1",
+      ]),
+    ])
   })
 }
 
@@ -319,7 +365,35 @@ test "stray lines are listed after bare labels, and before crossings" with scena
   })
 }
 
+test "a fork's lines cross unless both are listed from their shared end" with scenarios {
+  var sheet = sheet_of("1", ["10"])
+  edit fork = sheet.figures[0].labels[0].pointers
+  fork = [line([(37, 62), (70, 55)]), line([(37, 62), (70, 70)])]
+  turned: List<Size> = each([], [0], [1], [0, 1])
+  for at in turned { fork[at] = fork[at].reversed() }
+  crossing = "the pointer line of 10 in figure 1 crosses the pointer line of 10 in figure 1"
+  with_tool(() => {
+    expect run_on([sheet])
+      == report([if turned.is_empty() { :ready } else { :needs_editing([crossing]) }])
+  })
+}
+
 // Rescaling
+
+test "the margins are measured on the sheet's own paper" with scenarios {
+  var sheet = sheet_of("1", ["10"])
+  sheet.paper = Paper { width: 215.9, height: 279.4 }
+  sheet.figures[0].box = area(60, 50, 160, 280)
+  advice: List<Text> = [
+    "Rescaling alone fixes it, at any scale from 80% to 106.26%.",
+    "Keep the size, and move the top left corner from (30 mm, 50 mm) to (30 mm, 39.4 mm).",
+  ]
+
+  with_tool(() => {
+    expect run_on([sheet])
+      == report([:off_scale("figure 1 reaches 10.6 mm into the bottom margin", advice)])
+  })
+}
 
 test "an enlargement is rounded up, and the move is for the rounded scale" with scenarios {
   with_tool(() => {
@@ -509,6 +583,23 @@ test "labels have to agree with the text, and then with each other" with scenari
   })
 }
 
+test "a number's rival is its label's, or the latest in parts, or a text's first" with scenarios {
+  var plain = sheet_of("1", ["10"]), nut = sheet_of("1", ["10"])
+  nut.figures[0].labels[0].part = "nut"
+  parts = ["arm", "cam", "pin"].map(name => Part { number: "10", name })
+  in_parts = `number 10 names both "arm" and "pin"`
+  with_tool(() => {
+    expect run_on_json(json.encode(DrawingSet { parts, sheets: [plain] }))
+      == report([:needs_editing([`number 10 in figure 1 names both "arm" and "pin"`])], [in_parts])
+    expect run_on_json(json.encode(DrawingSet { parts, sheets: [nut] }))
+      == report([:needs_editing([`number 10 in figure 1 names both "arm" and "nut"`])], [in_parts])
+    expect run_on([plain], "An arm 10 holds a cam 10 and a pin 10.") == report(
+      [:needs_editing([`number 10 in figure 1 names both "arm" and "cam"`])],
+      [`line 1: number 10 names both "arm" and "cam"`],
+    )
+  })
+}
+
 // Ranges in a text
 
 test "ranges mention what's between their ends, and figure 2 isn't 2B" with scenarios {
@@ -611,5 +702,29 @@ test "a double quote is a prime unless it closes a quotation" with scenarios {
     expect run_on([sheet_of("1", ["12"])], `The "lever 12" turns.`) == report([:ready])
     expect run_on([sheet_of("1", ["12"])], "The “lever 12” turns a cam 12”.")
       == report([:ready], ["line 1: number 12” (cam) isn't in any drawing"])
+  })
+}
+
+test "a double quote is no prime after a lone letter, so it ends no short range" with scenarios {
+  sheet = sheet_of("1", [`10a"`])
+  with_tool(() => {
+    expect run_on([sheet], `Levers 10a"-c" turn.`) == report([:ready])
+    expect run_on([sheet], `Levers 10a"-10c" turn.`) == report(
+      [:ready],
+      [
+        `line 1: number 10b" (Levers) isn't in any drawing`,
+        `line 1: number 10c" (Levers) isn't in any drawing`,
+      ],
+    )
+  })
+}
+
+test "an inch mark is read as a prime, unless it's in not_references" with scenarios {
+  (sheet, text) = (sheet_of("1", ["12"]), `The "pipe 12" fits a pipe 12" long.`)
+  with_tool(() => {
+    expect run_on([sheet], text)
+      == report([:ready], [`line 1: number 12" (pipe) isn't in any drawing`])
+    expect run_on([sheet], text, `"not_references": ["pipe 12\""],`)
+      == report([:ready], skipped: `12" (line 1)`)
   })
 }
