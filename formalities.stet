@@ -8,6 +8,7 @@ import ./src/findings { joined_findings }
 import ./src/geometry { Placement, as_drawn, has_length, line_bounds }
 import ./src/layout { check_layout, is_laid_out }
 import ./src/mentions { MentionedFigures, check_mentions }
+import ./src/names
 import ./src/numbers { NumberIndex, check_description }
 import ./src/office
 import ./src/output
@@ -30,8 +31,8 @@ pub type Label = drawings.Label
 pub type Lettering = drawings.Lettering
 pub type SectionLine = drawings.SectionLine
 pub type Cut = drawings.Cut
-pub type Name = drawings.Name
-pub type Number = drawings.Number
+pub type Name = names.Name
+pub type Number = names.Number
 pub type Area = drawings.Area
 pub type Rect = geometry.Rect
 pub type Line = geometry.Line

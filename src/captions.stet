@@ -1,7 +1,8 @@
 // Checks that each figure has a number of its own, and a caption that gives it.
 import unicode
-import ./drawings { DrawingSet, Figure, Number, Sheet, as_printed }
+import ./drawings { DrawingSet, Figure, Sheet }
 import ./findings { Finding, none_depends_on_scale }
+import ./names { Number, as_printed }
 import ./office { Office }
 
 pub spec fn figure_count(set: DrawingSet) -> Int { set.sheets.sum(sheet => sheet.figures.size) }

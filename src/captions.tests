@@ -1,4 +1,4 @@
-import ./drawings { Name }
+import ./names { Name }
 import ./samples { figure, invisible_chars, sample_office, sheet }
 
 // Puts each figure on a sheet of its own.

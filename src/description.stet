@@ -1,6 +1,6 @@
 // Reads which parts and figures the description's text mentions.
 import unicode
-import ./drawings { Name, Number }
+import ./names { Name, Number }
 import ./words { Word, has_number_form, number_form, split_words }
 
 pub type MentionedNumber = Number where has_number_form(it)

@@ -1,6 +1,7 @@
 // What can be wrong with a set of drawings, and how each fault is put to the illustrator.
-import ./drawings { Cut, Name, Number, Paper, Subject }
+import ./drawings { Cut, Paper, Subject }
 import ./geometry { Length, Mm }
+import ./names { Name, Number }
 
 pub type Side = top | left | right | bottom
 

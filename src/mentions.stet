@@ -2,8 +2,9 @@
 // mentions each figure.
 import ./captions { figure_count }
 import ./description { Description, Mention }
-import ./drawings { DrawingSet, Number, Sheet }
+import ./drawings { DrawingSet, Sheet }
 import ./findings { Finding, TextFault, none_depends_on_scale }
+import ./names { Number }
 import ./numbers { Meaning, are_read_from, drawn_numbers, first_name, is_drawn, meanings_in_text }
 import ./words { names_agree, without_letter }
 

@@ -1,8 +1,9 @@
 // Cross-checks the reference numbers in the drawings with those in the description.
 import unicode
 import ./description { Mention }
-import ./drawings { DrawingSet, Figure, Label, Name, Number, Part, Sheet, as_printed }
+import ./drawings { DrawingSet, Figure, Label, Part, Sheet }
 import ./findings { Finding, none_depends_on_scale }
+import ./names { Name, Number, as_printed }
 import ./words { names_agree }
 
 // Two names are of the same part if they have the same key, which ignores case, invisible

@@ -1,7 +1,8 @@
 // A patent office's rules for drawings, which the user supplies.
 import json { Json }
-import ./drawings { Name, Paper }
+import ./drawings { Paper }
 import ./geometry { Distance, Length, Rect }
+import ./names { Name }
 
 pub data Margins { top: Distance, left: Distance, right: Distance, bottom: Distance }
 

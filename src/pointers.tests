@@ -1,5 +1,6 @@
-import ./drawings { Label, Number }
+import ./drawings { Label }
 import ./geometry { Line, Mm, Point }
+import ./names { Number }
 import ./samples { area, figure, label, line, sample_office, sheet }
 
 fn messages(take labels: List<Label>, office: Office = sample_office()) -> List<Text> {

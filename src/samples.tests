@@ -1,7 +1,8 @@
 // Small, correct drawings for tests to spoil.
 import unicode
-import ./drawings { Area, DrawingSet, Figure, Label, Lettering, Number, Paper, Part, Sheet }
+import ./drawings { Area, DrawingSet, Figure, Label, Lettering, Paper, Part, Sheet }
 import ./geometry { Coordinate, Line, Mm, Point, Rect }
+import ./names { Number }
 import ./office { Office }
 
 pub const office_json: Str = embed "../examples/office.json"

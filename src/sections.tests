@@ -1,4 +1,5 @@
-import ./drawings { Number, SectionLine }
+import ./drawings { SectionLine }
+import ./names { Number }
 import ./samples { figure, line, sheet }
 
 // Puts each figure on a sheet of its own.

@@ -1,6 +1,6 @@
 // Splits the description's text into words, and says when two words or two names are the same.
 import unicode
-import ./drawings { as_printed }
+import ./names { as_printed }
 
 // `after` is the spaces and signs between this word and the next.
 pub data Word { text: Text, line: Int, after: Text = "" }
