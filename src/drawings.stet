@@ -1,5 +1,5 @@
 // What the illustrator supplies: the sheets, and the description's text or the parts that it names.
-part drawings/marks
+part drawings/from_json, drawings/marks
 
 import json { Json }
 import ./description { Description, Mention }
@@ -61,33 +61,17 @@ pub data Sheet {
 
 pub data Part { number: Number, name: Name }
 
+// Whether a text could mention this part, so that it can't be listed beside one.
+fn Part.is_read_from_text(self) -> Bool { has_number_form(@number) }
+
 // With a description, `parts` is only for what its text can't mention, so that it can't go stale.
 pub data DrawingSet { parts: List<Part>, sheets: List<Sheet>, description: Description? = none }
   where not sheets.is_empty(), "needs at least one sheet",
-    description is none or parts.all(part => not has_number_form(part.number)),
+    description is none or parts.all(part => not part.is_read_from_text()),
     "can't list a part whose number is read from the text"
 
 pub DrawingSet is Json { skip description }
 
 internal fn DrawingSet.mentions(self) -> [Mention] {
   if @description is some(text) { text.mentions } else { [] }
-}
-
-// What the file holds when the description's text is given too.
-data SetBesideText is Json {
-  parts: List<Part> = [],
-  not_references: List<Name> = [],
-  sheets: List<Sheet>,
-} where not sheets.is_empty(), "needs at least one sheet"
-
-// Unknown fields are refused, since what's under a misspelled one would go unchecked.
-pub fn DrawingSet.from_json(source: [u8], description: Str? = none) -> DrawingSet fails json.Error {
-  text = description else return json.decode_strict<DrawingSet>(source)
-  SetBesideText { parts, not_references, sheets } = json.decode_strict<SetBesideText>(source)
-  if parts.find_where(part => has_number_form(part.number)) is some(at) {
-    reason: LogLine = "number {parts[at].number} is read from the text, so it can't be listed"
-    fail json.Error { path: "parts[{at}]", reason }.with_logged_path("parts[{at}]")
-  }
-
-  DrawingSet { parts, sheets, description: Description(text, not_references) }
 }

@@ -8,7 +8,6 @@ fn refusal(from: Str, to: Str, set: DrawingSet = sample_set()) -> Text {
 }
 
 expect DrawingSet.from_json(json.encode(sample_set())) == sample_set()
-expect DrawingSet.from_json(`{"parts": [], "sheets": []}`) fails json.Error { .. }
 
 expect refusal(`"housing"`, `" "`) == "can't be blank"
 expect refusal(`"12"`, `"12 "`) == "can't begin or end with a space"
@@ -147,11 +146,19 @@ test "only a text lets parts be left out, or not_references be given" {
 
 test "with a text, a file is read as strictly as without" {
   expect refusal_with(`"not_references": [" "],`, "") == `"not_references[0]": can't be blank`
-  expect DrawingSet.from_json(`{"sheets": []}`, "") fails json.Error { .. }
 
   unknown = `"parts": [], "description": null,`
   expect refusal_with(unknown, "") == unknown_field
   expect refusal_with(unknown, none) == unknown_field
+}
+
+test "a file with no sheet is refused in the same words, with a text or without" {
+  (file, text): (Str, Str?) = each((`{"parts": [], "sheets": []}`, none), (`{"sheets": []}`, ""))
+  expect DrawingSet.from_json(file, text) fails json.Error {
+    path: "",
+    reason: "needs at least one sheet",
+    ..,
+  }
 }
 
 test "a part that a text could mention can't be listed beside one, mentioned or not" {
