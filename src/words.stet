@@ -6,12 +6,17 @@ import ./names { as_printed }
 pub data Word { text: Text, line: Int, after: Text = "" }
 
 pub fn split_words(text: Str) -> List<Word> {
-  var words = List<Word>(), quotes = QuoteContext {}
+  var words = List<Word>(), quotes = DoubleQuotes {}, word_has_digit = false
   for index, line in as_printed(text).replace("\r\n", "\n").replace("\r", "\n").lines() {
     chars = "{without_paragraph_numbers(line)} ".char_list()
     for at, char in chars {
-      is_inside = is_in_word(chars, at, quotes)
-      quotes.advance(chars, at, is_inside)
+      is_inside = if char is '"' | '“' | '”' {
+        quotes.read(char, chars.get(at + 1), word_has_digit) is :prime
+      } else {
+        is_in_word(chars, at)
+      }
+
+      word_has_digit = is_inside and (word_has_digit or unicode.is_digit(char))
       if not is_inside {
         if edit words.last() is some(last) { last.after.push_char(char) }
       } else if edit words.last() is some(last) and last.after.is_empty() {
@@ -47,36 +52,39 @@ fn is_paragraph_number(inside: Str) -> Bool {
   inside.bytes.all(byte => byte.is_digit()) and (inside.size >= 4 or inside.starts_with("0"))
 }
 
-// What the text so far says about a double quote that comes next.
-type QuoteContext { word_has_digit: Bool = false, is_quotation_open: Bool = false }
+// Tells the double quotes that are primes, as in 12", from those that mark a quotation.
+type DoubleQuotes { is_quotation_open: Bool = false }
+type QuoteRole = prime | quotation_mark
 
-fn QuoteContext.advance(edit self, chars: [Char], at: Size, is_inside_word: Bool) {
-  @word_has_digit = is_inside_word and (@word_has_digit or unicode.is_digit(chars[at]))
-  if chars[at] is '"' | '“' | '”' {
-    @is_quotation_open =
-      chars.get(at + 1) is some(next) and (unicode.is_letter(next) or unicode.is_digit(next))
+// Takes each double quote in turn. A " or ” that's straight after a word with a digit is a prime,
+// unless it closes a quotation. One is open if a letter or a digit followed the last double quote.
+fn DoubleQuotes.read(edit self, quote: Char, next: Char?, word_has_digit: Bool) -> QuoteRole {
+  was_open = @is_quotation_open
+  @is_quotation_open = next is some(char) and (unicode.is_letter(char) or unicode.is_digit(char))
+  if is_sometimes_prime(quote) and word_has_digit and not was_open {
+    :prime
+  } else {
+    :quotation_mark
   }
 }
 
-fn is_in_word(chars: [Char], at: Size, quotes: QuoteContext) -> Bool {
+// Decides for any character but a double quote.
+fn is_in_word(chars: [Char], at: Size) -> Bool {
   require at < chars.size
 
   char = chars[at]
-  if char is '"' | '”' {
-    return quotes.word_has_digit and not quotes.is_quotation_open
-  }
-
   if char is '.' | ',' {
     return 0 < at < chars.size - 1
       and unicode.is_digit(chars[at - 1])
       and unicode.is_digit(chars[at + 1])
   }
 
-  unicode.is_letter(char) or is_accent(char) or unicode.is_digit(char) or is_prime(char)
+  unicode.is_letter(char) or is_accent(char) or unicode.is_digit(char) or is_always_prime(char)
 }
 
 fn is_accent(char: Char) -> Bool { unicode.category(char) is :nonspacing_mark | :spacing_mark }
-fn is_prime(char: Char) -> Bool { char is '\'' | '’' | '′' | '\u{2033}' | '‴' | '"' | '”' }
+fn is_always_prime(char: Char) -> Bool { char is '\'' | '’' | '′' | '\u{2033}' | '‴' }
+fn is_sometimes_prime(char: Char) -> Bool { char is '"' | '”' }
 
 pub fn Word.has_digit(self) -> Bool { @text.char_list().any(unicode.is_digit) }
 
@@ -84,7 +92,9 @@ pub fn Word.has_digit(self) -> Bool { @text.char_list().any(unicode.is_digit) }
 pub data NumberForm { stem: Str, letter: u8?, primes: Str }
 
 pub fn number_form(word: Str) -> NumberForm? {
-  (unprimed, primes) = unicode.split_suffix_where(word, is_prime)
+  // A quotation mark is never part of a word, so a double quote that ends one is a prime.
+  (unprimed, primes) =
+    unicode.split_suffix_where(word, char => is_always_prime(char) or is_sometimes_prime(char))
   (stem, letters) = unicode.split_suffix_where(unprimed, char => char is 'a'..='z' | 'A'..='Z')
   (capitals, digits) = unicode.split_prefix_where(stem, char => char is 'A'..='Z')
   is_number = capitals.size <= 1
