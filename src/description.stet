@@ -1,7 +1,7 @@
 // Reads which parts and figures the description's text mentions.
-import unicode
 import ./names { Name, Number }
-import ./words { Word, has_number_form, number_form, split_words }
+import ./runs { Member, Run, split_runs }
+import ./words { Word, has_number_form, number_form, rising_letters, split_words }
 
 pub type MentionedNumber = Number where has_number_form(it)
 
@@ -29,42 +29,51 @@ pub fn Description.new(text: Str, not_references: [Name] = []) -> Description {
     }
   }
 
-  var mentions = List<Mention>(), skipped = List<Skipped>()
-  var spanned = SpannedFigures {}
-  runs = split_runs(split_words(text), not_references)
+  words = split_words(text)
+  runs = split_runs(words, not_references)
+  var mentions = List<Mention>(), spanned = SpannedFigures {}
+  var is_checked = List.filled(words.size, false)
   for at, run in runs {
-    invariant every done in runs[..at] {
-      every member in done.members {
-        member.is_spelled_out or is_listed(member.word, member.line, mentions, skipped)
-      }
+    invariant every word_at, word in words {
+      if is_checked[word_at] and word.has_digit() { is_mentioned(word.text, word.line, mentions) }
     }
 
-    if run.topic() is some(topic) {
-      mentions += run.mentions(topic, edit spanned)
-      if runs.get(at + 1) is some(next) { mentions += run.figures_up_to(next, edit spanned) }
-    } else {
-      written = run.members.filter(each => not each.is_spelled_out)
-      skipped += written.map(each => Skipped { word: each.word, line: each.line })
+    topic = topic_of(run) else continue
+    mentions += mentions_in(run, topic, edit spanned)
+    if runs.get(at + 1) is some(next) {
+      mentions += figures_between(run, next, words, edit spanned)
     }
+
+    for member in run.members { is_checked[member.at] = true }
   }
 
-  Description { mentions, skipped }
+  Description { mentions, skipped: skipped_words(words, is_checked) }
 }
 
 spec fn is_listed(word: Text, line: Int, mentions: [Mention], skipped: [Skipped]) -> Bool {
-  mentions.any(each => each.number == word and each.line == line)
-    or skipped.any(each => each.word == word and each.line == line)
+  is_mentioned(word, line, mentions) or skipped.any(each => each.word == word and each.line == line)
 }
 
-// Numbers that are joined, as in "screws 10a-10c and 12". Any other word with a digit is a run of
-// its own that has no lead, so that it's skipped. `link` joins its lead to the run before.
-type Run { link: Link?, lead: Word?, members: List<Member> }
+spec fn is_mentioned(word: Text, line: Int, mentions: [Mention]) -> Bool {
+  mentions.any(each => each.number == word and each.line == line)
+}
 
-// `link` joins it to the member before. The end of 10a-c is spelled out, so its word is 10c.
-type Member { word: Text, line: Int, is_spelled_out: Bool, link: Link? }
-type Link = list | range
+fn skipped_words(words: [Word], is_checked: [Bool]) -> List<Skipped> {
+  require is_checked.size == words.size
+  claim every at, word in words {
+    if word.has_digit() and not is_checked[at] { is_listed(word.text, word.line, [], result) }
+  }
 
-const unit_words: List<Text> = ["mm", "cm", "m", "inch", "inches", "degrees", "percent"]
+  var skipped = List<Skipped>()
+  for at, word in words {
+    if not is_checked[at] and word.has_digit() {
+      skipped.push(Skipped { word: word.text, line: word.line })
+    }
+  }
+
+  skipped
+}
+
 const figure_words: List<Text> = ["fig", "figs", "figure", "figures"]
 
 const skipped_leads: List<Text> = [
@@ -72,141 +81,21 @@ const skipped_leads: List<Text> = [
   "in", "is", "least", "of", "or", "than", "the", "to",
 ]
 
-fn split_runs(take all: List<Word>, not_references: [Name]) -> List<Run> {
-  claim every word in old all { is_in_run(word, result) }
-
-  // Phrases go by the words as they were written, so they have to be found first.
-  is_in_phrase = find_phrases(all, not_references)
-  is_spelled_out = spell_out_ranges(edit all)
-  is_number = List.filled_by(all.size, at => {
-    has_number_form(all[at].text) and not has_unit(all, at) and not is_in_phrase[at]
-  })
-
-  var runs = List<Run>(), previous: Size? = none
-  for at, word in all {
-    if not word.has_digit() { continue }
-    link = if previous is some(from) and is_number[from] and is_number[at] {
-      link_after(all[from..at])
-    } else {
-      none
-    }
-
-    member = Member { word: word.text, line: word.line, is_spelled_out: is_spelled_out[at], link }
-    if link is not none and edit runs.last() is some(run) {
-      run.members.push(member)
-    } else {
-      runs.push(Run {
-        link: if previous is some(from) { link_after(all[from..at - 1]) } else { none },
-        lead: if is_number[at] { lead_in(all[..at]) } else { none },
-        members: [member],
-      })
-    }
-
-    previous = at
-  }
-
-  runs
-}
-
-spec fn is_in_run(word: Word, runs: [Run]) -> Bool {
-  if word.has_digit() {
-    any run in runs {
-      run.members.any(
-        each => each.word == word.text and each.line == word.line and not each.is_spelled_out
-      )
-    }
-  }
-}
-
-// Makes each short range, such as 10a-c, into 10a-10c. Says of each word whether it was changed.
-fn spell_out_ranges(edit all: [Word]) -> List<Bool> {
-  claim result.size == all.size
-  claim every at, word in old all {
-    if word.has_digit() { all[at] == word and not result[at] }
-  }
-
-  var is_spelled_out = List.filled(all.size, false)
-  for at in 1..all.size {
-    if all[at - 1].after is not "-" | "–" or all[at].has_digit() { continue }
-    start = number_form(all[at - 1].text) else continue
-    end = "{start.stem}{all[at].text}"
-    if rising_letters(all[at - 1].text, end) is none { continue }
-    all[at].text = end
-    is_spelled_out[at] = true
-  }
-
-  is_spelled_out
-}
-
-// Says of each word whether it's in one of the phrases.
-fn find_phrases(all: [Word], not_references: [Name]) -> List<Bool> {
-  var is_in_phrase = List.filled(all.size, false)
-  keys = all.map(word => word.key())
-  phrases = not_references.map(phrase => split_words(phrase).map(word => word.key()))
-  by_first_key = phrases.filter(phrase => not phrase.is_empty()).group_by(phrase => phrase[0])
-  for start, key in keys {
-    candidates = by_first_key.get(key) else continue
-    for phrase in candidates {
-      if keys[start..].first_items(phrase.size) != phrase { continue }
-      for at in start..start + phrase.size { is_in_phrase[at] = true }
-    }
-  }
-
-  is_in_phrase
-}
-
-fn has_unit(all: [Word], at: Size) -> Bool {
-  signs = unicode.trim(all[at].after)
-  signs.starts_with("%")
-    or signs.starts_with("°")
-    or (signs.is_empty() and all.get(at + 1) is some(next) and unit_words.has(next.key()))
-}
-
-// Takes a number and the words that follow it, and says how they'd join it to the next word.
-fn link_after(stretch: [Word]) -> Link? {
-  match stretch {
-    [number] => link_by(unicode.trim(number.after), "")
-    [number, joiner] if unicode.trim(joiner.after).is_empty() =>
-      link_by(unicode.trim(number.after), joiner.key())
-    else => none
-  }
-}
-
-table link_by(signs: Str, joiner: Str) -> Link? {
-  ","        | ""                => :list
-  "" or ","  | "and" or "or"     => :list
-  "-" or "–" | ""                => :range
-  ""         | "to" or "through" => :range
-  _          | _                 => none
-}
-
-// Takes the words before a run.
-fn lead_in(earlier: [Word]) -> Word? {
-  word = try earlier.last()
-  gap = if word.key() is "fig" | "figs" { word.after.trim_prefix(".") } else { word.after[..] }
-  if gap.char_list().all(char => char.is_space() or char == '(') { word } else { none }
-}
-
 // Returns none for a run that's skipped.
-fn Run.topic(self) -> Topic? {
-  lead = try @lead
+fn topic_of(run: Run) -> Topic? {
+  lead = try run.lead
   key = lead.key()
-  if skipped_leads.has(key) or @names_section_lines() { return none }
+  if skipped_leads.has(key) or run.names_section_lines() { return none }
   if figure_words.has(key) { :figure } else { :part(lead.text) }
 }
 
-// Whether it's like "3-3", or "3-3 and 4-4".
-fn Run.names_section_lines(self) -> Bool {
-  @members.chunks(2).all(ends => ends is [from, to] and to.link == :range and from.word == to.word)
-}
-
-fn Run.mentions(self, topic: Topic, edit spanned: SpannedFigures) -> List<Mention> {
-  claim every member in @members { is_listed(member.word, member.line, result, []) }
+fn mentions_in(run: Run, topic: Topic, edit spanned: SpannedFigures) -> List<Mention> {
+  claim every member in run.members { is_mentioned(member.number, member.line, result) }
 
   var mentions = List<Mention>()
-  for at, member in @members {
-    mentions.push(Mention { number: member.word, topic, line: member.line })
-    if @members.get(at + 1) is some(end) and end.link == :range {
+  for at, member in run.members {
+    mentions.push(Mention { number: member.number, topic, line: member.line })
+    if run.members.get(at + 1) is some(end) and end.ends_range {
       mentions += mentions_between(member, end, topic, edit spanned)
     }
   }
@@ -216,9 +105,15 @@ fn Run.mentions(self, topic: Topic, edit spanned: SpannedFigures) -> List<Mentio
 
 // What's between two runs of figures, as in "FIG. 1 to FIG. 3". Two runs of parts make no range,
 // since "joins pin 12a to pin 12c" says nothing of 12b.
-fn Run.figures_up_to(self, next: Run, edit spanned: SpannedFigures) -> List<Mention> {
-  if next.link != :range or @topic() != :figure or next.topic() != :figure { return [] }
-  mentions_between(@members[@members.size - 1], next.members[0], :figure, edit spanned)
+fn figures_between(
+  run: Run,
+  next: Run,
+  words: [Word],
+  edit spanned: SpannedFigures,
+) -> List<Mention> {
+  if not run.is_ranged_to(next, words) { return [] }
+  if topic_of(run) != :figure or topic_of(next) != :figure { return [] }
+  mentions_between(run.members[run.members.size - 1], next.members[0], :figure, edit spanned)
 }
 
 fn mentions_between(
@@ -227,18 +122,9 @@ fn mentions_between(
   topic: Topic,
   edit spanned: SpannedFigures,
 ) -> List<Mention> {
-  var inside = letters_between(first.word, last.word)
-  if topic is :figure { inside += spanned.add_between(first.word, last.word) }
+  var inside = letters_between(first.number, last.number)
+  if topic is :figure { inside += spanned.add_between(first.number, last.number) }
   inside.map(number => Mention { number, topic, line: first.line })
-}
-
-// The last letters of two numbers, if they differ only in those, and the second's is later.
-fn rising_letters(first: Str, last: Str) -> (u8, u8)? {
-  (from, to) = (try number_form(first), try number_form(last))
-  (low, high) = (try from.letter, try to.letter)
-  is_one_case = (low is 'a'..='z') == (high is 'a'..='z')
-  is_one_series = from.stem == to.stem and from.primes == to.primes and is_one_case
-  if is_one_series and low < high { (low, high) } else { none }
 }
 
 // What's between two numbers that differ only in their last letter, such as 12b in 12a-12c.

@@ -113,6 +113,15 @@ pub fn without_letter(word: Str) -> Text {
   "{form.stem}{form.primes}"
 }
 
+// The last letters of two numbers, if they differ only in those, and the second's is later.
+pub fn rising_letters(first: Str, last: Str) -> (u8, u8)? {
+  (from, to) = (try number_form(first), try number_form(last))
+  (low, high) = (try from.letter, try to.letter)
+  is_one_case = (low is 'a'..='z') == (high is 'a'..='z')
+  is_one_series = from.stem == to.stem and from.primes == to.primes and is_one_case
+  if is_one_series and low < high { (low, high) } else { none }
+}
+
 // Two words match if they have the same key, which ignores case except in a number.
 pub fn Word.key(self) -> Text {
   if has_number_form(@text) { @text } else { unicode.name_key(@text) }
