@@ -9,7 +9,7 @@ import ./src/geometry { Placement, as_drawn, has_length, line_bounds }
 import ./src/layout { check_layout, is_laid_out }
 import ./src/mentions { MentionedFigures, check_mentions }
 import ./src/names
-import ./src/numbers { NumberIndex, check_description }
+import ./src/numbers { NumberIndex, check_parts }
 import ./src/office
 import ./src/output
 import ./src/pointers { check_pointers }
@@ -272,7 +272,7 @@ pub fn check(office: Office, set: DrawingSet) -> Report {
   Report {
     office: office.name,
     sheets,
-    description: check_description(set) + check_mentions(set),
+    description: check_parts(set) + check_mentions(set),
     skipped: set.description?.skipped,
   }
 }

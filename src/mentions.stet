@@ -5,7 +5,9 @@ import ./description { Description, Mention }
 import ./drawings { DrawingSet, Sheet }
 import ./findings { Finding, TextFault, none_depends_on_scale }
 import ./names { Number }
-import ./numbers { Meaning, are_read_from, drawn_numbers, first_name, is_drawn, meanings_in_text }
+import ./numbers {
+  TextMeaning, are_read_from, drawn_numbers, first_name, is_drawn, meanings_in_text,
+}
 import ./words { names_agree, without_letter }
 
 spec fn has_figure(set: DrawingSet, number: Text) -> Bool {
@@ -89,7 +91,7 @@ pub fn check_mentions(set: DrawingSet) -> List<Finding> {
 }
 
 // The figures and the parts that are drawn, and what the text means by each part's number.
-type MentionIndex { figures: Set<Text>, parts: Set<Number>, meanings: Map<Number, Meaning> }
+type MentionIndex { figures: Set<Text>, parts: Set<Number>, meanings: Map<Number, TextMeaning> }
 
 spec fn MentionIndex.is_of(self, set: DrawingSet) -> Bool {
   (every number: Text { @figures.has(number) == has_figure(set, number) })
@@ -118,7 +120,7 @@ fn MentionIndex.faults_at(self, mention: Mention) -> List<TextFault> {
     :part(name) => {
       meaning = @meanings[number]
       if not @parts.has(number) { faults.push(:undrawn_number(number, meaning.name)) }
-      if meaning.rival is some(rival) and not names_agree(meaning.name, name) {
+      if meaning.first_rival is some(rival) and not names_agree(meaning.name, name) {
         faults.push(:ambiguous_number(number, meaning.name, rival))
       }
     }

@@ -10,6 +10,7 @@ import ./words { names_agree }
 // characters, and how the words are spaced.
 pub fn part_key(name: Str) -> Text { unicode.name_key(unicode.words(as_printed(name)).join(" ")) }
 
+// Whether the description gives this number to a part, in `parts` or in its text.
 pub spec fn is_described(set: DrawingSet, number: Number) -> Bool {
   set.parts.any(part => part.number == number)
     or set.mentions().any(mention => mention.is_of_part(number))
@@ -23,7 +24,7 @@ pub spec fn is_drawn(set: DrawingSet, number: Number) -> Bool {
   }
 }
 
-// Whether the description never gives this number to another part.
+// Whether `parts` never gives this number to another part.
 pub spec fn only_names(set: DrawingSet, number: Number, name: Name) -> Bool {
   every part in set.parts {
     if part.number == number { part_key(part.name) == part_key(name) }
@@ -152,12 +153,15 @@ proof fn namings_are_compared(set: DrawingSet) {
   }
 }
 
-// The first name that a number was given, and one that's of another part. That's the first such
-// name in a text, and the latest in `parts` or on labels.
-pub data Meaning { name: Name, rival: Name? = none }
+// The first name that `parts`, or the labels, give a number, and the latest that's of another part.
+data Meaning { name: Name, latest_rival: Name? = none }
 
 fn Meaning.also_named(self, other: Name) -> Meaning {
-  if part_key(other) == part_key(@name) { self } else { Meaning { name: @name, rival: other } }
+  if part_key(other) == part_key(@name) {
+    self
+  } else {
+    Meaning { name: @name, latest_rival: other }
+  }
 }
 
 fn meanings(parts: [Part]) -> Map<Number, Meaning> {
@@ -175,50 +179,58 @@ fn meanings(parts: [Part]) -> Map<Number, Meaning> {
 
 spec fn Meaning.is_given_by(self, parts: [Part], number: Number) -> Bool {
   parts.any(part => part.number == number and part.name == @name)
-    and (@rival is none
+    and (@latest_rival is none
       or parts.any(part => part.number == number and part_key(part.name) != part_key(@name)))
 }
 
 spec fn is_recorded(found: Map<Number, Meaning>, part: Part) -> Bool {
   found.get(part.number) is some(meaning)
-    and (meaning.rival is not none or part_key(meaning.name) == part_key(part.name))
+    and (meaning.latest_rival is not none or part_key(meaning.name) == part_key(part.name))
 }
 
-pub fn meanings_in_text(mentions: [Mention]) -> Map<Number, Meaning> {
+spec fn has_rival(found: Map<Number, Meaning>, number: Number) -> Bool {
+  found.get(number) is some(meaning) and meaning.latest_rival is not none
+}
+
+// The first name that the text gives a number, and the first that disagrees with it.
+pub data TextMeaning { name: Name, first_rival: Name? = none }
+
+pub fn meanings_in_text(mentions: [Mention]) -> Map<Number, TextMeaning> {
   claim are_read_from(result, mentions)
 
-  var found = Map<Number, Meaning>()
-  for mention in mentions {
+  var found = Map<Number, TextMeaning>()
+  for _at, mention in mentions {
+    // Without this, the search takes most of a minute.
+    invariant are_read_from(found, mentions[.._at])
+
     :part(name) = mention.topic else continue
-    edit meaning = found.get_or_insert(mention.number, Meaning { name })
-    if meaning.rival is none and not names_agree(meaning.name, name) { meaning.rival = name }
+    edit meaning = found.get_or_insert(mention.number, TextMeaning { name })
+    if meaning.first_rival is none and not names_agree(meaning.name, name) {
+      meaning.first_rival = name
+    }
   }
 
   found
 }
 
-pub spec fn are_read_from(found: Map<Number, Meaning>, mentions: [Mention]) -> Bool {
+pub spec fn are_read_from(found: Map<Number, TextMeaning>, mentions: [Mention]) -> Bool {
   every number: Number {
     found.get(number)?.name == first_name(mentions, number)
-      and has_rival(found, number) == not keeps_its_name(mentions, number)
+      and (found.get(number)?.first_rival is none) == keeps_its_name(mentions, number)
   }
-}
-
-spec fn has_rival(found: Map<Number, Meaning>, number: Number) -> Bool {
-  found.get(number) is some(meaning) and meaning.rival is not none
 }
 
 // What each number means in `parts`, in the text, and on the labels that name their part without
 // contradicting the text.
 pub type NumberIndex {
-  described: Map<Number, Meaning>,
-  mentioned: Map<Number, Meaning>,
+  listed: Map<Number, Meaning>,
+  mentioned: Map<Number, TextMeaning>,
   labeled: Map<Number, Meaning>,
 }
 
 pub spec fn NumberIndex.is_of(self, set: DrawingSet) -> Bool {
-  (every number, meaning in @described { meaning.is_given_by(set.parts, number) })
-    and (every part in set.parts { is_recorded(@described, part) })
+  (every number, meaning in @listed { meaning.is_given_by(set.parts, number) })
+    and (every part in set.parts { is_recorded(@listed, part) })
     and are_read_from(@mentioned, set.mentions())
     and (every number: Number { has_rival(@labeled, number) == not labels_agree(set, number) })
 }
@@ -238,7 +250,7 @@ pub fn NumberIndex.new(set: DrawingSet) -> NumberIndex {
     rival_among_labels(set, upheld, labeled, number)
   }
 
-  NumberIndex { described: meanings(set.parts), mentioned, labeled }
+  NumberIndex { listed: meanings(set.parts), mentioned, labeled }
 }
 
 proof fn rival_among_labels(
@@ -298,19 +310,19 @@ fn NumberIndex.check_label(self, figure: Number, label: Label) -> List<Finding> 
 
   prove every set: DrawingSet {
     if @is_of(set) {
-      not @described.has(label.number) or not @mentioned.has(label.number)
+      not @listed.has(label.number) or not @mentioned.has(label.number)
     }
   } by {
     never_listed_and_mentioned(set)
   }
 
   var findings = List<Finding>()
-  if not @described.has(label.number) and not @mentioned.has(label.number) {
+  if not @listed.has(label.number) and not @mentioned.has(label.number) {
     findings.push(:undescribed_number(figure, label.number))
   }
 
-  if @meaning_on(label) is some(meaning) and meaning.rival is some(rival) {
-    findings.push(:ambiguous_label(figure, label.number, meaning.name, rival))
+  if @clash_on(label) is some(clash) {
+    findings.push(:ambiguous_label(figure, label.number, clash.name, clash.rival))
   }
 
   findings
@@ -320,20 +332,42 @@ proof fn never_listed_and_mentioned(set: DrawingSet) {
   claim every part in set.parts { first_name(set.mentions(), part.number) is none }
 }
 
-// The description decides what a number means, so a wrong label on one sheet doesn't hold up the
-// others. Labels are only compared with each other where it's silent, or where its text agrees
-// with them, since that only gives a name's last word.
-fn NumberIndex.meaning_on(self, label: Label) -> Meaning? {
-  if @mentioned.get(label.number) is some(in_text) {
-    if label.part is some(name) and not names_agree(in_text.name, name) {
-      return Meaning { name: in_text.name, rival: name }
-    }
+// Two names that a label's number has, which are of different parts.
+data Clash { name: Name, rival: Name }
 
-    if in_text.rival is not none or @labeled.get(label.number)?.rival is none { return in_text }
+// The description decides what a number means, so a wrong label on one sheet doesn't hold up the
+// others.
+fn NumberIndex.clash_on(self, label: Label) -> Clash? {
+  if @listed.get(label.number) is some(in_parts) {
+    in_parts.clash_on(label)
+  } else if @mentioned.get(label.number) is some(in_text) {
+    // A text only gives a name's last word, so labels that agree with it may still differ.
+    in_text.clash_on(label) else @clash_among_labels(label)
+  } else {
+    @clash_among_labels(label)
+  }
+}
+
+fn NumberIndex.clash_among_labels(self, label: Label) -> Clash? {
+  on_labels = try @labeled.get(label.number)
+  if on_labels.latest_rival is none { none } else { on_labels.clash_on(label) }
+}
+
+// In both of these, the label's own name comes before any other rival.
+fn Meaning.clash_on(self, label: Label) -> Clash? {
+  if label.part is some(own) and part_key(own) != part_key(@name) {
+    return Clash { name: @name, rival: own }
   }
 
-  known = @described.get(label.number) else @labeled.get(label.number) else return none
-  if label.part is some(name) { known.also_named(name) } else { known }
+  Clash { name: @name, rival: try @latest_rival }
+}
+
+fn TextMeaning.clash_on(self, label: Label) -> Clash? {
+  if label.part is some(own) and not names_agree(@name, own) {
+    return Clash { name: @name, rival: own }
+  }
+
+  Clash { name: @name, rival: try @first_rival }
 }
 
 pub fn drawn_numbers(set: DrawingSet) -> Set<Number> {
@@ -352,19 +386,20 @@ pub fn drawn_numbers(set: DrawingSet) -> Set<Number> {
   Set.of(numbers)
 }
 
-// Finds the faults that belong to no sheet.
-pub fn check_description(set: DrawingSet) -> List<Finding> {
+// Finds the faults of `parts`, which belong to no sheet.
+pub fn check_parts(set: DrawingSet) -> List<Finding> {
   claim result.is_empty() == parts_match(set)
 
   drawn = drawn_numbers(set)
-  described = meanings(set.parts)
+  listed = meanings(set.parts)
   var findings = List<Finding>()
-  for number, meaning in described {
-    invariant findings.is_empty()
-      == every done, its in described { _rest.has(done) or (drawn.has(done) and its.rival is none) }
+  for number, meaning in listed {
+    invariant findings.is_empty() == every done, its in listed {
+      _rest.has(done) or (drawn.has(done) and its.latest_rival is none)
+    }
 
     if not drawn.has(number) { findings.push(:undrawn_number(number, meaning.name)) }
-    if meaning.rival is some(rival) {
+    if meaning.latest_rival is some(rival) {
       findings.push(:ambiguous_number(number, meaning.name, rival))
     }
   }
