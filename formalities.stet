@@ -272,7 +272,7 @@ pub fn check(office: Office, set: DrawingSet) -> Report {
   Report {
     office: office.name,
     sheets,
-    description: check_parts(set) + check_mentions(set),
+    description: check_parts(set, index.numbers) + check_mentions(set, index.numbers),
     skipped: set.description?.skipped,
   }
 }

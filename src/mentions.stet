@@ -5,9 +5,7 @@ import ./description { Description, Mention }
 import ./drawings { DrawingSet, Sheet }
 import ./findings { Finding, TextFault, none_depends_on_scale }
 import ./names { Number }
-import ./numbers {
-  TextMeaning, are_read_from, drawn_numbers, first_name, is_drawn, meanings_in_text,
-}
+import ./numbers { NumberIndex, first_name, is_drawn }
 import ./words { names_agree, without_letter }
 
 spec fn has_figure(set: DrawingSet, number: Text) -> Bool {
@@ -64,23 +62,19 @@ pub proof fn text_can_be_followed(set: DrawingSet) {
 }
 
 // Finds each fault once, at the first mention that shows it.
-pub fn check_mentions(set: DrawingSet) -> List<Finding> {
+pub fn check_mentions(set: DrawingSet, index: NumberIndex) -> List<Finding> {
+  proved require index.is_of(set)
   claim result.is_empty() == mentions_match(set)
 
   if set.description is none { return [] }
-  index = MentionIndex {
-    figures: drawn_figures(set),
-    parts: drawn_numbers(set),
-    meanings: meanings_in_text(set.mentions()),
-  }
-
+  figures = drawn_figures(set)
   var seen = Set<TextFault>(), findings = List<Finding>()
   for _at, mention in set.mentions() {
     spec were_right = set.mentions()[.._at].all(done => is_borne_out(set, done))
 
     invariant findings.is_empty() == were_right and findings.size == seen.size
 
-    for _count, fault in index.faults_at(mention) {
+    for _count, fault in faults_at(mention, figures, set, index) {
       invariant findings.is_empty() == (were_right and _count == 0) and findings.size == seen.size
 
       if seen.add(fault) { findings.push(:in_text(mention.line, fault)) }
@@ -90,15 +84,6 @@ pub fn check_mentions(set: DrawingSet) -> List<Finding> {
   findings
 }
 
-// The figures and the parts that are drawn, and what the text means by each part's number.
-type MentionIndex { figures: Set<Text>, parts: Set<Number>, meanings: Map<Number, TextMeaning> }
-
-spec fn MentionIndex.is_of(self, set: DrawingSet) -> Bool {
-  (every number: Text { @figures.has(number) == has_figure(set, number) })
-    and (every number: Number { @parts.has(number) == is_drawn(set, number) })
-    and are_read_from(@meanings, set.mentions())
-}
-
 fn drawn_figures(set: DrawingSet) -> Set<Text> {
   claim every number: Text { result.has(number) == has_figure(set, number) }
 
@@ -106,20 +91,25 @@ fn drawn_figures(set: DrawingSet) -> Set<Text> {
   Set.of(figures + figures.map(number => without_letter(number)))
 }
 
-fn MentionIndex.faults_at(self, mention: Mention) -> List<TextFault> {
-  claim every set: DrawingSet {
-    if @is_of(set) and set.mentions().has(mention) {
-      result.is_empty() == is_borne_out(set, mention)
-    }
+// `figures` are the ones that the set draws.
+fn faults_at(
+  mention: Mention,
+  figures: Set<Text>,
+  set: DrawingSet,
+  index: NumberIndex,
+) -> List<TextFault> {
+  proved require index.is_of(set) and set.mentions().has(mention)
+  claim if figures.has(mention.number) == has_figure(set, mention.number) {
+    result.is_empty() == is_borne_out(set, mention)
   }
 
   number = mention.number
   var faults = List<TextFault>()
   match mention.topic {
-    :figure => if not @figures.has(number) { faults.push(:undrawn_figure(number)) }
+    :figure => if not figures.has(number) { faults.push(:undrawn_figure(number)) }
     :part(name) => {
-      meaning = @meanings[number]
-      if not @parts.has(number) { faults.push(:undrawn_number(number, meaning.name)) }
+      meaning = index.mentioned[number]
+      if not index.drawn.has(number) { faults.push(:undrawn_number(number, meaning.name)) }
       if meaning.first_rival is some(rival) and not names_agree(meaning.name, name) {
         faults.push(:ambiguous_number(number, meaning.name, rival))
       }

@@ -7,7 +7,9 @@ fn set_of(text: Str, figures: [Number], labels: [Number] = []) -> DrawingSet {
   DrawingSet { parts: [], sheets: [sheet(drawn)], description: Description(text) }
 }
 
-fn messages(set: DrawingSet) -> List<Text> { check_mentions(set).map(finding => "{finding}") }
+fn messages(set: DrawingSet) -> List<Text> {
+  check_mentions(set, NumberIndex(set)).map(finding => "{finding}")
+}
 
 test "each fault is given once, where the text first shows it" {
   text =

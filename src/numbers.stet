@@ -195,7 +195,7 @@ spec fn has_rival(found: Map<Number, Meaning>, number: Number) -> Bool {
 // The first name that the text gives a number, and the first that disagrees with it.
 pub data TextMeaning { name: Name, first_rival: Name? = none }
 
-pub fn meanings_in_text(mentions: [Mention]) -> Map<Number, TextMeaning> {
+fn meanings_in_text(mentions: [Mention]) -> Map<Number, TextMeaning> {
   claim are_read_from(result, mentions)
 
   var found = Map<Number, TextMeaning>()
@@ -213,7 +213,7 @@ pub fn meanings_in_text(mentions: [Mention]) -> Map<Number, TextMeaning> {
   found
 }
 
-pub spec fn are_read_from(found: Map<Number, TextMeaning>, mentions: [Mention]) -> Bool {
+spec fn are_read_from(found: Map<Number, TextMeaning>, mentions: [Mention]) -> Bool {
   every number: Number {
     found.get(number)?.name == first_name(mentions, number)
       and (found.get(number)?.first_rival is none) == keeps_its_name(mentions, number)
@@ -221,11 +221,12 @@ pub spec fn are_read_from(found: Map<Number, TextMeaning>, mentions: [Mention]) 
 }
 
 // What each number means in `parts`, in the text, and on the labels that name their part without
-// contradicting the text.
+// contradicting the text, and which numbers are drawn.
 pub type NumberIndex {
   listed: Map<Number, Meaning>,
-  mentioned: Map<Number, TextMeaning>,
+  pub readonly mentioned: Map<Number, TextMeaning>,
   labeled: Map<Number, Meaning>,
+  pub readonly drawn: Set<Number>,
 }
 
 pub spec fn NumberIndex.is_of(self, set: DrawingSet) -> Bool {
@@ -233,6 +234,7 @@ pub spec fn NumberIndex.is_of(self, set: DrawingSet) -> Bool {
     and (every part in set.parts { is_recorded(@listed, part) })
     and are_read_from(@mentioned, set.mentions())
     and (every number: Number { has_rival(@labeled, number) == not labels_agree(set, number) })
+    and (every number: Number { @drawn.has(number) == is_drawn(set, number) })
 }
 
 pub fn NumberIndex.new(set: DrawingSet) -> NumberIndex {
@@ -250,7 +252,7 @@ pub fn NumberIndex.new(set: DrawingSet) -> NumberIndex {
     rival_among_labels(set, upheld, labeled, number)
   }
 
-  NumberIndex { listed: meanings(set.parts), mentioned, labeled }
+  NumberIndex { listed: meanings(set.parts), mentioned, labeled, drawn: drawn_numbers(set) }
 }
 
 proof fn rival_among_labels(
@@ -278,6 +280,22 @@ fn labeled_parts(set: DrawingSet) -> List<Part> {
   }
 
   parts
+}
+
+fn drawn_numbers(set: DrawingSet) -> Set<Number> {
+  claim every number: Number { result.has(number) == is_drawn(set, number) }
+
+  numbers = all_labels(set).map(label => label.number)
+
+  // One step for each direction. Without them, the search takes about a minute.
+  prove every number in numbers { is_drawn(set, number) }
+  prove every sheet in set.sheets {
+    every figure in sheet.figures {
+      every label in figure.labels { numbers.has(label.number) }
+    }
+  }
+
+  Set.of(numbers)
 }
 
 fn all_labels(set: DrawingSet) -> List<Label> {
@@ -370,35 +388,18 @@ fn TextMeaning.clash_on(self, label: Label) -> Clash? {
   Clash { name: @name, rival: try @first_rival }
 }
 
-pub fn drawn_numbers(set: DrawingSet) -> Set<Number> {
-  claim every number: Number { result.has(number) == is_drawn(set, number) }
-
-  numbers = all_labels(set).map(label => label.number)
-
-  // One step for each direction. Without them, the search takes about a minute.
-  prove every number in numbers { is_drawn(set, number) }
-  prove every sheet in set.sheets {
-    every figure in sheet.figures {
-      every label in figure.labels { numbers.has(label.number) }
-    }
-  }
-
-  Set.of(numbers)
-}
-
 // Finds the faults of `parts`, which belong to no sheet.
-pub fn check_parts(set: DrawingSet) -> List<Finding> {
+pub fn check_parts(set: DrawingSet, index: NumberIndex) -> List<Finding> {
+  proved require index.is_of(set)
   claim result.is_empty() == parts_match(set)
 
-  drawn = drawn_numbers(set)
-  listed = meanings(set.parts)
   var findings = List<Finding>()
-  for number, meaning in listed {
-    invariant findings.is_empty() == every done, its in listed {
-      _rest.has(done) or (drawn.has(done) and its.latest_rival is none)
+  for number, meaning in index.listed {
+    invariant findings.is_empty() == every done, its in index.listed {
+      _rest.has(done) or (index.drawn.has(done) and its.latest_rival is none)
     }
 
-    if not drawn.has(number) { findings.push(:undrawn_number(number, meaning.name)) }
+    if not index.drawn.has(number) { findings.push(:undrawn_number(number, meaning.name)) }
     if meaning.latest_rival is some(rival) {
       findings.push(:ambiguous_number(number, meaning.name, rival))
     }

@@ -17,7 +17,7 @@ fn messages(parts: [(Number, Name)], labels: [Label]) -> List<Text> {
 
 fn messages_on(set: DrawingSet) -> List<Text> {
   index = NumberIndex(set)
-  findings = set.sheets.flat_map(checked => index.check_sheet(checked)) + check_parts(set)
+  findings = set.sheets.flat_map(checked => index.check_sheet(checked)) + check_parts(set, index)
   findings.map(finding => "{finding}")
 }
 
