@@ -12,6 +12,7 @@ import ./src/names
 import ./src/numbers { NumberIndex, check_parts }
 import ./src/office
 import ./src/output
+import ./src/pointer_ends
 import ./src/pointers { check_pointers }
 import ./src/scaling
 import ./src/sections { SectionIndex }
@@ -193,7 +194,7 @@ pub fn check(office: Office, set: DrawingSet) -> Report {
     if result.sheets[at].is_ready() {
       office.papers.has(sheet.paper)
         and is_laid_out(office, sheet, as_drawn())
-        and pointers.lines_link_labels(sheet)
+        and pointer_ends.lines_link_labels(sheet)
         and (office.allows_crossing_pointers or not pointers.has_crossing(sheet))
         and sheet.figures.all(figure => sections.is_matched(set, figure))
         and sheet.figures.all(
@@ -284,13 +285,13 @@ proof fn lines_are_visible(office: Office, sheet: Sheet) {
 }
 
 proof fn lines_are_followable(sheet: Sheet) {
-  claim if pointers.lines_link_labels(sheet) {
+  claim if pointer_ends.lines_link_labels(sheet) {
     every figure in sheet.figures { has_followable_lines(figure) }
   }
 }
 
 proof fn lines_are_unmistakable(sheet: Sheet) {
-  claim if pointers.lines_link_labels(sheet) { has_unmistakable_lines(sheet) }
+  claim if pointer_ends.lines_link_labels(sheet) { has_unmistakable_lines(sheet) }
 }
 
 proof fn boxes_hold_letters(office: Office, sheet: Sheet) {

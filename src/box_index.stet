@@ -14,6 +14,9 @@ pub spec fn BoxIndex.has(self, box: Rect) -> Bool {
 pub fn BoxIndex.new(boxes: [Rect]) -> BoxIndex {
   claim every box: Rect { result.has(box) == boxes.has(box) }
 
+  // Sorting puts neighbors in one group, so that its box is small and is often passed over. A
+  // search measures every group, and each box of the near ones, so a square root keeps both counts
+  // low.
   in_order = boxes.sorted_by(box => (box.left, box.top))
   chunks = in_order.chunks(boxes.size.isqrt() + 1).list()
   prove every box in in_order { boxes.has(box) }

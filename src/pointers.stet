@@ -2,11 +2,11 @@
 // and that nothing obscures the lettering.
 part proofs/pointers
 
-import ./box_index { BoxIndex }
-import ./drawings { Figure, Label, Sheet, Subject }
+import ./drawings { Label, Sheet, Subject }
 import ./findings { Finding, none_depends_on_scale }
-import ./geometry { Line, Point, Rect, Segment, line_bounds, pieces, segments }
+import ./geometry { Line, Rect, Segment, line_bounds, pieces, segments }
 import ./office { Office }
+import ./pointer_ends { has_bare_label, lines_link_labels, missing_pointers, stray_pointers }
 
 // Where a pointer line is listed on its sheet. Numbers wouldn't do, since one may be drawn twice.
 data Listing { figure: Size, label: Size, line: Size }
@@ -63,39 +63,6 @@ spec fn are_together(a: [Segment], b: [Segment], i: Int, j: Int) -> Bool {
     or (a[i].shares_point_with(b[j].start()) and are_together(a, b, i, j - 1))
 }
 
-spec fn has_bare_label(sheet: Sheet) -> Bool {
-  any figure in sheet.figures {
-    any label in figure.labels { label.pointers.size == 0 and not label.is_underlined }
-  }
-}
-
-// Whether each pointer line runs from its label to its figure, whichever way round it's listed.
-pub spec fn lines_link_labels(sheet: Sheet) -> Bool {
-  every figure in sheet.figures {
-    every label in figure.labels {
-      every line in label.pointers { links(line, label, figure, sheet) }
-    }
-  }
-}
-
-spec fn links(line: Line, label: Label, figure: Figure, sheet: Sheet) -> Bool {
-  (first, last) = (line[0], line[line.size - 1])
-  runs_between(first, last, label, figure, sheet) or runs_between(last, first, label, figure, sheet)
-}
-
-spec fn runs_between(start: Point, end: Point, label: Label, figure: Figure, sheet: Sheet) -> Bool {
-  label.box.reaches(start, label.letter_height * 2)
-    and not has_nearer_label(sheet, start, label.box)
-    and figure.box.reaches(end, label.letter_height * 2)
-    and not label.box.contains(end.box())
-}
-
-spec fn has_nearer_label(sheet: Sheet, point: Point, own: Rect) -> Bool {
-  any figure in sheet.figures {
-    any label in figure.labels { label.box.distance_to(point) < own.distance_to(point) }
-  }
-}
-
 spec fn has_obscured_lettering(sheet: Sheet) -> Bool {
   boxes = sheet.lettering_boxes()
   any at, box in boxes { overlaps_later(boxes, at) or is_run_through(sheet, box) }
@@ -136,67 +103,6 @@ pub fn check_pointers(office: Office, sheet: Sheet) -> List<Finding> {
   if not office.allows_crossing_pointers { findings += crossings(pointers) }
   if not office.allows_obscured_lettering { findings += obscured_lettering(sheet, pointers) }
   findings
-}
-
-fn missing_pointers(sheet: Sheet) -> List<Finding> {
-  claim result.is_empty() == not has_bare_label(sheet)
-
-  sheet.figures.flat_map(figure => {
-    bare = figure.labels.filter(label => label.pointers.is_empty() and not label.is_underlined)
-    bare.map(label => Finding.no_pointer(figure.number, label.number))
-  })
-}
-
-fn stray_pointers(sheet: Sheet) -> List<Finding> {
-  claim none_depends_on_scale(result)
-  claim result.is_empty() == lines_link_labels(sheet)
-
-  labels = BoxIndex(sheet.figures.flat_map(figure => figure.labels.map(label => label.box)))
-  prove are_labels_of(labels, sheet)
-  sheet.figures.flat_map(
-    figure => figure.labels.flat_map(label => strays_of(label, figure, labels))
-  )
-}
-
-spec fn are_labels_of(labels: BoxIndex, sheet: Sheet) -> Bool {
-  every box: Rect {
-    labels.has(box) == any figure in sheet.figures { figure.labels.any(label => label.box == box) }
-  }
-}
-
-fn strays_of(label: Label, figure: Figure, labels: BoxIndex) -> List<Finding> {
-  claim none_depends_on_scale(result)
-  claim every sheet: Sheet {
-    if are_labels_of(labels, sheet) {
-      result.is_empty() == every line in label.pointers { links(line, label, figure, sheet) }
-    }
-  }
-
-  label.pointers.filter_map(line => check_ends(line, label, figure, labels))
-}
-
-// The gap that's allowed grows with the label's letters, so it's the same fault at any scale.
-fn check_ends(line: Line, label: Label, figure: Figure, labels: BoxIndex) -> Finding? {
-  claim every sheet: Sheet {
-    if are_labels_of(labels, sheet) { (result is none) == links(line, label, figure, sheet) }
-  }
-
-  reach = label.letter_height * 2
-  (first, last) = (line[0], line[line.size - 1])
-  ways = [Segment { from: first, to: last }, Segment { from: last, to: first }]
-  from_label = ways.filter(way => {
-    distance = label.box.distance_to(way.from)
-    distance <= reach and not labels.has_nearer(way.from, distance)
-  })
-
-  if from_label.is_empty() {
-    return :pointer_off_label(:pointer(figure.number, label.number))
-  }
-
-  arrives = from_label.any(
-    way => figure.box.distance_to(way.to) <= reach and not label.box.contains(way.to.box())
-  )
-  if arrives { none } else { :pointer_off_figure(:pointer(figure.number, label.number)) }
 }
 
 // Every pair of these is compared, so one more stored field slows a crowded sheet noticeably.
