@@ -2,6 +2,7 @@
 pub module
 
 import ./src/captions { FigureIndex }
+import ./src/crossings
 import ./src/description
 import ./src/drawings
 import ./src/findings { joined_findings }
@@ -195,7 +196,7 @@ pub fn check(office: Office, set: DrawingSet) -> Report {
       office.papers.has(sheet.paper)
         and is_laid_out(office, sheet, as_drawn())
         and pointer_ends.lines_link_labels(sheet)
-        and (office.allows_crossing_pointers or not pointers.has_crossing(sheet))
+        and (office.allows_crossing_pointers or not crossings.has_crossing(sheet))
         and sheet.figures.all(figure => sections.is_matched(set, figure))
         and sheet.figures.all(
           figure => figure.labels.all(label => numbers.matches_description(set, label))

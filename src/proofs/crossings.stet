@@ -1,34 +1,5 @@
 // Why a flat list of pointers, with each pair compared in one order, stands for the sheet's lines.
-part of pointers
-
-spec fn Listing.is_before(self, other: Listing) -> Bool {
-  @figure < other.figure
-    or (@figure == other.figure and @label < other.label)
-    or (@figure == other.figure and @label == other.label and @line < other.line)
-}
-
-spec fn Pointer.is_on(self, sheet: Sheet) -> Bool {
-  @listing.is_on(sheet)
-    and @segments == pieces(@listing.line_on(sheet))
-    and @label_box == @listing.label_on(sheet).box
-}
-
-// Whether these are the sheet's pointer lines that are listed before `end`, each once.
-spec fn are_listed_before(pointers: [Pointer], sheet: Sheet, end: Listing) -> Bool {
-  (every pointer in pointers { pointer.is_on(sheet) and pointer.listing.is_before(end) })
-    and (every listing: Listing {
-      if listing.is_on(sheet) and listing.is_before(end) {
-        any pointer in pointers { pointer.listing == listing }
-      }
-    })
-    and (every i, first in pointers {
-      every j, second in pointers { i == j or first.listing != second.listing }
-    })
-}
-
-spec fn are_all_listed(pointers: [Pointer], sheet: Sheet) -> Bool {
-  are_listed_before(pointers, sheet, Listing { figure: sheet.figures.size, label: 0, line: 0 })
-}
+part of crossings
 
 spec fn pair_crosses(first: Pointer, second: Pointer) -> Bool {
   lines_cross(first.segments, second.segments, share_label(first.listing, second.listing))
@@ -82,13 +53,4 @@ proof fn pairs_cover_sheet(pointers: [Pointer], sheet: Sheet) {
   } by {
     crossing_is_mutual(first.segments, second.segments, share_label(first.listing, second.listing))
   }
-}
-
-spec fn obscures(pointer: Pointer, box: Rect) -> Bool {
-  pointer.label_box != box and line_enters(pointer.segments, box)
-}
-
-proof fn pointers_cover_box(pointers: [Pointer], sheet: Sheet, box: Rect) {
-  require are_all_listed(pointers, sheet)
-  claim is_run_through(sheet, box) == any pointer in pointers { obscures(pointer, box) }
 }
