@@ -2,11 +2,13 @@
 pub module
 
 import ./src/captions { FigureIndex }
+import ./src/correctness { description_matches, is_correct, is_deserved, is_otherwise_correct }
 import ./src/crossings
 import ./src/description
 import ./src/drawings
 import ./src/findings { joined_findings }
-import ./src/geometry { Placement, as_drawn, has_length, line_bounds }
+import ./src/geometry { as_drawn }
+import ./src/harms
 import ./src/layout { check_layout, is_laid_out }
 import ./src/mentions { MentionedFigures, check_mentions }
 import ./src/names
@@ -19,166 +21,7 @@ import ./src/scaling
 import ./src/sections { SectionIndex }
 import ./src/verdicts { judge }
 
-// What a caller supplies.
-pub type Office = office.Office
-pub type Margins = office.Margins
-pub type Prefixes = office.Prefixes
-pub type DrawingSet = drawings.DrawingSet
-pub type Description = description.Description
-pub type Part = drawings.Part
-pub type Sheet = drawings.Sheet
-pub type Paper = drawings.Paper
-pub type Figure = drawings.Figure
-pub type Label = drawings.Label
-pub type Lettering = drawings.Lettering
-pub type SectionLine = drawings.SectionLine
-pub type Cut = drawings.Cut
-pub type Name = names.Name
-pub type Number = names.Number
-pub type Area = drawings.Area
-pub type Rect = geometry.Rect
-pub type Line = geometry.Line
-pub type Point = geometry.Point
-pub type Mm = geometry.Mm
-pub type Coordinate = geometry.Coordinate
-pub type Distance = geometry.Distance
-pub type Length = geometry.Length
-
-// What's read from a description's text.
-pub type Mention = description.Mention
-pub type MentionedNumber = description.MentionedNumber
-pub type Topic = description.Topic
-pub type Skipped = description.Skipped
-
-// What a report holds.
-pub type Verdict = verdicts.Verdict
-pub type Rescale = scaling.Rescale
-pub type ScaleRange = scaling.ScaleRange
-pub type Percent = scaling.Percent
-pub type Finding = findings.Finding
-pub type TextFault = findings.TextFault
-pub type Rule = findings.Rule
-pub type Side = findings.Side
-pub type Subject = drawings.Subject
-
-pub data SheetReport { verdict: Verdict, findings: List<Finding> }
-
-// `sheets` is in the order that they were supplied. `description` has the faults of no one sheet.
-pub data Report {
-  office: Name,
-  sheets: List<SheetReport>,
-  description: List<Finding>,
-  skipped: List<Skipped>? = none,  // This is none if the set has no text.
-}
-
-pub fn SheetReport.is_ready(self) -> Bool { @verdict is :ready }
-
-pub fn Report.is_ready(self) -> Bool {
-  @description.is_empty() and @sheets.all(sheet => sheet.is_ready())
-}
-
-pub fn Report.as_text(self) -> Text { output.as_text(self) }
-pub fn Report.as_json(self) -> Text { output.as_json(self) }
-
-// Whether the sheet meets every rule but those on margins and the height of lettering.
-spec fn is_otherwise_correct(office: Office, set: DrawingSet, sheet: Sheet) -> Bool {
-  layout.has_paper_and_figure(office, sheet)
-    and pointers.is_clearly_labeled(office, sheet)
-    and numbers.labels_match(set, sheet)
-    and captions.figures_are_named(office, set, sheet)
-    and sections.sections_match(set, sheet)
-    and mentions.figures_are_mentioned(set, sheet)
-}
-
-spec fn is_correct(office: Office, set: DrawingSet, sheet: Sheet) -> Bool {
-  is_otherwise_correct(office, set, sheet) and is_laid_out(office, sheet, as_drawn())
-}
-
-spec fn description_matches(set: DrawingSet) -> Bool {
-  numbers.parts_match(set) and mentions.mentions_match(set)
-}
-
-// Each sheet deserves exactly one kind of verdict.
-spec fn is_deserved(verdict: Verdict, office: Office, set: DrawingSet, sheet: Sheet) -> Bool {
-  if not is_otherwise_correct(office, set, sheet) { return verdict is :needs_editing }
-  if is_laid_out(office, sheet, as_drawn()) { return verdict is :ready }
-  if any placement: Placement { is_laid_out(office, sheet, placement) } {
-    return verdict is :rescale(..)
-  }
-
-  verdict is :no_scale_fits(_)
-}
-
-// Whether a reader can see each section line, and each label's pointer line or underline.
-spec fn has_visible_lines(figure: Figure) -> Bool {
-  figure.section_lines.all(line => has_length(line.points))
-    and figure.labels.all(
-      label => label.is_underlined or label.pointers.any(line => has_length(line))
-    )
-}
-
-// Whether no pointer line is hidden in its label, or left far from that label or from the figure.
-spec fn has_followable_lines(figure: Figure) -> Bool {
-  every label in figure.labels {
-    every line in label.pointers {
-      ink = line_bounds(line)
-      not label.box.contains(ink)
-        and max(gap(ink, label.box), gap(ink, figure.box)) <= label.letter_height * 2
-    }
-  }
-}
-
-// Whether a reader can follow each pointer line back from its figure, and be led to no other label.
-spec fn has_unmistakable_lines(sheet: Sheet) -> Bool {
-  every figure in sheet.figures {
-    every label in figure.labels {
-      every line in label.pointers {
-        (first, last) = (line[0].box(), line[line.size - 1].box())
-        reach = label.letter_height * 2
-        (gap(last, figure.box) <= reach and belongs_to(first, label, sheet))
-          or (gap(first, figure.box) <= reach and belongs_to(last, label, sheet))
-      }
-    }
-  }
-}
-
-spec fn belongs_to(end: Rect, label: Label, sheet: Sheet) -> Bool {
-  gap(end, label.box) <= label.letter_height * 2 and every figure in sheet.figures {
-    every other in figure.labels {
-      label.box.contains(end) or gap(end, label.box) <= gap(end, other.box)
-    }
-  }
-}
-
-spec fn gap(a: Rect, b: Rect) -> Mm {
-  max(max(a.left - b.right, b.left - a.right), max(a.top - b.bottom, b.top - a.bottom))
-}
-
-// Whether each box of lettering could hold letters of that height, standing as its own do.
-spec fn has_boxes_for(sheet: Sheet, height: Length) -> Bool {
-  sheet.texts.all(text => could_hold(text.box, text.is_sideways, height))
-    and every figure in sheet.figures {
-      figure.labels.all(label => could_hold(label.box, label.is_sideways, height))
-        and if figure.caption is some(text) { could_hold(text.box, text.is_sideways, height) }
-    }
-}
-
-spec fn could_hold(box: Rect, is_sideways: Bool, height: Length) -> Bool {
-  (head, foot) = if is_sideways { (box.left, box.right) } else { (box.top, box.bottom) }
-  foot - head >= height - 0.001
-}
-
-// Whether the sheet keeps its size if a move would do, and gets a whole percent if any would do.
-spec fn spares_work(verdict: Verdict, office: Office, sheet: Sheet) -> Bool {
-  :rescale(fix, _) = verdict else return true
-  every placement: Placement {
-    if is_laid_out(office, sheet, placement) {
-      (placement.scale != as_drawn().scale or fix.scale == 100)
-        and (placement.scale % 100 != 0 or fix.scale.units % 100 == 0)
-    }
-  }
-}
-
+// Reports on each sheet of the set, and on its description.
 pub fn check(office: Office, set: DrawingSet) -> Report {
   claim never panics except [prelude.Slice.sum]  // That would take more than 2^63 figures.
   claim result.sheets.size == set.sheets.size
@@ -206,34 +49,36 @@ pub fn check(office: Office, set: DrawingSet) -> Report {
 
   claim every at, sheet in set.sheets {
     if result.sheets[at].is_ready() {
-      every figure in sheet.figures { has_visible_lines(figure) }
+      every figure in sheet.figures { harms.has_visible_lines(figure) }
     }
   } by {
-    lines_are_visible(office, sheet)
+    harms.lines_are_visible(office, sheet)
   }
 
   claim every at, sheet in set.sheets {
     if result.sheets[at].is_ready() {
-      every figure in sheet.figures { has_followable_lines(figure) }
+      every figure in sheet.figures { harms.has_followable_lines(figure) }
     }
   } by {
-    lines_are_followable(sheet)
+    harms.lines_are_followable(sheet)
   }
 
   claim every at, sheet in set.sheets {
-    if result.sheets[at].is_ready() { has_unmistakable_lines(sheet) }
+    if result.sheets[at].is_ready() { harms.has_unmistakable_lines(sheet) }
   } by {
-    lines_are_unmistakable(sheet)
+    harms.lines_are_unmistakable(sheet)
   }
 
   claim every at, sheet in set.sheets {
-    if result.sheets[at].is_ready() { has_boxes_for(sheet, office.min_letter_height) }
+    if result.sheets[at].is_ready() { harms.has_boxes_for(sheet, office.min_letter_height) }
   } by {
-    boxes_hold_letters(office, sheet)
+    harms.boxes_hold_letters(office, sheet)
   }
 
-  claim every at, sheet in set.sheets { spares_work(result.sheets[at].verdict, office, sheet) } by {
-    true_scales_spare_work(result.sheets[at].verdict, office, sheet)
+  claim every at, sheet in set.sheets {
+    harms.spares_work(result.sheets[at].verdict, office, sheet)
+  } by {
+    harms.true_scales_spare_work(result.sheets[at].verdict, office, sheet)
   }
 
   claim if result.is_ready() {
@@ -279,40 +124,66 @@ pub fn check(office: Office, set: DrawingSet) -> Report {
   }
 }
 
-proof fn lines_are_visible(office: Office, sheet: Sheet) {
-  claim if pointers.is_clearly_labeled(office, sheet) {
-    every figure in sheet.figures { has_visible_lines(figure) }
-  }
+pub data SheetReport { verdict: Verdict, findings: List<Finding> }
+
+// `sheets` is in the order that they were supplied. `description` has the faults of no one sheet.
+pub data Report {
+  office: Name,
+  sheets: List<SheetReport>,
+  description: List<Finding>,
+  skipped: List<Skipped>? = none,  // This is none if the set has no text.
 }
 
-proof fn lines_are_followable(sheet: Sheet) {
-  claim if pointer_ends.lines_link_labels(sheet) {
-    every figure in sheet.figures { has_followable_lines(figure) }
-  }
+pub fn SheetReport.is_ready(self) -> Bool { @verdict is :ready }
+
+pub fn Report.is_ready(self) -> Bool {
+  @description.is_empty() and @sheets.all(sheet => sheet.is_ready())
 }
 
-proof fn lines_are_unmistakable(sheet: Sheet) {
-  claim if pointer_ends.lines_link_labels(sheet) { has_unmistakable_lines(sheet) }
-}
+pub fn Report.as_text(self) -> Text { output.as_text(self) }
+pub fn Report.as_json(self) -> Text { output.as_json(self) }
 
-proof fn boxes_hold_letters(office: Office, sheet: Sheet) {
-  claim if is_laid_out(office, sheet, as_drawn()) { has_boxes_for(sheet, office.min_letter_height) }
-}
+// What a caller supplies.
+pub type Office = office.Office
+pub type Margins = office.Margins
+pub type Prefixes = office.Prefixes
+pub type DrawingSet = drawings.DrawingSet
+pub type Description = description.Description
+pub type Part = drawings.Part
+pub type Sheet = drawings.Sheet
+pub type Paper = drawings.Paper
+pub type Figure = drawings.Figure
+pub type Label = drawings.Label
+pub type Lettering = drawings.Lettering
+pub type SectionLine = drawings.SectionLine
+pub type Cut = drawings.Cut
+pub type Name = names.Name
+pub type Number = names.Number
+pub type Area = drawings.Area
+pub type Rect = geometry.Rect
+pub type Line = geometry.Line
+pub type Point = geometry.Point
+pub type Mm = geometry.Mm
+pub type Coordinate = geometry.Coordinate
+pub type Distance = geometry.Distance
+pub type Length = geometry.Length
 
-proof fn true_scales_spare_work(verdict: Verdict, office: Office, sheet: Sheet) {
-  claim if verdict.scales_truly(office, sheet) { spares_work(verdict, office, sheet) }
+// What's read from a description's text.
+pub type Mention = description.Mention
+pub type MentionedNumber = description.MentionedNumber
+pub type Topic = description.Topic
+pub type Skipped = description.Skipped
 
-  if verdict.scales_truly(office, sheet) and verdict is :rescale(fix, range) {
-    prove every placement: Placement {
-      if is_laid_out(office, sheet, placement) {
-        (placement.scale != as_drawn().scale or fix.scale == 100)
-          and (placement.scale % 100 != 0 or fix.scale.units % 100 == 0)
-      }
-    } by {
-      scaling.whole_scales_come_first(range, fix.scale, placement.scale)
-    }
-  }
-}
+// What a report holds.
+pub type Verdict = verdicts.Verdict
+pub type Rescale = scaling.Rescale
+pub type ScaleRange = scaling.ScaleRange
+pub type Percent = scaling.Percent
+pub type Finding = findings.Finding
+pub type TextFault = findings.TextFault
+pub type Rule = findings.Rule
+pub type Side = findings.Side
+pub type Subject = drawings.Subject
 
 // What the check of one sheet needs to know about the whole set.
 type SetIndex {
