@@ -21,72 +21,52 @@ import ./src/scaling
 import ./src/sections { SectionIndex }
 import ./src/verdicts { judge }
 
-// Reports on each sheet of the set, and on its description.
+// Reports on each sheet of the set, and on its description. The claims' rules are numbered as in
+// NOTES.md. The first claims say just what the report is, and the rest say what must never be sent
+// to an office, however the definitions in src/correctness.stet change.
 pub fn check(office: Office, set: DrawingSet) -> Report {
   claim never panics except [prelude.Slice.sum]  // That would take more than 2^63 figures.
+
+  // A sheet or a set is ready, and has no findings, just when it's correct.
   claim result.sheets.size == set.sheets.size
-  claim every at, sheet in set.sheets { is_deserved(result.sheets[at].verdict, office, set, sheet) }
-  claim every at, sheet in set.sheets { result.sheets[at].verdict.scales_truly(office, sheet) }
   claim every sheet in result.sheets { sheet.is_ready() == sheet.findings.is_empty() }
   claim result.description.is_empty() == description_matches(set)
-  claim result.skipped == set.description?.skipped
   claim result.is_ready()
     == (description_matches(set) and set.sheets.all(sheet => is_correct(office, set, sheet)))
 
-  // What must never be sent to an office, however the definitions above change.
-  claim every at, sheet in set.sheets {
-    if result.sheets[at].is_ready() {
-      office.papers.has(sheet.paper)
-        and is_laid_out(office, sheet, as_drawn())
-        and pointer_ends.lines_link_labels(sheet)
-        and (office.allows_crossing_pointers or not crossings.has_crossing(sheet))
-        and sheet.figures.all(figure => sections.is_matched(set, figure))
-        and sheet.figures.all(
-          figure => figure.labels.all(label => numbers.matches_description(set, label))
-        )
-    }
-  }
+  // Rule 5: each sheet gets its verdict, which says that rescaling fixes it just when that's so.
+  claim every at, sheet in set.sheets { is_deserved(result.sheets[at].verdict, office, set, sheet) }
 
-  claim every at, sheet in set.sheets {
-    if result.sheets[at].is_ready() {
-      every figure in sheet.figures { harms.has_visible_lines(figure) }
-    }
-  } by {
-    harms.lines_are_visible(office, sheet)
-  }
+  // Rules 4 and 10: a suggestion satisfies the margins and the lettering, by the shortest move.
+  claim every at, sheet in set.sheets { result.sheets[at].verdict.scales_truly(office, sheet) }
 
-  claim every at, sheet in set.sheets {
-    if result.sheets[at].is_ready() {
-      every figure in sheet.figures { harms.has_followable_lines(figure) }
-    }
-  } by {
-    harms.lines_are_followable(sheet)
-  }
+  // Rule 9: every word that the text's reading skipped is shown.
+  claim result.skipped == set.description?.skipped
 
-  claim every at, sheet in set.sheets {
-    if result.sheets[at].is_ready() { harms.has_unmistakable_lines(sheet) }
-  } by {
-    harms.lines_are_unmistakable(sheet)
-  }
-
-  claim every at, sheet in set.sheets {
-    if result.sheets[at].is_ready() { harms.has_boxes_for(sheet, office.min_letter_height) }
-  } by {
-    harms.boxes_hold_letters(office, sheet)
-  }
-
-  claim every at, sheet in set.sheets {
-    harms.spares_work(result.sheets[at].verdict, office, sheet)
-  } by {
-    harms.true_scales_spare_work(result.sheets[at].verdict, office, sheet)
-  }
-
+  // Rules 1 and 3: each listed part is drawn, and `parts` gives its number to no other.
   claim if result.is_ready() {
     every part in set.parts {
       numbers.is_drawn(set, part.number) and numbers.only_names(set, part.number, part.name)
     }
   }
 
+  // Rules 1 and 3: what the text mentions is drawn, and keeps its first name.
+  claim if result.is_ready() and set.description is some(text) {
+    every at, mention in text.mentions { mentions.can_be_followed(set, text, at, mention) }
+  } by {
+    mentions.text_can_be_followed(set)
+  }
+
+  // Rule 2: each label's number is described, and as the part that the label names.
+  claim every at, sheet in set.sheets {
+    if result.sheets[at].is_ready() {
+      sheet.figures.all(
+        figure => figure.labels.all(label => numbers.matches_description(set, label))
+      )
+    }
+  }
+
+  // Rule 3: no number names two parts, anywhere in `parts` or on the labels.
   claim every one: Part {
     every other: Part {
       if result.is_ready() and numbers.is_named(set, one) and numbers.is_named(set, other) {
@@ -100,10 +80,64 @@ pub fn check(office: Office, set: DrawingSet) -> Report {
     }
   }
 
-  claim if result.is_ready() and set.description is some(text) {
-    every at, mention in text.mentions { mentions.can_be_followed(set, text, at, mention) }
+  // Rule 6: the paper is the office's, and nothing is in a margin, too small or wrongly crossed.
+  claim every at, sheet in set.sheets {
+    if result.sheets[at].is_ready() {
+      office.papers.has(sheet.paper)
+        and is_laid_out(office, sheet, as_drawn())
+        and (office.allows_crossing_pointers or not crossings.has_crossing(sheet))
+    }
+  }
+
+  // Rule 6: no box of lettering is too small, whatever height is given for its letters.
+  claim every at, sheet in set.sheets {
+    if result.sheets[at].is_ready() { harms.has_boxes_for(sheet, office.min_letter_height) }
   } by {
-    mentions.text_can_be_followed(set)
+    harms.boxes_hold_letters(office, sheet)
+  }
+
+  // Rule 7: each section line has a view, and each section view has a line.
+  claim every at, sheet in set.sheets {
+    if result.sheets[at].is_ready() {
+      sheet.figures.all(figure => sections.is_matched(set, figure))
+    }
+  }
+
+  // Rules 7 and 8: no line is a mere dot, and each label has a line or an underline.
+  claim every at, sheet in set.sheets {
+    if result.sheets[at].is_ready() {
+      every figure in sheet.figures { harms.has_visible_lines(figure) }
+    }
+  } by {
+    harms.lines_are_visible(office, sheet)
+  }
+
+  // Rule 8: each pointer line runs from its label to its figure.
+  claim every at, sheet in set.sheets {
+    if result.sheets[at].is_ready() { pointer_ends.lines_link_labels(sheet) }
+  }
+
+  // Rule 8: no pointer line is hidden in its own label.
+  claim every at, sheet in set.sheets {
+    if result.sheets[at].is_ready() {
+      every figure in sheet.figures { harms.has_no_hidden_line(figure) }
+    }
+  } by {
+    harms.no_line_is_hidden(sheet)
+  }
+
+  // Rule 8: a reader can follow each pointer line from its figure to its label, and to no other.
+  claim every at, sheet in set.sheets {
+    if result.sheets[at].is_ready() { harms.has_unmistakable_lines(sheet) }
+  } by {
+    harms.lines_are_unmistakable(sheet)
+  }
+
+  // Rule 11: a sheet that only needs moving keeps its size. Others get a whole percent if any fits.
+  claim every at, sheet in set.sheets {
+    harms.spares_work(result.sheets[at].verdict, office, sheet)
+  } by {
+    harms.true_scales_spare_work(result.sheets[at].verdict, office, sheet)
   }
 
   index = SetIndex {

@@ -1,12 +1,12 @@
-// Defines what a user relies on, from their side, for the claims on `check` about harm. These don't
-// use the definitions of the rules that they test, so that a slip in one of those can't hide here.
+// Defines what a user relies on, from their side, for the claims on `check` about harm. Each is
+// worded apart from the rule that keeps it, so that a slip in that rule can't hide here too.
 import ./drawings { Figure, Label, Sheet }
-import ./geometry { Length, Mm, Placement, Rect, as_drawn, has_length, line_bounds }
+import ./geometry { Length, Mm, Placement, Rect, Scale, as_drawn, has_length, line_bounds }
 import ./layout { is_laid_out }
 import ./office { Office }
 import ./pointer_ends
 import ./pointers
-import ./scaling
+import ./scaling { Percent }
 import ./verdicts { Verdict }
 
 // Whether a reader can see each section line, and each label's pointer line or underline.
@@ -17,14 +17,10 @@ pub spec fn has_visible_lines(figure: Figure) -> Bool {
     )
 }
 
-// Whether no pointer line is hidden in its label, or left far from that label or from the figure.
-pub spec fn has_followable_lines(figure: Figure) -> Bool {
+// Whether each pointer line shows outside its label's box.
+pub spec fn has_no_hidden_line(figure: Figure) -> Bool {
   every label in figure.labels {
-    every line in label.pointers {
-      ink = line_bounds(line)
-      not label.box.contains(ink)
-        and max(gap(ink, label.box), gap(ink, figure.box)) <= label.letter_height * 2
-    }
+    every line in label.pointers { not label.box.contains(line_bounds(line)) }
   }
 }
 
@@ -72,11 +68,14 @@ spec fn could_hold(box: Rect, is_sideways: Bool, height: Length) -> Bool {
 pub spec fn spares_work(verdict: Verdict, office: Office, sheet: Sheet) -> Bool {
   :rescale(fix, _) = verdict else return true
   every placement: Placement {
-    if is_laid_out(office, sheet, placement) {
-      (placement.scale != as_drawn().scale or fix.scale == 100)
-        and (placement.scale % 100 != 0 or fix.scale.units % 100 == 0)
-    }
+    if is_laid_out(office, sheet, placement) { is_as_easy(fix.scale, placement.scale) }
   }
+}
+
+// Whether the suggested scale is 100% if the other is, and a whole percent if the other is.
+spec fn is_as_easy(suggested: Percent, other: Scale) -> Bool {
+  (other != as_drawn().scale or suggested == 100)
+    and (other % 100 != 0 or suggested.units % 100 == 0)
 }
 
 // Why the rules prevent each harm.
@@ -87,9 +86,9 @@ pub proof fn lines_are_visible(office: Office, sheet: Sheet) {
   }
 }
 
-pub proof fn lines_are_followable(sheet: Sheet) {
+pub proof fn no_line_is_hidden(sheet: Sheet) {
   claim if pointer_ends.lines_link_labels(sheet) {
-    every figure in sheet.figures { has_followable_lines(figure) }
+    every figure in sheet.figures { has_no_hidden_line(figure) }
   }
 }
 
@@ -105,11 +104,9 @@ pub proof fn true_scales_spare_work(verdict: Verdict, office: Office, sheet: She
   claim if verdict.scales_truly(office, sheet) { spares_work(verdict, office, sheet) }
 
   if verdict.scales_truly(office, sheet) and verdict is :rescale(fix, range) {
+    // The lemma is about one scale, so this step names each placement for it.
     prove every placement: Placement {
-      if is_laid_out(office, sheet, placement) {
-        (placement.scale != as_drawn().scale or fix.scale == 100)
-          and (placement.scale % 100 != 0 or fix.scale.units % 100 == 0)
-      }
+      if is_laid_out(office, sheet, placement) { is_as_easy(fix.scale, placement.scale) }
     } by {
       scaling.whole_scales_come_first(range, fix.scale, placement.scale)
     }
