@@ -1,5 +1,5 @@
 #!/bin/sh
-# Runs the built program on the example, and compares its whole report.
+# Runs the built program on README.md's two examples, and compares each whole report.
 set -e
 examples="$(dirname "$0")/../examples"
 report="$(mktemp)"
@@ -23,5 +23,21 @@ Sheet 3: needs correction
   Rescaling alone can't fix it.
 Description: needs correction
   - number 16 (pivot pin) isn't in any drawing
+The set, for Sample office: needs correction
+END
+
+code=0
+"$PROGRAM" "$examples/office.json" "$examples/hinge.json" --description "$examples/hinge.txt" \
+  > "$report" || code=$?
+test "$code" = 1
+diff - "$report" <<'END'
+Sheet 1: needs correction
+  - number 12 in figure 1 names both "lever" and "arm"
+  Rescaling alone can't fix it.
+Description: needs correction
+  - line 3: figure 2 isn't in any drawing
+  - line 3: number 22 (washers) isn't in any drawing
+  - line 3: number 12 names both "lever" and "arm"
+Skipped: 316 (line 2), 2.5 (line 2)
 The set, for Sample office: needs correction
 END
