@@ -54,7 +54,7 @@ proof fn shared_point_straddles(u: Vector, v: Vector, w: Vector, at: Fractions) 
 
   // Each segment's distance from the other's line is like a third axis, where the point is at 0.
   gap_crossed(u, v, w, at)
-  shared_spans_touch(0, cross(u, v), cross(u, w), at)
+  shared_spans_touch(0, cross(u, v), cross(u, w), at)  // The ends of one segment span that 0.
   shared_spans_touch(cross(u, v), 0, cross(w, v), at)  // The same, for the other segment.
 }
 
