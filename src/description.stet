@@ -130,7 +130,8 @@ fn mentions_between(
 // What's between two numbers that differ only in their last letter, such as 12b in 12a-12c.
 fn letters_between(first: Str, last: Str) -> List<Text> {
   from = number_form(first) else return []
-  (low, high) = rising_letters(first, last) else return []
+  to = number_form(last) else return []
+  (low, high) = rising_letters(from, to) else return []
   var inside = List<Text>()
   for letter in low + 1..high { inside.push("{from.stem}{Char(letter)}{from.primes}") }
   inside

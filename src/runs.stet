@@ -50,31 +50,37 @@ pub fn Run.names_section_lines(self) -> Bool {
   @members.chunks(2).all(ends => ends is [from, to] and to.ends_range and from.number == to.number)
 }
 
-// What the end of each short range stands for, by its position. The c of 10a-c stands for 10c.
-type ShortEnds = Map<Size, Text>
+// For each word, what it stands for if it ends a short range. The c of 10a-c stands for 10c.
+type ShortEnds = List<Text?>
+
+spec fn have_no_digits(short_ends: ShortEnds, words: [Word]) -> Bool {
+  short_ends.size == words.size
+    and every at, end in short_ends { end is none or not words[at].has_digit() }
+}
 
 fn find_short_ends(words: [Word]) -> ShortEnds {
-  claim every at, _ in result { at < words.size and not words[at].has_digit() }
+  claim have_no_digits(result, words)
 
-  var short_ends = Map<Size, Text>()
+  var short_ends: ShortEnds = List.filled(words.size, none)
   for at in 1..words.size {
     if words[at - 1].after is not "-" | "–" or words[at].has_digit() { continue }
-    start = in_full(at - 1, words, short_ends)
-    form = number_form(start) else continue
-    end = "{form.stem}{words[at].text}"
-    if rising_letters(start, end) is not none { short_ends[at] = end }
+    from = number_form(in_full(at - 1, words, short_ends)) else continue
+    end = "{from.stem}{words[at].text}"
+    if number_form(end) is some(to) and rising_letters(from, to) is not none {
+      short_ends[at] = end
+    }
   }
 
   short_ends
 }
 
 fn in_full(at: Size, words: [Word], short_ends: ShortEnds) -> Str {
-  short_ends.get(at) else words[at].text
+  short_ends[at] else words[at].text
 }
 
 // A number's form goes by the word in full, but phrases go by the words as they're written.
 fn find_numbers(words: [Word], short_ends: ShortEnds, not_references: [Name]) -> List<Member> {
-  proved require every at, _ in short_ends { at < words.size and not words[at].has_digit() }
+  proved require have_no_digits(short_ends, words)
   claim every member in result { member.stands_for_word(words) }
 
   is_in_phrase = find_phrases(words, not_references)

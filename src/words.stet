@@ -86,7 +86,7 @@ fn is_accent(char: Char) -> Bool { unicode.category(char) is :nonspacing_mark | 
 fn is_always_prime(char: Char) -> Bool { char is '\'' | '’' | '′' | '\u{2033}' | '‴' }
 fn is_sometimes_prime(char: Char) -> Bool { char is '"' | '”' }
 
-pub fn Word.has_digit(self) -> Bool { @text.char_list().any(unicode.is_digit) }
+pub fn Word.has_digit(self) -> Bool { @text.chars.any(unicode.is_digit) }
 
 // A word that has a number's form, in its pieces. Those of S10a′ are "S10", 'a' and "′".
 pub data NumberForm { stem: Str, letter: u8?, primes: Str }
@@ -114,8 +114,7 @@ pub fn without_letter(word: Str) -> Text {
 }
 
 // The last letters of two numbers, if they differ only in those, and the second's is later.
-pub fn rising_letters(first: Str, last: Str) -> (u8, u8)? {
-  (from, to) = (try number_form(first), try number_form(last))
+pub fn rising_letters(from: NumberForm, to: NumberForm) -> (u8, u8)? {
   (low, high) = (try from.letter, try to.letter)
   is_one_case = (low is 'a'..='z') == (high is 'a'..='z')
   is_one_series = from.stem == to.stem and from.primes == to.primes and is_one_case
