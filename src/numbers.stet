@@ -140,6 +140,22 @@ pub proof fn one_name_each(set: DrawingSet) {
   }
 
   namings_are_compared(set)
+
+  // Without this step, the proof needs the longer search.
+  prove every one: Part {
+    every other: Part {
+      if parts_match(set)
+          and set.sheets.all(sheet => labels_match(set, sheet))
+          and is_named(set, one)
+          and is_named(set, other)
+          and one.number == other.number {
+        part_key(one.name) == part_key(other.name)
+      }
+    }
+  } by {
+    prove only_names(set, one.number, one.name) and only_names(set, other.number, other.name)
+    cases set.parts.any(part => part.number == one.number)
+  }
 }
 
 // A label's name is held to `parts`, or else to the other labels.
